@@ -1,0 +1,104 @@
+// A ticket is its history. What it was like at any past minute is read back from that.
+import ./teams { Team }
+
+pub table Topic | label: Str {
+  account       | "Account"
+  app           | "App and firmware"
+  payments      | "Payments"
+  refunds       | "Refunds"
+  deliveries    | "Deliveries"
+  repairs       | "Repairs"
+}
+
+pub table Priority | label: Str {
+  urgent           | "Urgent"
+  high             | "High"
+  normal           | "Normal"
+}
+
+pub data Request { customer: Text, subject: Text, topic: Topic, priority: Priority }
+
+pub type Event =
+  | arrived
+  | replied
+  | followed_up
+  | paused
+  | resumed
+  | transferred(Team)
+  | closed
+  | reopened
+
+// `since` is when the customer was promised the reply that they haven't had yet. A ticket that's
+// paused or answered is waiting on the customer.
+pub type Status = owed(since: Int) | paused(since: Int) | answered | closed
+
+pub fn Status.promised_at(self) -> Int? {
+  match self {
+    :owed(since) | :paused(since) => since
+    :answered | :closed => none
+  }
+}
+
+// The status that an event leads to, or none if it can't happen now.
+fn Status.after(self, event: Event, at: Int) -> Status? {
+  match (self, event) {
+    (:owed(_), :replied) => :answered
+    (:owed(since), :paused) => :paused(since)
+    (:paused(since), :resumed) => :owed(since)
+    (:answered, :followed_up) | (:closed, :reopened) => :owed(at)
+    (:closed, _) => none
+    (_, :transferred(_)) => self
+    (_, :closed) => :closed
+    else => none
+  }
+}
+
+// An event, with the status and the team that it left the ticket with.
+pub data Step { at: Int, event: Event, status: Status, team: Team }
+
+spec fn follows(before: Step, step: Step) -> Bool {
+  holder = if step.event is :transferred(to) { to } else { before.team }
+  before.at <= step.at
+    and before.status.after(step.event, step.at) == step.status
+    and step.team == holder
+}
+
+pub type Ticket {
+  pub readonly id: Int,
+  pub readonly request: Request,
+  pub readonly history: List<Step>,
+}
+  // A history begins with an arrival, and each later step could have followed the one before it.
+  claim @history.size > 0 and @history[0].event == :arrived
+  claim @history[0].status == :owed(@history[0].at)
+  claim every i in 1..@history.size { follows(@history[i - 1], @history[i]) }
+
+pub type Refusal = out_of_order | impossible
+
+pub fn Ticket.new(id: Int, take request: Request, team: Team, at: Int) -> Ticket {
+  Ticket { id, request, history: [Step { at, event: :arrived, status: :owed(at), team }] }
+}
+
+pub fn Ticket.arrived_at(self) -> Int { @history[0].at }
+
+pub fn Ticket.latest(self) -> Step { @history[@history.size - 1] }
+
+pub fn Ticket.record(edit self, event: Event, at: Int) {
+  claim if fails { identical(self, old self) }
+
+  latest = @latest()
+  if at < latest.at { fail Refusal.out_of_order }
+  status = latest.status.after(event, at) else fail Refusal.impossible
+  team = if event is :transferred(to) { to } else { latest.team }
+  @history.push(Step { at, event, status, team })
+}
+
+// The step that's in force during a minute, which is none before the ticket has arrived. Events
+// take effect at the start of their minute.
+pub fn Ticket.step_at(self, minute: Int) -> Step? { @history.last_where(step => step.at <= minute) }
+
+pub fn Ticket.holder_at(self, minute: Int) -> Team? { @step_at(minute)?.team }
+
+pub fn Ticket.is_open_at(self, minute: Int) -> Bool {
+  @step_at(minute) is some(step) and step.status != :closed
+}
