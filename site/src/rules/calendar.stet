@@ -1,14 +1,17 @@
 // When a team is at work: its hours, weekdays and holidays, all in its own time zone.
-import ./timeline { day_length, day_of, time_of_day, weekday_of }
+import ./timeline { day_length, day_of, hour, time_of_day, weekday_of }
 
-// At the minute `at`, local clocks move to `offset` minutes ahead of UTC.
-pub data ClockChange { at: Int, offset: Int }
+// How many minutes a time zone is ahead of UTC.
+pub type Offset = Int where -12 * hour <= it <= 14 * hour
+
+// The start or end of summer time.
+pub data ClockChange { at: Int, offset: Offset }
 
 pub data Holiday { day: Int, name: Text }
 
 // `opens` and `closes` are minutes after local midnight, and a holiday is a whole local day.
 pub data Calendar {
-  utc_offset: Int,
+  utc_offset: Offset,
   clock_change: ClockChange? = none,
   first_weekday: Int = 0,
   last_weekday: Int = 4,
@@ -19,24 +22,34 @@ pub data Calendar {
 
 pub type Duty = working | off_hours | holiday
 
-// What the clock on the team's wall shows, counted as the timeline's minutes are.
-pub fn Calendar.local_time(self, minute: Int) -> Int {
-  if @clock_change is some(change) and minute >= change.at { return minute + change.offset }
-  minute + @utc_offset
+// What the clock on a team's wall shows: the day, and the minutes since midnight.
+pub data LocalTime { day: Int, time: Int }
+
+pub fn Calendar.local_time(self, minute: Int) -> LocalTime {
+  offset = match @clock_change {
+    some(change) if minute >= change.at => change.offset
+    else => @utc_offset
+  }
+
+  shifted = time_of_day(minute) + offset
+  LocalTime { day: day_of(minute) + day_of(shifted), time: time_of_day(shifted) }
+}
+
+pub fn Calendar.is_workday(self, weekday: Int) -> Bool {
+  @first_weekday <= weekday <= @last_weekday
 }
 
 pub fn Calendar.duty_at(self, minute: Int) -> Duty {
   spec wall = @local_time(minute)
-  claim (result == :working)
-    == (@opens <= time_of_day(wall) < @closes
-      and @first_weekday <= weekday_of(day_of(wall)) <= @last_weekday
-      and every holiday in @holidays { holiday.day != day_of(wall) })
+  spec is_in_hours = @opens <= wall.time < @closes
+  spec is_in_week = @first_weekday <= weekday_of(wall.day) <= @last_weekday
+  spec is_holiday = any holiday in @holidays { holiday.day == wall.day }
+  claim (result == :working) == (is_in_hours and is_in_week and not is_holiday)
 
   local = @local_time(minute)
-  day = day_of(local)
-  if @holidays.any(holiday => holiday.day == day) { return :holiday }
-  is_workday = @first_weekday <= weekday_of(day) <= @last_weekday
-  if is_workday and @opens <= time_of_day(local) < @closes { :working } else { :off_hours }
+  if @holidays.any(holiday => holiday.day == local.day) { return :holiday }
+  if not @is_workday(weekday_of(local.day)) { return :off_hours }
+  if @opens <= local.time < @closes { :working } else { :off_hours }
 }
 
 // The next minute at which the duty may differ, so that a clock can skip there in one step.
@@ -44,7 +57,7 @@ pub fn Calendar.next_change(self, minute: Int) -> Int {
   claim result > minute
   claim every later in minute..result { @duty_at(later) == @duty_at(minute) }
 
-  now = time_of_day(@local_time(minute))
+  now = @local_time(minute).time
   boundary = if now < @opens { @opens } else if now < @closes { @closes } else { day_length }
   next = minute + (boundary - now)
   if @clock_change is some(change) and minute < change.at { min(next, change.at) } else { next }

@@ -102,3 +102,17 @@ pub fn Ticket.holder_at(self, minute: Int) -> Team? { @step_at(minute)?.team }
 pub fn Ticket.is_open_at(self, minute: Int) -> Bool {
   @step_at(minute) is some(step) and step.status != :closed
 }
+
+// When the next event happens, or `limit` if that's sooner.
+pub fn Ticket.next_change(self, minute: Int, limit: Int) -> Int {
+  require minute < limit
+  claim minute < result <= limit
+  claim every later in minute..result { @step_at(later) == @step_at(minute) }
+
+  var next = limit
+  for step in @history {
+    if minute < step.at < next { next = step.at }
+  }
+
+  next
+}

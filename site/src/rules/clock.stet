@@ -1,0 +1,116 @@
+// A ticket's clock. `phase_at` says what it does in one minute, and the rest works in whole
+// stretches, with claims that it agrees with a count that's made minute by minute.
+import ./teams { Team }
+import ./ticket { Ticket }
+import ./timeline { Span }
+
+pub type Phase = running | off_hours | holiday | with_customer | closed
+
+pub fn phase_at(ticket: Ticket, minute: Int) -> Phase {
+  claim (result == :running) == is_running(ticket, minute)
+
+  step = ticket.step_at(minute) else return :closed
+  match step.status {
+    :closed => :closed
+    :paused(_) | :answered => :with_customer
+    :owed(_) => match step.team.calendar.duty_at(minute) {
+      :working => :running
+      :off_hours => :off_hours
+      :holiday => :holiday
+    }
+  }
+}
+
+// The clock runs just when a reply is owed and the team that holds the ticket is at work.
+pub spec fn is_running(ticket: Ticket, minute: Int) -> Bool {
+  ticket.step_at(minute) is some(step)
+    and step.status is :owed(_)
+    and step.team.calendar.duty_at(minute) == :working
+}
+
+pub spec fn minutes_run(ticket: Ticket, from: Int, to: Int) -> Int {
+  range_list(from, to).count(minute => is_running(ticket, minute))
+}
+
+// A time in which the ticket stayed with one team, and its clock stayed in one phase.
+pub data Stretch { span: Span, team: Team, phase: Phase }
+
+spec fn describes(stretch: Stretch, ticket: Ticket) -> Bool {
+  every minute in stretch.span.from..stretch.span.to {
+    phase_at(ticket, minute) == stretch.phase and ticket.holder_at(minute) == stretch.team
+  }
+}
+
+fn stretch_from(ticket: Ticket, from: Int, limit: Int) -> Stretch {
+  require from < limit
+  claim from == result.span.from < result.span.to <= limit
+  claim describes(result, ticket)
+  claim minutes_run(ticket, from, result.span.to) == result.minutes_run()
+
+  team = ticket.holder_at(from) else panic("a ticket has no clock before it arrives")
+  to = min(ticket.next_change(from, limit), team.calendar.next_change(from))
+  Stretch { span: Span { from, to }, team, phase: phase_at(ticket, from) }
+}
+
+pub fn Stretch.minutes_run(self) -> Int {
+  if @phase == :running { @span.length() } else { 0 }
+}
+
+pub fn stretches(ticket: Ticket, span: Span) -> List<Stretch> {
+  claim every stretch in result { describes(stretch, ticket) }
+
+  // They cover the span, with no gap or overlap.
+  claim every i, stretch in result {
+    stretch.span.from == if i == 0 { span.from } else { result[i - 1].span.to }
+  }
+
+  claim (result.last()?.span.to else span.from) == span.to
+
+  var found = List<Stretch>(), at = span.from
+  while at < span.to {
+    stretch = stretch_from(ticket, at, span.to)
+    at = stretch.span.to
+    found.push(stretch)
+  }
+
+  found
+}
+
+pub fn time_used(ticket: Ticket, span: Span) -> Int {
+  claim result == minutes_run(ticket, span.from, span.to)
+
+  var used = 0, at = span.from
+  while at < span.to {
+    invariant span.from <= at <= span.to and used == minutes_run(ticket, span.from, at)
+
+    stretch = stretch_from(ticket, at, span.to)
+    used += stretch.minutes_run()
+    at = stretch.span.to
+  }
+
+  used
+}
+
+// The moment at which a clock that starts with the span has run for `minutes`, if it gets that far.
+pub fn reaches(ticket: Ticket, span: Span, minutes: Int) -> Int? {
+  require minutes > 0
+  claim (result is none) == (minutes_run(ticket, span.from, span.to) < minutes)
+  claim if result is some(moment) {
+    span.from < moment <= span.to
+      and is_running(ticket, moment - 1)
+      and minutes_run(ticket, span.from, moment) == minutes
+  }
+
+  var left = minutes, at = span.from
+  while at < span.to {
+    invariant span.from <= at <= span.to
+      and 0 < left == minutes - minutes_run(ticket, span.from, at)
+
+    stretch = stretch_from(ticket, at, span.to)
+    if stretch.minutes_run() >= left { return at + left }
+    left -= stretch.minutes_run()
+    at = stretch.span.to
+  }
+
+  none
+}
