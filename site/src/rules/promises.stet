@@ -1,0 +1,106 @@
+// Each time that a customer opens, follows up or reopens a ticket, they're promised a reply within
+// so many working hours. This finds those promises, and decides who missed any that weren't kept.
+import ./clock
+import ./teams { Team }
+import ./ticket { Priority, Ticket }
+import ./timeline { Span, hour }
+
+pub type Hours = Int where 1 <= it <= 24
+
+pub data Targets { urgent: Hours = 2, high: Hours = 4, normal: Hours = 8 }
+
+pub fn Targets.hours(self, priority: Priority) -> Hours {
+  match priority {
+    :urgent => @urgent
+    :high => @high
+    :normal => @normal
+  }
+}
+
+// Time ran out at `ran_out_at`, and a reply at `late_from` or after is late. They're a minute
+// apart, unless the clock stopped just as time ran out, as it does at the very end of a shift.
+pub data Miss { team: Team, ran_out_at: Int, late_from: Int }
+
+pub type Ending = replied | closed_unanswered | still_waiting
+
+// `last_team` held the ticket at the end of the span, so it's the one that sent any reply.
+pub data Promise {
+  span: Span,
+  ending: Ending,
+  last_team: Team,
+  allowed: Int,
+  used: Int,
+  miss: Miss?,
+}
+
+pub fn Promise.is_overdue_at(self, minute: Int) -> Bool {
+  @miss is some(miss) and miss.late_from <= minute < @span.to
+}
+
+// The last minute that was allowed ran on this team's clock.
+spec fn is_fair(miss: Miss, ticket: Ticket, from: Int, allowed: Int) -> Bool {
+  last_minute = miss.ran_out_at - 1
+  clock.minutes_run(ticket, from, miss.ran_out_at) == allowed
+    and clock.is_running(ticket, last_minute)
+    and ticket.holder_at(last_minute) == miss.team
+}
+
+fn find_miss(ticket: Ticket, span: Span, allowed: Int) -> Miss? {
+  require allowed > 0
+  claim (result is not none) == (clock.minutes_run(ticket, span.from, span.to) > allowed)
+  claim if result is some(miss) { is_fair(miss, ticket, span.from, allowed) }
+
+  // Nobody is blamed for a deadline that passed while they were away.
+  claim if result is some(miss) { miss.team.calendar.duty_at(miss.ran_out_at - 1) == :working }
+
+  // A reply that's in time by the customer's own watch is never called late.
+  claim if span.to - span.from <= allowed { result is none }
+
+  late_from = try clock.reaches(ticket, span, allowed + 1)
+  ran_out_at = clock.reaches(ticket, span, allowed) else panic("the clock has gone past this")
+  team = ticket.holder_at(ran_out_at - 1) else panic("a clock only runs for a team")
+  Miss { team, ran_out_at, late_from }
+}
+
+fn measure(ticket: Ticket, span: Span, ending: Ending, last_team: Team, allowed: Int) -> Promise {
+  used = clock.time_used(ticket, span)
+  Promise { span, ending, last_team, allowed, used, miss: find_miss(ticket, span, allowed) }
+}
+
+// A ticket's promises, oldest first. One that's still waiting is measured up to `now`.
+fn promises_of(ticket: Ticket, allowed: Int, now: Int) -> List<Promise> {
+  claim every promise in result { is_measured(promise, ticket, allowed) }
+
+  var found = List<Promise>()
+  for i in 1..ticket.history.size {
+    step = ticket.history[i]
+    from = ticket.history[i - 1].status.promised_at() else continue
+    if step.status.promised_at() is not none { continue }
+    ending: Ending = if step.event == :replied { :replied } else { :closed_unanswered }
+    found.push(measure(ticket, Span { from, to: step.at }, ending, step.team, allowed))
+  }
+
+  latest = ticket.latest()
+  if latest.status.promised_at() is some(from) {
+    found.push(measure(ticket, Span { from, to: now }, :still_waiting, latest.team, allowed))
+  }
+
+  found
+}
+
+spec fn is_measured(promise: Promise, ticket: Ticket, allowed: Int) -> Bool {
+  promise.allowed == allowed
+    and promise.used == clock.minutes_run(ticket, promise.span.from, promise.span.to)
+    and match promise.miss {
+      some(miss) => promise.used > allowed and is_fair(miss, ticket, promise.span.from, allowed)
+      none => promise.used <= allowed
+    }
+}
+
+// A ticket with its promises, which are measured once so that the charts can be redrawn quickly.
+pub type Case { pub readonly ticket: Ticket, pub readonly promises: List<Promise> }
+
+pub fn Case.new(take ticket: Ticket, targets: Targets, now: Int) -> Case {
+  promises = promises_of(ticket, targets.hours(ticket.request.priority) * hour, now)
+  Case { ticket, promises }
+}

@@ -1,0 +1,102 @@
+import ./ticket { Event, story }
+import ./timeline { utc }
+
+// The promises of an urgent ticket, which is allowed two hours, that arrives in Dublin.
+fn urgent(arrived: Str, events: [(Str, Event)]) -> List<Promise> {
+  ticket = story(:front_desk, arrived, events, priority: :urgent)
+  Case(ticket, Targets {}, utc("2026-11-09 00:00")).promises
+}
+
+test "a reply in the last minute is on time, and one a minute later is late" {
+  expect urgent("2026-11-02 09:00", [("2026-11-02 11:00", :replied)])[0].miss is none
+  expect urgent("2026-11-02 09:00", [("2026-11-02 11:01", :replied)])[0].miss?.team == :front_desk
+}
+
+test "passing on an overdue ticket doesn't pass on the miss" {
+  events = [("2026-11-02 15:30", Event.transferred(:billing)), ("2026-11-02 19:00", :replied)]
+  promise = urgent("2026-11-02 13:00", events)[0]
+  expect promise.miss?.team == :front_desk and promise.last_team == :billing
+  expect promise.used == 360
+}
+
+test "a team that takes a ticket with one minute left takes the miss" {
+  events = [("2026-11-02 10:59", Event.transferred(:billing)), ("2026-11-02 16:00", :replied)]
+  miss = urgent("2026-11-02 09:00", events)[0].miss
+  expect miss?.team == :billing and miss?.ran_out_at == utc("2026-11-02 15:01")
+}
+
+test "time that runs out as a shift ends isn't blamed on the team that takes over" {
+  events = [("2026-11-02 18:00", Event.transferred(:engineering)), ("2026-11-03 05:00", :replied)]
+  expect urgent("2026-11-02 16:00", events)[0].miss == Miss {
+    team: :front_desk,
+    ran_out_at: utc("2026-11-02 18:00"),
+    late_from: utc("2026-11-03 04:31"),
+  }
+}
+
+test "a pause keeps the time that's used, but a follow-up or a reopening starts afresh" {
+  found = urgent("2026-11-02 09:00", [
+    ("2026-11-02 10:30", :paused),
+    ("2026-11-03 09:00", :resumed),
+    ("2026-11-03 09:45", :replied),
+    ("2026-11-03 12:00", :followed_up),
+    ("2026-11-03 12:10", :closed),
+    ("2026-11-06 17:00", :reopened),
+  ])
+  expect found.map(it => (it.ending, it.used, it.miss is not none)) == [
+    (:replied, 135, true),
+    (:closed_unanswered, 10, false),
+    (:still_waiting, 60, false),
+  ]
+}
+
+data Outcome { ending: Ending = :still_waiting, used: Int = 0, holder_at_zero: Team? = none }
+
+// A slow model, which replays the bare events beside a stopwatch, one minute at a time.
+fn replay(ticket: Ticket, allowed: Int, now: Int) -> List<Outcome> {
+  var outcomes = List<Outcome>(), team = ticket.history[0].team, is_owed = false
+  for minute in ticket.arrived_at()..now {
+    for step in ticket.history {
+      if step.at != minute { continue }
+      if step.event is :transferred(to) {
+        team = to
+        continue
+      }
+
+      if step.event is :arrived | :followed_up | :reopened { outcomes.push(Outcome {}) }
+      is_owed = step.event is :arrived | :followed_up | :reopened | :resumed
+      edit last = outcomes[outcomes.size - 1]
+      if step.event == :replied { last.ending = :replied }
+      if step.event == :closed and last.ending != :replied { last.ending = :closed_unanswered }
+    }
+
+    if is_owed and team.calendar.duty_at(minute) == :working {
+      edit last = outcomes[outcomes.size - 1]
+      last.used += 1
+      if last.used == allowed { last.holder_at_zero = team }
+    }
+  }
+
+  outcomes
+}
+
+// Whole half hours make events land on each other, and on the ends of shifts.
+type HalfHours = Int where 0 <= it <= 60
+
+test "any history is measured as a stopwatch would measure it" (
+  team: Team,
+  hours: Hours,
+  events: List<(HalfHours, Event)>,
+) {
+  var ticket = story(team, "2026-10-23 12:00", [])
+  for (gap, event) in events {
+    ticket.record(event, ticket.latest().at + gap * 30) catch :impossible { continue }
+  }
+
+  now = ticket.latest().at + 1000
+  found = Case(ticket, Targets { normal: hours }, now).promises
+  expected = replay(ticket, hours * 60, now)
+  expect found.map(it => (it.ending, it.used, it.miss?.team)) == expected.map(
+    it => (it.ending, it.used, if it.used > hours * 60 { it.holder_at_zero } else { none })
+  )
+}
