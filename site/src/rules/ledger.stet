@@ -1,6 +1,6 @@
 // How the backlog got from the start of a period to its end.
 import ./ticket { Event, Step, Ticket }
-import ./timeline { Span }
+import ./timeline { Span, day_of }
 
 pub type Ledger {
   pub readonly opening: Int,
@@ -35,6 +35,11 @@ pub fn Ledger.new(tickets: [Ticket], period: Span) -> Ledger {
   }
 
   Ledger { opening, arrivals, reopenings, closures, closing }
+}
+
+// How many tickets arrived on each day, from day 0.
+pub fn daily_arrivals(tickets: [Ticket], day_count: Size) -> List<Int> {
+  List.filled_by(day_count, day => tickets.count(ticket => day_of(ticket.arrived_at()) == day))
 }
 
 // Each step of a history keeps the balance that the steps before it had.

@@ -32,6 +32,8 @@ pub fn date(year: Int, month: Int, day: Int) -> Int {
   found.day_number() - day_zero.day_number()
 }
 
+pub fn to_moment(minute: Int) -> Moment { day_zero.start_of_day() + 1m * minute }
+
 expect date(2026, 10, 5) == 0 and date(2027, 1, 3) == 90
 expect weekday_of(date(2026, 12, 25)) == 4 and weekday_of(-1) == 6
 expect day_of(-1) == -1 and time_of_day(-1) == 1439

@@ -1,0 +1,114 @@
+// The arrivals chart, on which the period is chosen.
+import ../dashboard { DaysSlider }
+import ../invented/quarter { Incident, day_count }
+import ../rules/ledger
+import ../wording
+import ./brush { Drag }
+import ./scale { Gridlines, percent }
+
+pub view Arrivals() {
+  <section class="panel arrivals" aria-labelledby="arrivals-title">
+    <header>
+      <h2 id="arrivals-title">"Arrivals"</h2>
+      <p>"Tickets a day. Drag across the chart to choose a period."</p>
+      <button
+        class="small"
+        disabled={dashboard.days == dashboard.whole_quarter}
+        on.click={dashboard.choose_days(dashboard.whole_quarter)}
+      >
+        "Whole quarter"
+      </button>
+    </header>
+    <div class="chart">
+      <Incidents/>
+      <Bars/>
+      <div class="axis" aria-hidden="true">
+        for monday in 0..day_count by 7 {
+          <span style.left="{percent(monday, day_count)}%">{wording.date(monday)}</span>
+        }
+      </div>
+      <DaysSlider/>
+    </div>
+  </section>
+}
+
+view Incidents() {
+  <div class="incidents">
+    for incident in Incident.all {
+      <button
+        class="small"
+        style.left="{percent(incident.first + incident.last + 1, 2 * day_count)}%"
+        aria-pressed={dashboard.days == dashboard.days_of(incident)}
+        on.click={dashboard.choose_days(dashboard.days_of(incident))}
+      >
+        {incident.label}
+      </button>
+    }
+  </div>
+}
+
+view Bars() {
+  var drag: Drag? = none
+  live counts = ledger.daily_arrivals(dashboard.tickets, day_count)
+  live top = scale.axis_top(@counts.max() else 0)
+
+  fn begin(event: PointerEvent) {
+    if event.button != 0 or @drag is not none { return }
+    anchor = brush.day_under(event.x, event.width)
+    @drag = Drag { pointer: event.id, anchor, before: dashboard.days }
+    follow(event)
+  }
+
+  fn follow(event: PointerEvent) {
+    if @drag is some(drag) and drag.pointer == event.id {
+      dashboard.choose_days(drag.days_at(brush.day_under(event.x, event.width)))
+    }
+  }
+
+  fn cancel() {
+    if @drag.take() is some(drag) { dashboard.choose_days(drag.before) }
+  }
+
+  task cancel_on_escape {
+    run while @drag is not none
+
+    await Window.wait_for_key("Escape")
+    cancel()
+  }
+
+  // A button that's let go in another window is never reported.
+  task end_on_blur {
+    run while @drag is not none
+
+    await Window.wait_for(["blur"])
+    @drag = none
+  }
+
+  (first, last) = (dashboard.days.low, dashboard.days.high)
+
+  <div
+    class="plot bars"
+    role="img"
+    aria-label="Tickets that arrived on each day"
+    on.pointerdown={begin(event)}
+    on.pointermove={follow(event)}
+    on.pointerup={if @drag?.pointer == event.id { @drag = none }}
+    on.pointercancel={if @drag?.pointer == event.id { cancel() }}
+  >
+    <Gridlines top={@top}/>
+    for day, count in @counts key day {
+      <div
+        class="bar"
+        class.chosen={first <= day <= last}
+        style.height="{percent(count, @top)}%"
+      ></div>
+    }
+    if dashboard.days != dashboard.whole_quarter {
+      <div
+        class="brush"
+        style.left="{percent(first, day_count)}%"
+        style.width="{percent(last + 1 - first, day_count)}%"
+      ></div>
+    }
+  </div>
+}

@@ -1,0 +1,29 @@
+// A drag across the arrivals chart, which either draws a new period or slides the one that's there.
+import widgets/range_slider { Range }
+import ../invented/quarter { day_count, last_day }
+
+pub type Day = Int where 0 <= it <= last_day
+
+// `before` is the period to go back to if the drag is canceled.
+pub data Drag { pointer: Int, anchor: Day, before: Range }
+
+pub fn day_under(x: F64, width: F64) -> Day {
+  (x / width * F64(day_count)).floor().to_int_clamped(0, last_day)
+}
+
+// The whole quarter has nowhere to slide to, so a drag inside it draws a new period.
+fn Drag.is_sliding(self) -> Bool {
+  @before.low <= @anchor <= @before.high and @before.high - @before.low < last_day
+}
+
+pub fn Drag.days_at(self, day: Day) -> Range {
+  require 0 <= @before.low and @before.high <= last_day
+  claim 0 <= result.low and result.high <= last_day
+
+  if not @is_sliding() {
+    return Range { low: min(@anchor, day), high: max(@anchor, day) }
+  }
+
+  shift = (day - @anchor).clamp(-@before.low, last_day - @before.high)
+  Range { low: @before.low + shift, high: @before.high + shift }
+}

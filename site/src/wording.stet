@@ -1,0 +1,11 @@
+// How times and amounts are written. Times are in UTC unless a city is named.
+import zone
+import ./rules/timeline { day_length, to_moment }
+
+pub fn date(day: Int) -> Text { zone.format("%-d %b", to_moment(day * day_length)) }
+
+pub fn dates(first: Int, last: Int) -> Text {
+  if first == last { date(first) } else { "{date(first)} to {date(last)}" }
+}
+
+expect dates(0, 0) == "5 Oct" and dates(-1, 90) == "4 Oct to 3 Jan"
