@@ -11,6 +11,11 @@
   --idle: light-dark(#cbc6bd, #55514b);
 }
 
+.is-overdue { --mark: var(--overdue) }
+.is-running { --mark: var(--running) }
+.is-stopped { --mark: var(--stopped) }
+.is-customer { --mark: var(--customer) }
+
 body { background: light-dark(#f5f2ec, #141312) }
 
 .dashboard {
@@ -52,6 +57,9 @@ body { background: light-dark(#f5f2ec, #141312) }
 .axis { position: relative; height: 1.25rem; overflow: hidden }
 .axis span { position: absolute; padding: 0.15rem 0 0 0.25rem; border-left: 1px solid var(--idle) }
 .axis, .gridline { color: var(--muted-foreground); font-size: 0.6875rem; white-space: nowrap }
+.legend { display: flex; flex-wrap: wrap; gap: 0.25rem 0.875rem; margin: 0; padding: 0; font-size: 0.75rem }
+.legend li { display: flex; align-items: center; gap: 0.35rem; margin: 0 }
+.swatch { display: inline-block; flex: none; width: 0.7rem; height: 0.7rem; border-radius: 3px; background: var(--mark) }
 
 /* The inner edges of the thumbs point at the middles of the bars. */
 .days-slider { margin-inline: calc(0.55% - 16px) }

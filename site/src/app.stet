@@ -1,6 +1,7 @@
 import icons { Icon }
 import ./records { InventedRecords, Records }
 import ./views/arrivals { Arrivals }
+import ./views/backlog { Backlog }
 
 with Records = InventedRecords {}
 
@@ -14,5 +15,6 @@ view Page() {
       </hgroup>
     </header>
     <Arrivals/>
+    <Backlog/>
   </main>
 }

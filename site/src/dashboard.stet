@@ -2,6 +2,7 @@
 import widgets/range_slider { Range }
 import ./invented/quarter { Incident }
 import ./records
+import ./rules/promises { Case, Targets }
 import ./rules/timeline
 
 pub const whole_quarter = Range { low: 0, high: quarter.last_day }
@@ -12,6 +13,7 @@ pub var tickets = records.load()
 pub var days = days_of(:sale)
 
 pub live period = timeline.days(@days.low, @days.high)
+pub live cases = @tickets.map(ticket => Case(ticket, Targets {}, quarter.end))
 
 pub fn days_of(incident: Incident) -> Range { Range { low: incident.first, high: incident.last } }
 

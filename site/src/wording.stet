@@ -8,4 +8,8 @@ pub fn dates(first: Int, last: Int) -> Text {
   if first == last { date(first) } else { "{date(first)} to {date(last)}" }
 }
 
+pub fn weekday_and_date(day: Int) -> Text { zone.format("%a %-d %b", to_moment(day * day_length)) }
+
+pub fn time(minute: Int) -> Text { zone.format("%H:%M", to_moment(minute)) }
+
 expect dates(0, 0) == "5 Oct" and dates(-1, 90) == "4 Oct to 3 Jan"

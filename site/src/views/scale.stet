@@ -1,9 +1,23 @@
 // Charts place their marks by percentages, so that they fit any width and their text doesn't
 // stretch.
+import ../rules/timeline { Span, day_length, day_of, hour, time_of_day }
+import ../wording
 
 pub fn percent(part: Int, whole: Int) -> F64 {
   if whole == 0 { 0.0 } else { (10_000.0 * F64(part) / F64(whole)).round() / 100.0 }
 }
+
+pub fn place(minute: Int, span: Span) -> F64 { percent(minute - span.from, span.length()) }
+
+// At most eight round times within the span.
+fn ticks(span: Span) -> List<Int> {
+  steps = [10, 30, hour, 3 * hour, 6 * hour, 12 * hour, day_length, 2 * day_length, 7 * day_length]
+  step = steps.first_where(it => span.length() <= 8 * it) else (14 * day_length)
+  first = span.from.ceil_div(step)
+  List.filled_by(span.to.ceil_div(step) - first, i => (first + i) * step)
+}
+
+expect ticks(Span { from: -70, to: 60 }) == [-60, -30, 0, 30]
 
 // A round number for the top of an axis, whose half is a whole number too.
 pub fn axis_top(largest: Int) -> Int {
@@ -17,4 +31,20 @@ pub view Gridlines(top: Int) {
   for level in [0, top / 2, top] {
     <div class="gridline" style.bottom="{percent(level, top)}%"><span>"{level}"</span></div>
   }
+}
+
+pub view TimeAxis(span: Span) {
+  <div class="axis" aria-hidden="true">
+    for tick in ticks(span) if place(tick, span) < 94.0 {
+      <span style.left="{place(tick, span)}%">
+        {
+          if time_of_day(tick) == 0 {
+            wording.weekday_and_date(day_of(tick))
+          } else {
+            wording.time(tick)
+          }
+        }
+      </span>
+    }
+  </div>
 }

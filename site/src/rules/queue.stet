@@ -1,0 +1,48 @@
+// The queue, rebuilt as it stood in a past minute.
+import ./clock
+import ./promises { Case }
+import ./timeline { Span }
+
+pub table Standing | label: Str {
+  overdue          | "Overdue"
+  running          | "Clock running"
+  stopped          | "Team away"
+  customer         | "Waiting on customer"
+}
+
+pub fn standing_at(case: Case, minute: Int) -> Standing? {
+  claim (result is not none) == case.ticket.is_open_at(minute)
+  claim if result == :running { clock.is_running(case.ticket, minute) }
+
+  is_overdue = case.promises.any(promise => promise.is_overdue_at(minute))
+  match clock.phase_at(case.ticket, minute) {
+    :closed => none
+    _ if is_overdue => :overdue
+    :running => :running
+    :off_hours | :holiday => :stopped
+    :with_customer => :customer
+  }
+}
+
+// `counts` has the number of open tickets for each standing, in order.
+pub data Census { minute: Int, counts: [Int; 4] = [0; 4] }
+
+// A census every `step` minutes, from the minute before the period up to its last.
+pub fn backlog_over(cases: [Case], period: Span, step: Int) -> List<Census> {
+  start = period.from - 1
+  var series = List.filled_by(period.length() / step + 1, i => Census { minute: start + i * step })
+  for case in cases {
+    // Looking only at each ticket's lifetime keeps this quick enough to follow a drag.
+    first = max(0, (case.ticket.arrived_at() - start).ceil_div(step))
+    for i in first..series.size {
+      edit census = series[i]
+      if standing_at(case, census.minute) is some(standing) {
+        census.counts[Int(standing)] += 1
+      } else if census.minute >= case.ticket.latest().at {
+        break
+      }
+    }
+  }
+
+  series
+}

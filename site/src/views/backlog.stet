@@ -1,0 +1,87 @@
+// The backlog over the period: its ledger, and a chart of what the open tickets were waiting for.
+import ../dashboard
+import ../rules/ledger { Ledger }
+import ../rules/queue { Census, Standing }
+import ../rules/timeline { Span }
+import ../wording
+import ./scale { Gridlines, TimeAxis }
+
+pub view Backlog() {
+  <section class="panel backlog" aria-labelledby="backlog-title">
+    <header>
+      <h2 id="backlog-title">"Backlog"</h2>
+      <p>{wording.dates(dashboard.days.low, dashboard.days.high)}</p>
+      <Legend/>
+    </header>
+    <Equation/>
+    <Chart/>
+  </section>
+}
+
+view Legend() {
+  <ul class="legend">
+    for standing in Standing.all {
+      <li><span class="swatch is-{standing.name}"></span>{standing.label}</li>
+    }
+  </ul>
+}
+
+view Equation() {
+  live sums = Ledger(dashboard.tickets, dashboard.period)
+
+  <dl class="equation">
+    <Term label="Opening" count={@sums.opening}/>
+    <Term sign="+" label="Arrived" count={@sums.arrivals}/>
+    <Term sign="+" label="Reopened" count={@sums.reopenings}/>
+    <Term sign="−" label="Closed" count={@sums.closures}/>
+    <Term sign="=" label="Closing" count={@sums.closing}/>
+  </dl>
+}
+
+view Term(label: Str, count: Int, sign: Str? = none) {
+  <div>
+    <dt>{label}</dt>
+    <dd>
+      if sign is some(symbol) { <span class="sign">"{symbol} "</span> }
+      {count.with_commas()}
+    </dd>
+  </div>
+}
+
+view Chart() {
+  live series = queue.backlog_over(dashboard.cases, dashboard.period, step_for(dashboard.period))
+  live top = scale.axis_top(@series.map(census => census.counts.sum()).max() else 0)
+
+  <div class="chart">
+    <div class="plot curve">
+      <Gridlines top={@top}/>
+      <svg
+        viewBox="0 0 {@series.size - 1} {@top}"
+        preserveAspectRatio="none"
+        role="img"
+        aria-label="Open tickets over the period"
+      >
+        // Each layer reaches down to zero, so the tallest is drawn first.
+        for standing in Standing.all.reversed() {
+          <polygon class="is-{standing.name}" points={outline(@series, standing)}/>
+        }
+      </svg>
+    </div>
+    <TimeAxis span={dashboard.period}/>
+  </div>
+}
+
+// The minutes between points. Each choice divides a day, so the last point ends the period.
+fn step_for(period: Span) -> Int {
+  [5, 15, 30, 60, 120, 180].first_where(step => period.length() <= 400 * step) else 360
+}
+
+// The edge of a standing's layer, stacked on those before it. The style sheet turns it upright.
+fn outline(series: [Census], standing: Standing) -> Text {
+  var points = "0,0"
+  for i, census in series {
+    points.add(" {i},{census.counts[..Int(standing) + 1].sum()}")
+  }
+
+  "{points} {series.size - 1},0"
+}

@@ -1,0 +1,37 @@
+import test_tabs { BrowserTab, css, open_tab }
+import ../records { Records }
+import ../sample { SampleRecords }
+
+with test_tabs, Records = SampleRecords {}
+
+pub fn equation(tab: BrowserTab) -> Text { tab.texts(css(".equation dd")).join(" ") }
+
+// The height of each layer, from the bottom up, at a point of the chart.
+fn layers(tab: BrowserTab, index: Int) -> List<Text> {
+  Standing.all.map(standing => {
+    points = tab.attribute(css("polygon.is-{standing.name}"), "points") else panic("no layer")
+    "{points.split(' ').list()[index + 1].split(',').list()[1]}"
+  })
+}
+
+test "the ledger follows the period" {
+  tab = open_tab("/")
+  expect equation(tab) == "1 + 6 + 1 − 3 = 5"
+  tab.type("First day", "56")
+  expect tab.texts(css(".backlog header p")) == ["30 Nov to 2 Dec"]
+  expect equation(tab) == "2 + 3 + 1 − 1 = 5"
+  tab.click("Whole quarter")
+  expect equation(tab) == "0 + 7 + 1 − 5 = 3"
+  tab.click("Bad firmware")
+  expect equation(tab) == "0 + 0 + 0 − 0 = 0"
+}
+
+test "the chart stacks the open tickets by what they were waiting for" {
+  tab = open_tab("/")
+  expect tab.attribute(css(".curve svg"), "viewBox") == "0 0 384 6"
+  expect layers(tab, 0) == ["0", "0", "0", "1"]
+
+  // At 12:59 on Thanksgiving, ticket 3 is overdue and ticket 2 is waiting for Chicago to come back.
+  expect layers(tab, 74) == ["1", "1", "2", "2"]
+  expect layers(tab, 384) == ["1", "2", "3", "5"]
+}
