@@ -49,6 +49,8 @@ body { background: light-dark(#f5f2ec, #141312) }
 .panel > header h2 { font-size: 1rem }
 .panel > header p { flex: 1 1 9rem; color: var(--muted-foreground); font-size: 0.8125rem }
 
+.footnote { color: var(--muted-foreground); font-size: 0.75rem }
+
 /* Parts that the charts share. */
 .chart { padding: 0 0.5rem 0 1.75rem }
 .plot { position: relative }
@@ -60,6 +62,8 @@ body { background: light-dark(#f5f2ec, #141312) }
 .legend { display: flex; flex-wrap: wrap; gap: 0.25rem 0.875rem; margin: 0; padding: 0; font-size: 0.75rem }
 .legend li { display: flex; align-items: center; gap: 0.35rem; margin: 0 }
 .swatch { display: inline-block; flex: none; width: 0.7rem; height: 0.7rem; border-radius: 3px; background: var(--mark) }
+.share-meter { display: block; height: 0.5rem; border-radius: 0.25rem; overflow: hidden; background: var(--accent) }
+.share-meter span { display: block; height: 100%; background: var(--overdue) }
 
 /* The inner edges of the thumbs point at the middles of the bars. */
 .days-slider { margin-inline: calc(0.55% - 16px) }

@@ -2,6 +2,7 @@ import icons { Icon }
 import ./records { InventedRecords, Records }
 import ./views/arrivals { Arrivals }
 import ./views/backlog { Backlog }
+import ./views/late_share { LateShare }
 
 with Records = InventedRecords {}
 
@@ -16,5 +17,6 @@ view Page() {
     </header>
     <Arrivals/>
     <Backlog/>
+    <LateShare/>
   </main>
 }

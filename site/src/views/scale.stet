@@ -48,3 +48,7 @@ pub view TimeAxis(span: Span) {
     }
   </div>
 }
+
+pub view Meter(part: Int, whole: Int) {
+  <span class="share-meter"><span style.width="{percent(part, whole)}%"></span></span>
+}

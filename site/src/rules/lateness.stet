@@ -1,0 +1,35 @@
+// The share of replies that were late, overall and for each team.
+import ./promises { Case, Promise }
+import ./teams { Team }
+import ./timeline { Span }
+
+pub data Score { replies: Int, late: Int } where 0 <= late <= replies
+
+// The promises that ended with a reply during the period, whenever they were made.
+pub fn replies_in(cases: [Case], period: Span) -> List<Promise> {
+  cases.flat_map(
+    case => case.promises.filter(it => it.ending == :replied and period.has(it.span.to))
+  )
+}
+
+pub fn score(replies: [Promise]) -> Score {
+  Score { replies: replies.size, late: replies.count(reply => reply.miss is not none) }
+}
+
+// A reply that's on time counts for the team that sent it, and a late one for the team that missed.
+pub fn team_score(replies: [Promise], team: Team) -> Score {
+  late = replies.count(reply => reply.miss?.team == team)
+  on_time = replies.count(reply => reply.miss is none and reply.last_team == team)
+  Score { replies: on_time + late, late }
+}
+
+// No reply is left out of the teams' scores, or counted in two of them.
+pub proof fn teams_add_up(replies: [Promise]) {
+  claim Team.all.sum(team => team_score(replies, team).late) == score(replies).late
+  claim Team.all.sum(team => team_score(replies, team).replies) == replies.size
+}
+
+// How many late replies were sent by a team other than the one that missed.
+pub fn count_passed_on(replies: [Promise]) -> Int {
+  replies.count(reply => reply.miss is some(miss) and miss.team != reply.last_team)
+}

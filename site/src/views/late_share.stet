@@ -1,0 +1,46 @@
+// The share of the period's replies that were late, and whose misses they were.
+import ../dashboard
+import ../invented/quarter
+import ../rules/lateness { Score }
+import ../rules/teams { Team }
+import ../rules/timeline
+import ../wording
+import ./scale { Meter }
+
+pub view LateShare() {
+  live replies = lateness.replies_in(dashboard.cases, dashboard.period)
+  live overall = lateness.score(@replies)
+  live usual =
+    lateness.score(lateness.replies_in(dashboard.cases, timeline.days(0, quarter.last_day)))
+  live passed_on = lateness.count_passed_on(@replies)
+
+  <section class="panel late-share" aria-labelledby="late-share-title">
+    <header>
+      <h2 id="late-share-title">"Answered late"</h2>
+      <p>"Replies sent {wording.dates(dashboard.days.low, dashboard.days.high)}"</p>
+    </header>
+    <p class="headline">
+      <strong>{wording.share(@overall.late, @overall.replies)}</strong>
+      <span>"{@overall.late} of {@overall.replies.with_noun("reply", "replies")}"</span>
+      <small>"{wording.share(@usual.late, @usual.replies)} over the whole quarter"</small>
+    </p>
+    <ul class="team-scores">
+      for team in Team.all {
+        <TeamScore team={team} score={lateness.team_score(@replies, team)}/>
+      }
+    </ul>
+    <p class="footnote">
+      "A miss belongs to the team that held the ticket when time ran out."
+      if @passed_on > 0 { " Another team sent {@passed_on} of these late replies." }
+    </p>
+  </section>
+}
+
+view TeamScore(team: Team, score: Score) {
+  <li>
+    <span>"{team.label} "</span>
+    <small>"{score.late} of {score.replies.with_commas()} "</small>
+    <b>{wording.share(score.late, score.replies)}</b>
+    <Meter part={score.late} whole={score.replies}/>
+  </li>
+}

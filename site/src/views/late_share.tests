@@ -1,0 +1,23 @@
+import test_tabs { css, open_tab }
+import ../records { Records }
+import ../sample { SampleRecords }
+
+with test_tabs, Records = SampleRecords {}
+
+test "a late reply counts against the team that ran out of time, and not the one that sent it" {
+  tab = open_tab("/")
+  expect tab.texts(css(".headline > *"))
+    == ["50.0%", "2 of 4 replies", "42.9% over the whole quarter"]
+  expect tab.texts(css(".team-scores small")) == ["1 of 3", "1 of 1", "0 of 0", "0 of 0"]
+  expect tab.texts(css(".team-scores b")) == ["33.3%", "100.0%", "–", "–"]
+  expect tab.attribute(css(".team-scores li:first-child .share-meter span"), "style")
+    == "width: 33.33%;"
+  expect tab.has_text(css(".late-share"), "Another team sent 1 of these late replies.")
+}
+
+test "a period with no replies has no share" {
+  tab = open_tab("/")
+  tab.click("Christmas rush")
+  expect tab.texts(css(".headline > *")) == ["–", "0 of 0 replies", "42.9% over the whole quarter"]
+  expect not tab.has_text(css(".late-share"), "Another team sent")
+}
