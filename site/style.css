@@ -16,7 +16,7 @@
 .is-stopped { --mark: var(--stopped) }
 .is-customer { --mark: var(--customer) }
 
-body { background: light-dark(#f5f2ec, #141312) }
+html, body { background: light-dark(#f5f2ec, #141312) }
 
 .dashboard {
   display: grid;

@@ -3,6 +3,7 @@ import ./records { InventedRecords, Records }
 import ./views/arrivals { Arrivals }
 import ./views/backlog { Backlog }
 import ./views/late_share { LateShare }
+import ./views/topics { Topics }
 
 with Records = InventedRecords {}
 
@@ -16,6 +17,7 @@ view Page() {
       </hgroup>
     </header>
     <Arrivals/>
+    <Topics/>
     <Backlog/>
     <LateShare/>
   </main>

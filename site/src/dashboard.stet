@@ -3,17 +3,27 @@ import widgets/range_slider { Range }
 import ./invented/quarter { Incident }
 import ./records
 import ./rules/promises { Case, Targets }
+import ./rules/ticket { Topic }
 import ./rules/timeline
 
 pub const whole_quarter = Range { low: 0, high: quarter.last_day }
 
-pub var tickets = records.load()
+var all_tickets = records.load()
 
 // The first and last day of the period. The page opens on one that has something to see.
 pub var days = days_of(:sale)
+pub var topic: Topic? = none
 
 pub live period = timeline.days(@days.low, @days.high)
-pub live cases = @tickets.map(ticket => Case(ticket, Targets {}, quarter.end))
+live all_cases = @all_tickets.map(ticket => Case(ticket, Targets {}, quarter.end))
+pub live cases = if @topic is some(topic) { cases_about(topic) } else { @all_cases }
+pub live tickets = @cases.map(case => case.ticket)
+
+pub fn cases_about(wanted: Topic) -> List<Case> {
+  @all_cases.filter(case => case.ticket.request.topic == wanted)
+}
+
+pub fn choose_topic(chosen: Topic?) { @topic = chosen }
 
 pub fn days_of(incident: Incident) -> Range { Range { low: incident.first, high: incident.last } }
 

@@ -1,0 +1,17 @@
+.choices { flex: 1; display: grid; margin: 0 -0.5rem }
+
+.topic {
+  display: grid;
+  grid-template-columns: 7.5rem 3.25rem 1fr 4.75rem;
+  gap: 0.4rem;
+  align-items: center;
+  padding: 0.3rem 0.5rem;
+  border-radius: 0.4rem;
+  text-align: start;
+  white-space: nowrap;
+}
+
+.topic:hover { background: var(--muted) }
+.topic[aria-pressed="true"] { background: var(--selected); box-shadow: inset 0 0 0 1px var(--running) }
+.topic small { color: var(--muted-foreground); font-size: 0.75rem }
+.topic small, .late { text-align: end }
