@@ -1,5 +1,7 @@
 import icons { Icon }
+import widgets/tooltips
 import ./records { InventedRecords, Records }
+import ./views/ages { Ages }
 import ./views/arrivals { Arrivals }
 import ./views/backlog { Backlog }
 import ./views/late_share { LateShare }
@@ -20,5 +22,7 @@ view Page() {
     <Topics/>
     <Backlog/>
     <LateShare/>
+    <Ages/>
+    <tooltips.Tooltips delay={100ms}/>
   </main>
 }

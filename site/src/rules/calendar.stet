@@ -39,6 +39,11 @@ pub fn Calendar.is_workday(self, weekday: Int) -> Bool {
   @first_weekday <= weekday <= @last_weekday
 }
 
+pub fn Calendar.holiday_at(self, minute: Int) -> Holiday? {
+  day = @local_time(minute).day
+  @holidays.first_where(holiday => holiday.day == day)
+}
+
 pub fn Calendar.duty_at(self, minute: Int) -> Duty {
   spec wall = @local_time(minute)
   spec is_in_hours = @opens <= wall.time < @closes

@@ -1,7 +1,9 @@
 // The queue, rebuilt as it stood in a past minute.
 import ./clock
 import ./promises { Case }
-import ./timeline { Span }
+import ./teams { Team }
+import ./ticket { Request }
+import ./timeline { Span, hour }
 
 pub table Standing | label: Str {
   overdue          | "Overdue"
@@ -22,6 +24,37 @@ pub fn standing_at(case: Case, minute: Int) -> Standing? {
     :off_hours | :holiday => :stopped
     :with_customer => :customer
   }
+}
+
+// `age` is all the minutes since the ticket first arrived, whether or not anyone was at work.
+pub data Waiting { key id: Int, request: Request, team: Team, standing: Standing, age: Int }
+
+pub fn queue_at(cases: [Case], minute: Int) -> List<Waiting> {
+  claim result.map(it => it.id)
+    == cases.filter(case => case.ticket.is_open_at(minute)).map(case => case.ticket.id)
+
+  var found = List<Waiting>()
+  for case in cases {
+    standing = standing_at(case, minute) else continue
+    ticket = case.ticket
+    team = ticket.holder_at(minute) else panic("an open ticket is always held")
+    age = minute - ticket.arrived_at()
+    found.push(Waiting { id: ticket.id, request: ticket.request, team, standing, age })
+  }
+
+  found
+}
+
+pub table AgeBand | label: Str       | least_hours: Int {
+  fresh           | "Under 6 hours"  | 0
+  hours           | "6 to 24 hours"  | 6
+  day             | "1 to 2 days"    | 24
+  days            | "2 to 4 days"    | 48
+  stale           | "4 days or more" | 96
+}
+
+pub fn Waiting.band(self) -> AgeBand {
+  AgeBand.all.last_where(band => band.least_hours * hour <= @age) else panic("an age is negative")
 }
 
 // `counts` has the number of open tickets for each standing, in order.

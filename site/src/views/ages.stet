@@ -1,0 +1,76 @@
+// The queue at one moment, with a dot for each open ticket, placed by its team and its age.
+import icons { Icon }
+import ../dashboard
+import ../rules/queue { AgeBand, Waiting }
+import ../rules/teams { Team }
+import ../wording
+
+pub view Ages() {
+  live minute = dashboard.period.to - 1
+  live waiting = queue.queue_at(dashboard.cases, @minute)
+  live overdue = @waiting.count(it => it.standing == :overdue)
+
+  <section class="panel full-width ages" aria-labelledby="ages-title">
+    <header>
+      <h2 id="ages-title">"The queue on {wording.moment(@minute)}"</h2>
+      <p>
+        "{@waiting.size} open, {@overdue} overdue. Each dot is a ticket, placed by the time since it arrived."
+      </p>
+    </header>
+    <div class="lanes">
+      <div class="lane bands">
+        <div class="holder"></div>
+        for band in AgeBand.all {
+          <div class="band">"{band.label} " <b>"{@waiting.count(it => it.band() == band)}"</b></div>
+        }
+      </div>
+      for team in Team.all {
+        <Lane team={team} minute={@minute} held={@waiting.filter(it => it.team == team)}/>
+      }
+    </div>
+  </section>
+}
+
+view Lane(team: Team, minute: Int, held: List<Waiting>) {
+  duty = team.calendar.duty_at(minute)
+
+  <div
+    class="lane team-{team.name}"
+    class.at-work={duty == :working}
+    role="group"
+    aria-label={team.label}
+  >
+    <div class="holder">
+      <Icon
+        name={match duty {
+          :working => icons.sun
+          :off_hours => icons.moon
+          :holiday => icons.party_popper
+        }}
+      />
+      <span>"{team.label} " <b>"{held.size}"</b></span>
+      <small>"{wording.local_time(team, minute)}, {duty_text(team, minute)}"</small>
+    </div>
+    for band in AgeBand.all {
+      <div class="dots band-{band.name}">
+        for ticket in held.filter(it => it.band() == band).sorted_by(it => Int(it.standing)) {
+          <Dot ticket={ticket}/>
+        }
+      </div>
+    }
+  </div>
+}
+
+fn duty_text(team: Team, minute: Int) -> Text {
+  if team.calendar.holiday_at(minute) is some(holiday) { return holiday.name }
+  if team.calendar.duty_at(minute) == :working { "at work" } else { "away" }
+}
+
+view Dot(ticket: Waiting) {
+  age = wording.elapsed(ticket.age)
+
+  <span
+    class="dot is-{ticket.standing.name}"
+    data-tip="#{ticket.id} {ticket.request.subject} · {age} old · {ticket.standing.label}"
+  ></span>
+}

@@ -1,0 +1,36 @@
+import test_tabs { BrowserTab, css, open_tab }
+import ../records { Records }
+import ../sample { SampleRecords }
+
+with test_tabs, Records = SampleRecords {}
+
+fn tip(tab: BrowserTab, selector: Str) -> Text? { tab.attribute(css(selector), "data-tip") }
+
+test "the queue at the period's end has each open ticket under its team and its age" {
+  tab = open_tab("/")
+  expect tab.is_visible("The queue on Wed 2 Dec, 23:59")
+  expect tab.texts(css(".ages header p"))[0].starts_with("5 open, 1 overdue.")
+  expect tab.texts(css(".band b")) == ["2", "1", "0", "0", "2"]
+  expect tab.texts(css(".holder b")) == ["2", "1", "1", "1"]
+  expect tip(tab, ".team-billing .band-hours .is-overdue")
+    == "#5 Question 5 · 11h 59m old · Overdue"
+  expect tip(tab, ".team-logistics .band-fresh .is-running")
+    == "#7 Question 7 · 59m old · Clock running"
+  expect tip(tab, ".team-engineering .band-stale .is-customer")
+    == "#3 Question 3 · 6d 14h old · Waiting on customer"
+  expect tab.texts(css(".holder small")) == [
+    "Wed 23:59 in Dublin, away",
+    "Wed 17:59 in Chicago, away",
+    "Thu 05:29 in Bengaluru, away",
+    "Thu 10:59 in Melbourne, at work",
+  ]
+}
+
+test "the ages follow the period and the topic" {
+  tab = open_tab("/")
+  tab.type("Last day", "52")
+  expect tab.texts(css(".band b")) == ["0", "1", "1", "0", "0"]
+  expect tab.is_visible("Thu 17:59 in Chicago, Thanksgiving")
+  tab.click(css(".topic:nth-child(3)"))
+  expect tab.texts(css(".band b")) == ["0", "0", "1", "0", "0"]
+}
