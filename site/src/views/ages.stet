@@ -1,21 +1,23 @@
 // The queue at one moment, with a dot for each open ticket, placed by its team and its age.
 import icons { Icon }
 import ../dashboard
+import ../playhead
 import ../rules/queue { AgeBand, Waiting }
 import ../rules/teams { Team }
 import ../wording
+import ./time_controls { TimeControls }
 
 pub view Ages() {
-  live minute = dashboard.period.to - 1
-  live waiting = queue.queue_at(dashboard.cases, @minute)
+  live waiting = queue.queue_at(dashboard.cases, playhead.minute)
   live overdue = @waiting.count(it => it.standing == :overdue)
 
   <section class="panel full-width ages" aria-labelledby="ages-title">
     <header>
-      <h2 id="ages-title">"The queue on {wording.moment(@minute)}"</h2>
+      <h2 id="ages-title">"The queue on {wording.moment(playhead.minute)}"</h2>
       <p>
         "{@waiting.size} open, {@overdue} overdue. Each dot is a ticket, placed by the time since it arrived."
       </p>
+      <TimeControls/>
     </header>
     <div class="lanes">
       <div class="lane bands">
@@ -25,7 +27,7 @@ pub view Ages() {
         }
       </div>
       for team in Team.all {
-        <Lane team={team} minute={@minute} held={@waiting.filter(it => it.team == team)}/>
+        <Lane team={team} minute={playhead.minute} held={@waiting.filter(it => it.team == team)}/>
       }
     </div>
   </section>

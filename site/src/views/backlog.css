@@ -5,6 +5,6 @@
 .sign { position: absolute; left: 0; translate: -50%; color: var(--muted-foreground); font-weight: 300 }
 
 .backlog .chart { flex: 1; display: flex; flex-direction: column }
-.curve { flex: 1; min-height: 9rem }
-.curve svg { position: absolute; width: 100%; height: 100%; scale: 1 -1 }
+.curve { flex: 1; min-height: 9rem; margin-top: 1rem }
+.curve > svg { position: absolute; width: 100%; height: 100%; scale: 1 -1 }
 .curve polygon { fill: var(--mark) }

@@ -5,6 +5,7 @@ import ../rules/queue { Census, Standing }
 import ../rules/timeline { Span }
 import ../wording
 import ./scale { Gridlines, TimeAxis }
+import ./time_controls { Scrubber }
 
 pub view Backlog() {
   <section class="panel backlog" aria-labelledby="backlog-title">
@@ -66,6 +67,7 @@ view Chart() {
           <polygon class="is-{standing.name}" points={outline(@series, standing)}/>
         }
       </svg>
+      <Scrubber/>
     </div>
     <TimeAxis span={dashboard.period}/>
   </div>

@@ -28,7 +28,7 @@ test "the ledger follows the period" {
 
 test "the chart stacks the open tickets by what they were waiting for" {
   tab = open_tab("/")
-  expect tab.attribute(css(".curve svg"), "viewBox") == "0 0 384 6"
+  expect tab.attribute(css(".curve > svg"), "viewBox") == "0 0 384 6"
   expect layers(tab, 0) == ["0", "0", "0", "1"]
 
   // At 12:59 on Thanksgiving, ticket 3 is overdue and ticket 2 is waiting for Chicago to come back.

@@ -1,0 +1,92 @@
+// The ways to choose the moment at which the queue is shown.
+import icons { Icon }
+import time { TimeOfDay }
+import ../dashboard
+import ../playhead
+import ../rules/timeline { day_length, day_of, hour, time_of_day }
+import ../wording
+import ./scale
+
+pub view TimeControls() {
+  live day = day_of(playhead.minute)
+  live clock_time = TimeOfDay.from_ms_since_midnight(time_of_day(playhead.minute) * 60_000)
+
+  <div class="time-controls">
+    <button
+      class="small icon"
+      aria-label="An hour earlier"
+      data-tip="An hour earlier"
+      disabled={playhead.minute == dashboard.period.from}
+      on.click={playhead.choose(playhead.minute - hour)}
+    >
+      <Icon name={icons.chevron_left}/>
+    </button>
+    <select
+      aria-label="Day"
+      value={@day}
+      on.focus={playhead.pause()}
+      on.change={playhead.choose(value * day_length + time_of_day(playhead.minute))}
+    >
+      for choice in dashboard.days.low..=dashboard.days.high {
+        <option value="{choice}">{wording.weekday_and_date(choice)}</option>
+      }
+    </select>
+    <input
+      type="time"
+      aria-label="Time in UTC"
+      value={@clock_time}
+      on.focus={playhead.pause()}
+      on.change={playhead.choose(@day * day_length + Int(value.hour) * hour + value.minute)}
+    />
+    <button
+      class="small icon"
+      aria-label="An hour later"
+      data-tip="An hour later"
+      disabled={playhead.minute == playhead.last_minute}
+      on.click={playhead.choose(playhead.minute + hour)}
+    >
+      <Icon name={icons.chevron_right}/>
+    </button>
+    <button
+      class="small primary"
+      on.click={if playhead.is_playing { playhead.pause() } else { playhead.play() }}
+    >
+      if playhead.is_playing {
+        <Icon name={icons.pause}/>"Pause"
+      } else {
+        <Icon name={icons.play}/>"Replay"
+      }
+    </button>
+  </div>
+}
+
+// This lies over a chart of the period, and marks the moment with a line that can be dragged.
+pub view Scrubber() {
+  var pointer: Int? = none
+
+  fn follow(event: PointerEvent) {
+    if @pointer != event.id { return }
+    length = dashboard.period.length()
+    offset = (event.x / event.width * F64(length)).to_int_clamped(0, length)
+    playhead.choose(dashboard.period.from + offset)
+  }
+
+  place = scale.place(playhead.minute, dashboard.period)
+
+  <div
+    class="scrubber"
+    aria-hidden="true"
+    on.pointerdown={
+      if event.button != 0 { return }
+      @pointer = event.id
+      follow(event)
+    }
+    on.pointermove={follow(event)}
+    on.pointerup={@pointer = none}
+    on.pointercancel={@pointer = none}
+  >
+    <div class="playhead" class.on-right={place > 50.0} style.left="{place}%">
+      <span><Icon name={icons.move_horizontal}/>{wording.moment(playhead.minute)}</span>
+    </div>
+  </div>
+}

@@ -1,0 +1,68 @@
+import test_tabs { BrowserTab, css, open_tab, wait }
+import ../records { Records }
+import ../sample { SampleRecords }
+
+with test_tabs, Records = SampleRecords {}
+
+fn shown(tab: BrowserTab) -> Text {
+  tab.texts(css("#ages-title"))[0].replace("The queue on ", "")
+}
+
+test "the queue can be rebuilt to the minute" {
+  tab = open_tab("/")
+  tab.type("Day", "Thu 26 Nov")
+  tab.type("Time in UTC", "12:00")
+  tab.press("enter")
+  expect shown(tab) == "Thu 26 Nov, 12:00"
+  expect tab.count(css(".team-front_desk .dot.is-running")) == 1
+  tab.type("Time in UTC", "12:01")
+  tab.press("enter")
+  expect tab.count(css(".team-front_desk .dot.is-overdue")) == 1
+  tab.click("An hour later")
+  expect tab.count(css(".team-engineering .dot.is-overdue")) == 1
+}
+
+test "the moment stays within the period, and a blank time changes nothing" {
+  tab = open_tab("/")
+  expect tab.is_disabled("An hour later")
+  tab.click("An hour earlier")
+  tab.type("Time in UTC", "")
+  tab.press("enter")
+  expect shown(tab) == "Wed 2 Dec, 22:59"
+  tab.click("Whole quarter")
+  expect shown(tab) == "Wed 2 Dec, 22:59"
+  tab.click("Bad firmware")
+  expect shown(tab) == "Thu 12 Nov, 23:59"
+}
+
+test "dragging on the backlog moves the moment, until the pointer is let go" {
+  tab = open_tab("/")
+  width = tab.bounding_box(css(".scrubber")).width
+  tab.point_at(css(".scrubber"), width * 4.5 / 8.0, 50.0)
+  tab.pointer_down()
+  expect shown(tab).starts_with("Sun 29 Nov")
+  tab.point_at(css(".scrubber"), -20.0, 50.0)
+  tab.pointer_up()
+  tab.point_at(css(".scrubber"), width / 2.0, 50.0)
+  expect shown(tab) == "Wed 25 Nov, 00:00"
+}
+
+test "a replay starts from the beginning, can be paused, and stops at the end" {
+  tab = open_tab("/")
+  tab.click("Replay")
+  wait(6s)
+  tab.click("Pause")
+  wait(6s)
+  expect shown(tab).starts_with("Fri 27 Nov")
+  tab.click("Replay")
+  wait(15s)
+  expect shown(tab) == "Wed 2 Dec, 23:59" and tab.is_visible("Replay")
+}
+
+test "a replay stops if the period is moved away from it" {
+  tab = open_tab("/")
+  tab.click("Replay")
+  tab.click("Christmas rush")
+  wait(1s)
+  expect shown(tab) == "Wed 23 Dec, 23:59" and tab.is_visible("Replay")
+}
