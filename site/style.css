@@ -8,6 +8,7 @@
   --running: light-dark(#1f6f8b, #56b6d8);
   --stopped: light-dark(#9cc7d6, #2f6274);
   --customer: light-dark(#e8c578, #9a7d3c);
+  --holiday: light-dark(#e6daf5, #3d3152);
   --idle: light-dark(#cbc6bd, #55514b);
 }
 

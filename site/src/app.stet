@@ -1,10 +1,12 @@
 import icons { Icon }
 import widgets/tooltips
+import ./dashboard
 import ./records { InventedRecords, Records }
 import ./views/ages { Ages }
 import ./views/arrivals { Arrivals }
 import ./views/backlog { Backlog }
 import ./views/late_share { LateShare }
+import ./views/ticket_dialog { TicketDialog }
 import ./views/topics { Topics }
 
 with Records = InventedRecords {}
@@ -23,6 +25,7 @@ view Page() {
     <Backlog/>
     <LateShare/>
     <Ages/>
+    if dashboard.opened is some(case) { <TicketDialog case={case}/> }
     <tooltips.Tooltips delay={100ms}/>
   </main>
 }

@@ -13,11 +13,13 @@ var all_tickets = records.load()
 // The first and last day of the period. The page opens on one that has something to see.
 pub var days = days_of(:sale)
 pub var topic: Topic? = none
+var opened_id: Int? = none
 
 pub live period = timeline.days(@days.low, @days.high)
 live all_cases = @all_tickets.map(ticket => Case(ticket, Targets {}, quarter.end))
 pub live cases = if @topic is some(topic) { cases_about(topic) } else { @all_cases }
 pub live tickets = @cases.map(case => case.ticket)
+pub live opened = @all_cases.first_where(case => case.ticket.id == @opened_id)
 
 pub fn cases_about(wanted: Topic) -> List<Case> {
   @all_cases.filter(case => case.ticket.request.topic == wanted)
@@ -28,6 +30,10 @@ pub fn choose_topic(chosen: Topic?) { @topic = chosen }
 pub fn days_of(incident: Incident) -> Range { Range { low: incident.first, high: incident.last } }
 
 pub fn choose_days(chosen: Range) { @days = chosen }
+
+pub fn open_ticket(id: Int) { @opened_id = id }
+
+pub fn close_ticket() { @opened_id = none }
 
 // This view is here because only a var's own file can tie a control to it.
 pub view DaysSlider() {

@@ -25,8 +25,9 @@ pub fn play() {
 
 pub fn pause() { @is_playing = false }
 
+// The replay waits while a ticket is being read.
 task replay {
-  run while @is_playing
+  run while @is_playing and dashboard.opened is none
 
   while @minute < @last_minute {
     await sleep(frame_time)

@@ -70,9 +70,12 @@ fn duty_text(team: Team, minute: Int) -> Text {
 
 view Dot(ticket: Waiting) {
   age = wording.elapsed(ticket.age)
+  label = "#{ticket.id} {ticket.request.subject} · {age} old · {ticket.standing.label}"
 
-  <span
-    class="dot is-{ticket.standing.name}"
-    data-tip="#{ticket.id} {ticket.request.subject} · {age} old · {ticket.standing.label}"
-  ></span>
+  <button
+    class="plain dot is-{ticket.standing.name}"
+    aria-label={label}
+    data-tip={label}
+    on.click={dashboard.open_ticket(ticket.id)}
+  ></button>
 }

@@ -1,0 +1,54 @@
+import test_tabs { BrowserTab, css, open_tab, role, wait }
+import ../records { Records }
+import ../sample { SampleRecords }
+
+with test_tabs, Records = SampleRecords {}
+
+fn open(tab: BrowserTab, id: Int) { tab.click(css(".dot[data-tip^='#{id} ']")) }
+
+// Where some marks begin and end, in hours along a strip that's `hours` long.
+fn marks(tab: BrowserTab, selector: Str, hours: F64) -> List<(F64, F64)> {
+  strip = tab.bounding_box(css(".overlay"))
+  tab.bounding_boxes(css(selector)).map(box => {
+    from = (box.x - strip.x) / strip.width * hours
+    (from.round(), (from + box.width / strip.width * hours).round())
+  })
+}
+
+test "a ticket says whose clock ran for how long, and who missed" {
+  tab = open_tab("/")
+  open(tab, 3)
+  expect tab.texts(css(".party b")) == ["Front desk", "Engineering", "Customer"]
+  expect tab.texts(css(".party small")) == ["ran 2h 30m", "ran 1h", "took 1h"]
+  expect tab.is_visible("Missed by Front desk")
+  expect tab.texts(css(".verdict")) == [
+    "Time ran out with Front desk on Thu 26 Nov, 12:00 (Thu 12:00 in Dublin). "
+      + "Engineering replied after 3h 30m on the clock, and 19h 30m in all.",
+  ]
+  tab.press("escape")
+  expect not tab.is_visible(role(:dialog))
+  open(tab, 4)
+  expect tab.texts(css(".promise .badge")) == ["Kept", "Kept"]
+  tab.click("Close")
+  expect not tab.is_visible(role(:dialog))
+}
+
+test "the strip draws the clock stopped over Thanksgiving, and red once time has run out" {
+  tab = open_tab("/")
+  tab.type("Day", "Fri 27 Nov")
+  open(tab, 2)
+  expect marks(tab, ".phase-running:not(.late)", 122.0) == [(0.0, 1.0), (1.0, 7.0), (119.0, 120.0)]
+  expect marks(tab, ".piece.late", 122.0) == [(120.0, 122.0)]
+  expect marks(tab, ".phase-holiday", 122.0) == [(14.0, 62.0)]
+  expect marks(tab, ".deadline", 122.0) == [(120.0, 120.0)]
+  expect marks(tab, ".track:nth-child(4) .shift", 122.0) == [(0.0, 7.0), (119.0, 122.0)]
+}
+
+test "a replay waits while a ticket is open" {
+  tab = open_tab("/")
+  tab.click("Replay")
+  open(tab, 1)
+  wait(10s)
+  tab.click("Close")
+  expect tab.has_text(css("#ages-title"), "Wed 25 Nov") and tab.is_visible("Pause")
+}
