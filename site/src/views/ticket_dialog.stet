@@ -5,6 +5,7 @@ import ../dashboard
 import ../rules/promises { Case, Promise }
 import ../rules/ticket { Ticket }
 import ../wording
+import ./history { History }
 import ./strip { Strip, StripLegend }
 
 pub view TicketDialog(case: Case) {
@@ -22,6 +23,7 @@ pub view TicketDialog(case: Case) {
     </header>
     <StripLegend/>
     for i, promise in case.promises key i { <PromiseCard ticket={case.ticket} promise={promise}/> }
+    <History ticket={case.ticket}/>
   </dialog.Dialog>
 }
 

@@ -52,3 +52,15 @@ test "a replay waits while a ticket is open" {
   tab.click("Close")
   expect tab.has_text(css("#ages-title"), "Wed 25 Nov") and tab.is_visible("Pause")
 }
+
+test "the history lists each event, in UTC and in its holder's time" {
+  tab = open_tab("/")
+  open(tab, 3)
+  expect tab.texts(css(".history li")) == [
+    "Arrived at Front desk Thu 26 Nov, 09:00 Thu 09:00 in Dublin",
+    "Front desk paused it to ask the customer for details Thu 26 Nov, 09:30 Thu 09:30 in Dublin",
+    "The customer sent the details Thu 26 Nov, 10:30 Thu 10:30 in Dublin",
+    "Transferred to Engineering Thu 26 Nov, 12:30 Thu 18:00 in Bengaluru",
+    "Engineering replied Fri 27 Nov, 04:30 Fri 10:00 in Bengaluru",
+  ]
+}

@@ -1,0 +1,40 @@
+// Everything that happened to a ticket, in order.
+import icons { Icon }
+import ../rules/ticket { Step, Ticket }
+import ../wording
+
+pub view History(ticket: Ticket) {
+  <section class="history">
+    <h3>"The whole history"</h3>
+    <ol>
+      for i, step in ticket.history key i {
+        <li>
+          <span class="what"><StepText step={step}/></span>
+          <span>" {wording.moment(step.at)} "</span>
+          <small>{wording.local_time(step.team, step.at)}</small>
+        </li>
+      }
+    </ol>
+  </section>
+}
+
+view StepText(step: Step) {
+  team = step.team.label
+
+  match step.event {
+    :arrived => { <Icon name={icons.inbox}/>"Arrived at {team}" }
+    :replied => { <Icon name={icons.reply}/>"{team} replied" }
+    :followed_up => {
+      <Icon name={icons.message_circle}/>"The customer followed up"
+    }
+    :paused => {
+      <Icon name={icons.pause}/>"{team} paused it to ask the customer for details"
+    }
+    :resumed => { <Icon name={icons.play}/>"The customer sent the details" }
+    :transferred(_) => {
+      <Icon name={icons.arrow_right_left}/>"Transferred to {team}"
+    }
+    :closed => { <Icon name={icons.check}/>"Closed" }
+    :reopened => { <Icon name={icons.rotate_ccw}/>"The customer reopened it" }
+  }
+}
