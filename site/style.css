@@ -36,6 +36,7 @@ html, body { background: light-dark(#f5f2ec, #141312) }
 .masthead h1 { font-size: 1.35rem }
 
 .panel {
+  --background: var(--card);
   display: flex;
   flex-direction: column;
   gap: 0.625rem;

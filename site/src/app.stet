@@ -6,6 +6,7 @@ import ./views/ages { Ages }
 import ./views/arrivals { Arrivals }
 import ./views/backlog { Backlog }
 import ./views/late_share { LateShare }
+import ./views/late_tickets { LateTickets }
 import ./views/ticket_dialog { TicketDialog }
 import ./views/topics { Topics }
 
@@ -25,6 +26,7 @@ view Page() {
     <Backlog/>
     <LateShare/>
     <Ages/>
+    <LateTickets/>
     if dashboard.opened is some(case) { <TicketDialog case={case}/> }
     <tooltips.Tooltips delay={100ms}/>
   </main>

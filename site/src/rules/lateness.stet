@@ -1,6 +1,8 @@
-// The share of replies that were late, overall and for each team.
-import ./promises { Case, Promise }
+// The share of replies that were late, overall and for each team, and the list of misses.
+import ./clock
+import ./promises { Case, Ending, Miss, Promise }
 import ./teams { Team }
+import ./ticket { Request }
 import ./timeline { Span }
 
 pub data Score { replies: Int, late: Int } where 0 <= late <= replies
@@ -32,4 +34,39 @@ pub proof fn teams_add_up(replies: [Promise]) {
 // How many late replies were sent by a team other than the one that missed.
 pub fn count_passed_on(replies: [Promise]) -> Int {
   replies.count(reply => reply.miss is some(miss) and miss.team != reply.last_team)
+}
+
+// A missed promise, as it stood at the end of a period. `late_by` is in working minutes.
+pub data LateTicket {
+  id: Int,
+  request: Request,
+  miss: Miss,
+  ending: Ending,
+  replier: Team?,
+  late_by: Int,
+}
+
+// The missed promises that ended during the period, and those still overdue in its last minute.
+pub fn late_tickets(cases: [Case], period: Span) -> List<LateTicket> {
+  last_minute = period.to - 1
+  var found = List<LateTicket>()
+  for case in cases {
+    for promise in case.promises {
+      miss = promise.miss else continue
+      has_ended = period.has(promise.span.to)
+      if not has_ended and not promise.is_overdue_at(last_minute) { continue }
+      ending = if has_ended { promise.ending } else { :still_waiting }
+      overtime = Span { from: miss.ran_out_at, to: min(promise.span.to, last_minute) }
+      found.push(LateTicket {
+        id: case.ticket.id,
+        request: case.ticket.request,
+        miss,
+        ending,
+        replier: if ending == :replied { promise.last_team } else { none },
+        late_by: clock.time_used(case.ticket, overtime),
+      })
+    }
+  }
+
+  found
 }

@@ -19,6 +19,7 @@ pub view Ages() {
       </p>
       <TimeControls/>
     </header>
+    <button class="link skip" on.click={Window.focus("late-tickets-title")}>"Skip the dots"</button>
     <div class="lanes">
       <div class="lane bands">
         <div class="holder"></div>

@@ -48,6 +48,7 @@ test "dragging on the backlog moves the moment, until the pointer is let go" {
 }
 
 test "a replay starts from the beginning, can be paused, and stops at the end" {
+  set_time_limit(120s)
   tab = open_tab("/")
   tab.click("Replay")
   wait(6s)

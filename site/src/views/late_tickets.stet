@@ -1,0 +1,92 @@
+// The table of the period's missed promises, each of which opens its ticket.
+import fields
+import extra/data_table { DataTable, Query, column }
+import ../dashboard
+import ../rules/lateness { LateTicket }
+import ../wording
+
+pub data Row {
+  id: Int,
+  ticket: Text,
+  topic: Text,
+  priority: Text,
+  missed_by: Text,
+  ran_out_at: Int,
+  late_by: Int,
+  outcome: Text,
+}
+
+pub Row is fields.Fields
+
+fn to_row(late: LateTicket) -> Row {
+  Row {
+    id: late.id,
+    ticket: "#{late.id} {late.request.subject}",
+    topic: late.request.topic.label,
+    priority: late.request.priority.label,
+    missed_by: late.miss.team.label,
+    ran_out_at: late.miss.ran_out_at,
+    late_by: late.late_by,
+    outcome: outcome(late),
+  }
+}
+
+fn outcome(late: LateTicket) -> Text {
+  if late.replier is some(team) { return "Answered by {team.label}" }
+  if late.ending == :still_waiting { "Still waiting" } else { "Closed unanswered" }
+}
+
+pub view LateTickets() {
+  var query = Query { page_size: 10 }
+  live late = lateness.late_tickets(dashboard.cases, dashboard.period)
+  live columns = [
+    column("ticket", "Ticket"),
+    column("topic", "Topic"),
+    column("priority", "Priority", filter: true),
+    column("missed_by", "Missed by", filter: true),
+    column("ran_out_at", "Time ran out", searchable: false),
+    column("late_by", "Working time late", searchable: false),
+    column("outcome", "Outcome", filter: true),
+  ]
+  live table = data_table.table(
+    @late.map(to_row),
+    row => "{row.id} {row.ran_out_at}",
+    @columns,
+    @query,
+    default_sort: "-late_by",
+    on.query: @query = value,
+  )
+
+  task show_worst_first {
+    restart on dashboard.period, dashboard.topic
+
+    @query.page = 1
+  }
+
+  <section class="panel full-width late-tickets" aria-labelledby="late-tickets-title">
+    <header>
+      <h2 id="late-tickets-title" tabindex="-1">"Late tickets"</h2>
+      <p>{summary(@late, dashboard.days.high)}</p>
+    </header>
+    <DataTable table={@table} label="Late tickets" empty="Nothing was late in this period.">
+      view cell(row, field) {
+        match field {
+          "ticket" => <button class="plain row-link" on.click={dashboard.open_ticket(row.id)}>
+            {row.ticket}
+          </button>
+          "ran_out_at" => "{wording.moment(row.ran_out_at)}"
+          "late_by" => <b class="danger">{wording.hours(row.late_by)}</b>
+          else => "{@table.cell_text(row, field)}"
+        }
+      }
+    </DataTable>
+  </section>
+}
+
+fn summary(late: [LateTicket], last_day: Int) -> Text {
+  answered = late.count(it => it.ending == :replied)
+  closed = late.count(it => it.ending == :closed_unanswered)
+  waiting = late.count(it => it.ending == :still_waiting)
+  "{answered} answered late, {closed} closed unanswered, and {waiting} still waiting at the end of "
+    + "{wording.date(last_day)}. Open one to see whose clock was running."
+}

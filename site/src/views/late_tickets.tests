@@ -1,0 +1,41 @@
+import test_tabs { BrowserTab, css, open_tab }
+import ../records { Records }
+import ../sample { SampleRecords }
+
+with test_tabs, Records = SampleRecords {}
+
+fn rows(tab: BrowserTab) -> List<Text> {
+  tab.texts(css(".late-tickets td"))
+    .filter(it => not it.is_empty())
+    .chunks(7)
+    .map(row => row.join(" | "))
+}
+
+test "the misses are listed worst first, as they stood at the end of the period" {
+  tab = open_tab("/")
+  expect rows(tab) == [
+    "#5 Question 5 | Payments | High | Billing | Wed 2 Dec, 19:00 | 4h | Still waiting",
+    "#2 Question 2 | Payments | Normal | Billing | Mon 30 Nov, 16:00 | 2h | Answered by Billing",
+    "#3 Question 3 | App and firmware | Urgent | Front desk | Thu 26 Nov, 12:00 | 1h 30m | Answered by Engineering",
+  ]
+  expect tab.texts(css(".late-tickets > header p"))[0]
+    .starts_with("2 answered late, 0 closed unanswered, and 1 still waiting at the end of 2 Dec.")
+  tab.type("Last day", "59")
+  tab.type("First day", "59")
+  expect rows(tab)
+    == ["#5 Question 5 | Payments | High | Billing | Wed 2 Dec, 19:00 | 5h | Answered by Billing"]
+}
+
+test "a row opens its ticket, and gets the focus back afterward" {
+  tab = open_tab("/")
+  tab.click("#2 Question 2")
+  expect tab.is_visible("Missed by Billing")
+  tab.press("escape")
+  expect tab.is_focused("#2 Question 2")
+}
+
+test "a topic with no misses says so" {
+  tab = open_tab("/")
+  tab.click(css(".topic:nth-child(1)"))
+  expect tab.is_visible("Nothing was late in this period.")
+}
