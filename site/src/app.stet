@@ -7,6 +7,7 @@ import ./views/arrivals { Arrivals }
 import ./views/backlog { Backlog }
 import ./views/late_share { LateShare }
 import ./views/late_tickets { LateTickets }
+import ./views/team_hours { TeamHours }
 import ./views/ticket_dialog { TicketDialog }
 import ./views/topics { Topics }
 
@@ -27,6 +28,7 @@ view Page() {
     <LateShare/>
     <Ages/>
     <LateTickets/>
+    <TeamHours/>
     if dashboard.opened is some(case) { <TicketDialog case={case}/> }
     <tooltips.Tooltips delay={100ms}/>
   </main>

@@ -2,6 +2,7 @@
 import widgets/range_slider { Range }
 import ./invented/quarter { Incident }
 import ./records
+import ./rules/lateness
 import ./rules/promises { Case, Targets }
 import ./rules/ticket { Topic }
 import ./rules/timeline
@@ -19,6 +20,7 @@ pub live period = timeline.days(@days.low, @days.high)
 live all_cases = @all_tickets.map(ticket => Case(ticket, Targets {}, quarter.end))
 pub live cases = if @topic is some(topic) { cases_about(topic) } else { @all_cases }
 pub live tickets = @cases.map(case => case.ticket)
+pub live late = lateness.late_tickets(@cases, @period)
 pub live opened = @all_cases.first_where(case => case.ticket.id == @opened_id)
 
 pub fn cases_about(wanted: Topic) -> List<Case> {

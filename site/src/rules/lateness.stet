@@ -3,7 +3,7 @@ import ./clock
 import ./promises { Case, Ending, Miss, Promise }
 import ./teams { Team }
 import ./ticket { Request }
-import ./timeline { Span }
+import ./timeline { Span, hour, weekday_of }
 
 pub data Score { replies: Int, late: Int } where 0 <= late <= replies
 
@@ -69,4 +69,16 @@ pub fn late_tickets(cases: [Case], period: Span) -> List<LateTicket> {
   }
 
   found
+}
+
+// A team's misses, counted by the local weekday and hour of the last minute that was allowed.
+pub fn misses_by_hour(late: [LateTicket], team: Team) -> Map<(Int, Int), Int> {
+  var counts = Map<(Int, Int), Int>()
+  for ticket in late {
+    if ticket.miss.team != team { continue }
+    local = team.calendar.local_time(ticket.miss.ran_out_at - 1)
+    counts.get_or_insert((weekday_of(local.day), local.time / hour), 0) += 1
+  }
+
+  counts
 }

@@ -38,7 +38,6 @@ fn outcome(late: LateTicket) -> Text {
 
 pub view LateTickets() {
   var query = Query { page_size: 10 }
-  live late = lateness.late_tickets(dashboard.cases, dashboard.period)
   live columns = [
     column("ticket", "Ticket"),
     column("topic", "Topic"),
@@ -49,7 +48,7 @@ pub view LateTickets() {
     column("outcome", "Outcome", filter: true),
   ]
   live table = data_table.table(
-    @late.map(to_row),
+    dashboard.late.map(to_row),
     row => "{row.id} {row.ran_out_at}",
     @columns,
     @query,
@@ -66,7 +65,7 @@ pub view LateTickets() {
   <section class="panel full-width late-tickets" aria-labelledby="late-tickets-title">
     <header>
       <h2 id="late-tickets-title" tabindex="-1">"Late tickets"</h2>
-      <p>{summary(@late, dashboard.days.high)}</p>
+      <p>{summary(dashboard.late, dashboard.days.high)}</p>
     </header>
     <DataTable table={@table} label="Late tickets" empty="Nothing was late in this period.">
       view cell(row, field) {
