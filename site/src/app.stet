@@ -7,6 +7,7 @@ import ./views/arrivals { Arrivals }
 import ./views/backlog { Backlog }
 import ./views/late_share { LateShare }
 import ./views/late_tickets { LateTickets }
+import ./views/targets { TargetPicker }
 import ./views/team_hours { TeamHours }
 import ./views/ticket_dialog { TicketDialog }
 import ./views/topics { Topics }
@@ -21,6 +22,7 @@ view Page() {
         <h1>"Support Backlog and Clocks"</h1>
         <p>"Where an invented e-bike maker missed the replies it promised. Times are in UTC."</p>
       </hgroup>
+      <TargetPicker/>
     </header>
     <Arrivals/>
     <Topics/>

@@ -3,8 +3,8 @@ import widgets/range_slider { Range }
 import ./invented/quarter { Incident }
 import ./records
 import ./rules/lateness
-import ./rules/promises { Case, Targets }
-import ./rules/ticket { Topic }
+import ./rules/promises { Case, Hours, Targets }
+import ./rules/ticket { Priority, Topic }
 import ./rules/timeline
 
 pub const whole_quarter = Range { low: 0, high: quarter.last_day }
@@ -14,10 +14,11 @@ var all_tickets = records.load()
 // The first and last day of the period. The page opens on one that has something to see.
 pub var days = days_of(:sale)
 pub var topic: Topic? = none
+pub var targets = Targets {}
 var opened_id: Int? = none
 
 pub live period = timeline.days(@days.low, @days.high)
-live all_cases = @all_tickets.map(ticket => Case(ticket, Targets {}, quarter.end))
+live all_cases = @all_tickets.map(ticket => Case(ticket, @targets, quarter.end))
 pub live cases = if @topic is some(topic) { cases_about(topic) } else { @all_cases }
 pub live tickets = @cases.map(case => case.ticket)
 pub live late = lateness.late_tickets(@cases, @period)
@@ -32,6 +33,8 @@ pub fn choose_topic(chosen: Topic?) { @topic = chosen }
 pub fn days_of(incident: Incident) -> Range { Range { low: incident.first, high: incident.last } }
 
 pub fn choose_days(chosen: Range) { @days = chosen }
+
+pub fn choose_target(priority: Priority, hours: Hours) { @targets.set(priority, hours) }
 
 pub fn open_ticket(id: Int) { @opened_id = id }
 

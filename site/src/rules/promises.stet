@@ -17,6 +17,18 @@ pub fn Targets.hours(self, priority: Priority) -> Hours {
   }
 }
 
+pub fn Targets.set(edit self, priority: Priority, hours: Hours) {
+  claim every other: Priority {
+    @hours(other) == if other == priority { hours } else { old @hours(other) }
+  }
+
+  match priority {
+    :urgent => @urgent = hours
+    :high => @high = hours
+    :normal => @normal = hours
+  }
+}
+
 // Time ran out at `ran_out_at`, and a reply at `late_from` or after is late. They're a minute
 // apart, unless the clock stopped just as time ran out, as it does at the very end of a shift.
 pub data Miss { team: Team, ran_out_at: Int, late_from: Int }
