@@ -1,0 +1,46 @@
+// These tests use the whole invented quarter, as the page does.
+import test_tabs { css, open_tab }
+import ./invented/histories
+import ./invented/quarter { Incident }
+import ./rules/ticket { Event }
+import ./rules/timeline
+import ./views/backlog { equation }
+
+with test_tabs
+
+test "each incident's ledger matches a count of the bare events" {
+  set_time_limit(120s)
+  steps = histories.invent(1).flat_map(ticket => ticket.history)
+  tab = open_tab("/")
+  for incident in Incident.all {
+    period = timeline.days(incident.first, incident.last)
+    before = steps.filter(step => step.at < period.from).map(step => step.event)
+    during = steps.filter(step => period.has(step.at)).map(step => step.event)
+    [arrived, reopened, closed] = [Event.arrived, :reopened, :closed].map(
+      event => during.count(it => it == event)
+    ) else panic("there are three")
+    (opening, closing) = (still_open(before), still_open(before + during))
+    tab.click(incident.label)
+    expect equation(tab) == "{opening} + {arrived} + {reopened} − {closed} = {closing}"
+    expect tab.count(css(".dot")) == closing
+  }
+}
+
+fn still_open(events: [Event]) -> Int {
+  events.count(it => it is :arrived | :reopened) - events.count(it => it == :closed)
+}
+
+test "the page and a ticket fit a phone" {
+  set_time_limit(120s)
+  tab = open_tab("/")
+  tab.resize(360, 800)
+  tab.click("Whole quarter")
+  expect not tab.overflows_horizontally(css("html"))
+  tab.click(css(".late-tickets tr:first-child .row-link"))
+  expect not tab.overflows_horizontally(css("dialog"))
+}
+
+test "random use doesn't break the page" {
+  set_time_limit(120s)
+  open_tab("/").run_random_steps(40)
+}
