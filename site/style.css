@@ -32,11 +32,10 @@ html, body { background: light-dark(#f5f2ec, #141312) }
 .masthead, .full-width { grid-column: 1 / -1 }
 .masthead { display: flex; flex-wrap: wrap; align-items: center; gap: 0.5rem 0.75rem; padding-top: 1rem }
 .masthead > svg { width: 2.25rem; height: 2.25rem; color: var(--overdue) }
-.masthead hgroup { flex: 1 1 16rem; gap: 0 }
+.masthead hgroup { flex: 1 1 min(32rem, 80%); gap: 0 }
 .masthead h1 { font-size: 1.35rem }
 
 .panel {
-  --background: var(--card);
   display: flex;
   flex-direction: column;
   gap: 0.625rem;
@@ -49,7 +48,7 @@ html, body { background: light-dark(#f5f2ec, #141312) }
 
 .panel > header { display: flex; flex-wrap: wrap; align-items: baseline; gap: 0.25rem 0.75rem }
 .panel > header h2 { font-size: 1rem }
-.panel > header p { flex: 1 1 9rem; color: var(--muted-foreground); font-size: 0.8125rem }
+.panel > header p { flex: 1 1 7rem; color: var(--muted-foreground); font-size: 0.8125rem }
 
 .footnote { color: var(--muted-foreground); font-size: 0.75rem }
 
@@ -58,9 +57,17 @@ html, body { background: light-dark(#f5f2ec, #141312) }
 .plot { position: relative }
 .gridline { position: absolute; inset-inline: 0; border-top: 1px solid var(--border); pointer-events: none }
 .gridline span { position: absolute; right: calc(100% + 0.4rem); translate: 0 -55% }
-.axis { position: relative; height: 1.25rem; overflow: hidden }
-.axis span { position: absolute; padding: 0.15rem 0 0 0.25rem; border-left: 1px solid var(--idle) }
+.axis { position: relative; height: 1.25rem; overflow: hidden; container-type: inline-size }
 .axis, .gridline { color: var(--muted-foreground); font-size: 0.6875rem; white-space: nowrap }
+
+/* A label with no room beside its tick wraps out of sight, so that it's never cut in half. */
+.axis span { position: absolute; right: 0; display: flex; flex-wrap: wrap; gap: 0.25rem; line-height: 1.25rem }
+.axis span::before { content: ""; height: 1.25rem; border-left: 1px solid var(--idle) }
+
+@container (width < 38rem) {
+  .axis span:nth-child(even) { display: none }
+}
+
 .legend { display: flex; flex-wrap: wrap; gap: 0.25rem 0.875rem; margin: 0; padding: 0; font-size: 0.75rem }
 .legend li { display: flex; align-items: center; gap: 0.35rem; margin: 0 }
 .swatch { display: inline-block; flex: none; width: 0.7rem; height: 0.7rem; border-radius: 3px; background: var(--mark) }
@@ -76,5 +83,5 @@ html, body { background: light-dark(#f5f2ec, #141312) }
 
 @media (width < 40rem) {
   .panel { padding-inline: 0.75rem }
-  .axis span:nth-child(even) { display: none }
+  :is(.arrivals, .full-width) > header p { flex-basis: 100%; order: 1 }
 }

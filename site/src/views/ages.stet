@@ -6,6 +6,7 @@ import ../rules/queue { AgeBand, Waiting }
 import ../rules/teams { Team }
 import ../wording
 import ./time_controls { TimeControls }
+import ./topics { TopicBadge }
 
 pub view Ages() {
   live waiting = queue.queue_at(dashboard.cases, playhead.minute)
@@ -14,8 +15,9 @@ pub view Ages() {
   <section class="panel full-width ages" aria-labelledby="ages-title">
     <header>
       <h2 id="ages-title">"The queue on {wording.moment(playhead.minute)}"</h2>
+      <TopicBadge/>
       <p>
-        "{@waiting.size} open, {@overdue} overdue. Each dot is a ticket, placed by the time since it arrived."
+        "{@waiting.size} open, {@overdue} overdue. Each dot is a ticket, by age. Click one to open it."
       </p>
       <TimeControls/>
     </header>

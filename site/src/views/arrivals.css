@@ -2,8 +2,9 @@
 .bars { flex: 1; min-height: 7rem; cursor: crosshair; touch-action: pan-y; user-select: none }
 .bars { display: grid; grid-auto-flow: column; grid-auto-columns: 1fr; grid-template-rows: 100%; align-items: end }
 
-.bar { position: relative; margin: 0 10%; border-radius: 2px 2px 0 0; background: var(--idle) }
+.bar { position: relative; z-index: 1; margin: 0 10%; border-radius: 2px 2px 0 0; background: var(--idle) }
 .bar.chosen { background: var(--running) }
+.bars:has(.brush) .bar.chosen { cursor: grab }
 
 .brush {
   position: absolute;
@@ -26,11 +27,13 @@
   white-space: nowrap;
 }
 
+.incidents button[aria-pressed="true"] { background: var(--primary); color: var(--primary-foreground) }
+
 @media (prefers-reduced-motion: no-preference) {
   .bar { transition: height 0.25s }
 }
 
 @media (width < 40rem) {
-  .incidents { display: flex; justify-content: end; gap: 0.25rem }
+  .incidents { display: flex; justify-content: center; gap: 0.25rem; margin-left: -1.25rem }
   .incidents button { position: static; translate: none }
 }

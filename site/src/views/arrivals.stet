@@ -99,6 +99,7 @@ view Bars() {
     for day, count in @counts key day {
       <div
         class="bar"
+        data-tip="{wording.weekday_and_date(day)}: {count.with_noun("ticket", "tickets")}"
         class.chosen={first <= day <= last}
         style.height="{percent(count, @top)}%"
       ></div>

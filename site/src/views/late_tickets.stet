@@ -4,6 +4,7 @@ import extra/data_table { DataTable, Query, column }
 import ../dashboard
 import ../rules/lateness { LateTicket }
 import ../wording
+import ./topics { TopicBadge }
 
 pub data Row {
   id: Int,
@@ -65,6 +66,7 @@ pub view LateTickets() {
   <section class="panel full-width late-tickets" aria-labelledby="late-tickets-title">
     <header>
       <h2 id="late-tickets-title" tabindex="-1">"Late tickets"</h2>
+      <TopicBadge/>
       <p>{summary(dashboard.late, dashboard.days.high)}</p>
     </header>
     <DataTable table={@table} label="Late tickets" empty="Nothing was late in this period.">

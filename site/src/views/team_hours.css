@@ -14,3 +14,7 @@
 
 .holidays { display: flex; flex-wrap: wrap; gap: 0.25rem; margin: 0; padding: 0; list-style: none; font-size: 0.75rem }
 .holidays li { margin: 0; padding: 0.1rem 0.45rem; border-radius: 0.3rem; background: var(--holiday) }
+
+@media (40rem <= width < 70rem) {
+  .weeks { grid-template-columns: 1fr 1fr }
+}

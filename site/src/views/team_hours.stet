@@ -5,6 +5,7 @@ import ../rules/teams { Team }
 import ../rules/timeline { hour }
 import ../wording
 import ./scale { percent }
+import ./topics { TopicBadge }
 
 pub view TeamHours() {
   live counts = Team.all.map(team => lateness.misses_by_hour(dashboard.late, team))
@@ -13,6 +14,7 @@ pub view TeamHours() {
   <section class="panel full-width" aria-labelledby="hours-title">
     <header>
       <h2 id="hours-title">"Hours and holidays"</h2>
+      <TopicBadge/>
       <p>
         "Each team's week in its own time. The numbers show when time ran out for the period's late tickets."
       </p>

@@ -49,3 +49,8 @@ view TopicButton(topic: Topic) {
     </span>
   </button>
 }
+
+// A reminder for the panels that are read when the topics have scrolled out of sight.
+pub view TopicBadge() {
+  if dashboard.topic is some(topic) { <span class="badge primary">{topic.label}</span> }
+}
