@@ -26,6 +26,14 @@ pub type Duty = working | off_hours | holiday
 pub data LocalTime { day: Int, time: Int }
 
 pub fn Calendar.local_time(self, minute: Int) -> LocalTime {
+  spec ahead = result.day * day_length + result.time - minute
+  claim 0 <= result.time < day_length
+  claim if @clock_change is some(change) and change.at <= minute {
+    ahead == change.offset
+  } else {
+    ahead == @utc_offset
+  }
+
   offset = match @clock_change {
     some(change) if minute >= change.at => change.offset
     else => @utc_offset

@@ -62,6 +62,12 @@ fn find_miss(ticket: Ticket, span: Span, allowed: Int) -> Miss? {
   claim (result is not none) == (clock.minutes_run(ticket, span.from, span.to) > allowed)
   claim if result is some(miss) { is_fair(miss, ticket, span.from, allowed) }
 
+  // A ticket turns overdue in the first minute that it's over its time.
+  claim if result is some(miss) {
+    clock.minutes_run(ticket, span.from, miss.late_from) == allowed + 1
+      and clock.is_running(ticket, miss.late_from - 1)
+  }
+
   // Nobody is blamed for a deadline that passed while they were away.
   claim if result is some(miss) { miss.team.calendar.duty_at(miss.ran_out_at - 1) == :working }
 
@@ -113,6 +119,10 @@ spec fn is_measured(promise: Promise, ticket: Ticket, allowed: Int) -> Bool {
 pub type Case { pub readonly ticket: Ticket, pub readonly promises: List<Promise> }
 
 pub fn Case.new(take ticket: Ticket, targets: Targets, now: Int) -> Case {
+  claim every promise in result.promises {
+    is_measured(promise, result.ticket, 60 * targets.hours(result.ticket.request.priority))
+  }
+
   promises = promises_of(ticket, targets.hours(ticket.request.priority) * hour, now)
   Case { ticket, promises }
 }

@@ -41,6 +41,12 @@ pub fn Status.promised_at(self) -> Int? {
 
 // The status that an event leads to, or none if it can't happen now.
 fn Status.after(self, event: Event, at: Int) -> Status? {
+  // A reply or a pause hands the turn to the customer, and only the customer can hand it back.
+  claim if event is :replied | :paused { result is not some(:owed(_)) }
+  claim if self is not :owed(_) and result is some(:owed(_)) {
+    event is :resumed | :followed_up | :reopened
+  }
+
   match (self, event) {
     (:owed(_), :replied) => :answered
     (:owed(since), :paused) => :paused(since)
@@ -95,7 +101,15 @@ pub fn Ticket.record(edit self, event: Event, at: Int) {
 
 // The step that's in force during a minute, which is none before the ticket has arrived. Events
 // take effect at the start of their minute.
-pub fn Ticket.step_at(self, minute: Int) -> Step? { @history.last_where(step => step.at <= minute) }
+pub fn Ticket.step_at(self, minute: Int) -> Step? {
+  claim (result is none) == (minute < @arrived_at())
+  claim every i, step in @history {
+    is_superseded = i + 1 < @history.size and @history[i + 1].at <= minute
+    if step.at <= minute and not is_superseded { result == step }
+  }
+
+  @history.last_where(step => step.at <= minute)
+}
 
 pub fn Ticket.holder_at(self, minute: Int) -> Team? { @step_at(minute)?.team }
 
