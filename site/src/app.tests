@@ -44,3 +44,12 @@ test "random use doesn't break the page" {
   set_time_limit(120s)
   open_tab("/").run_random_steps(40)
 }
+
+test "the late tickets go back to their first page when the period changes" {
+  set_time_limit(120s)
+  tab = open_tab("/")
+  tab.click("Next page")
+  expect tab.has_text(css(".late-tickets"), "11–20 of")
+  tab.click("Whole quarter")
+  expect tab.has_text(css(".late-tickets"), "1–10 of")
+}

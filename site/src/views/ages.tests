@@ -34,3 +34,19 @@ test "the ages follow the period and the topic" {
   tab.click(css(".topic:nth-child(3)"))
   expect tab.texts(css(".band b")) == ["0", "0", "1", "0", "0"]
 }
+
+test "a ticket moves to the next band in the minute that it's old enough" {
+  tab = open_tab("/")
+  tab.type("Time in UTC", "17:59")
+  tab.press("enter")
+  expect tab.count(css(".team-billing .band-fresh .dot")) == 1
+  tab.type("Time in UTC", "18:00")
+  tab.press("enter")
+  expect tab.count(css(".team-billing .band-hours .dot")) == 1
+}
+
+test "the keyboard can skip the dots" {
+  tab = open_tab("/")
+  tab.press_in("Skip the dots", "enter")
+  expect tab.is_focused(css("#late-tickets-title"))
+}

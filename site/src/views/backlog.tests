@@ -35,3 +35,10 @@ test "the chart stacks the open tickets by what they were waiting for" {
   expect layers(tab, 74) == ["1", "1", "2", "2"]
   expect layers(tab, 384) == ["1", "2", "3", "5"]
 }
+
+test "the axis and the moment's line are placed by the period" {
+  tab = open_tab("/")
+  expect tab.attribute(css(".backlog .axis span", text: "Fri 27 Nov"), "style") == "left: 25%;"
+  tab.type("Day", "Sat 28 Nov")
+  expect tab.attribute(css(".playhead"), "style") == "left: 49.99%;"
+}

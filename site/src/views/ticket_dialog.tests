@@ -64,3 +64,11 @@ test "the history lists each event, in UTC and in its holder's time" {
     "Engineering replied Fri 27 Nov, 04:30 Fri 10:00 in Bengaluru",
   ]
 }
+
+test "time that runs out as a shift ends is marked then, and turns red the next morning" {
+  tab = open_tab("/")
+  tab.type("High", "8h")
+  open(tab, 5)
+  expect marks(tab, ".deadline", 28.0) == [(11.0, 11.0)]
+  expect marks(tab, ".piece.late", 28.0) == [(27.0, 28.0)]
+}
