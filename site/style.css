@@ -74,6 +74,9 @@ html, body { background: light-dark(#f5f2ec, #141312) }
 .share-meter { display: block; height: 0.5rem; border-radius: 0.25rem; overflow: hidden; background: var(--accent) }
 .share-meter span { display: block; height: 100%; background: var(--overdue) }
 
+/* A tooltip lies over the marks next to its own, which still have to be reachable. */
+.tip { pointer-events: none }
+
 /* The inner edges of the thumbs point at the middles of the bars. */
 .days-slider { margin-inline: calc(0.55% - 16px) }
 

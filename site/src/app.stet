@@ -32,6 +32,6 @@ view Page() {
     <LateTickets/>
     <TeamHours/>
     if dashboard.opened is some(case) { <TicketDialog case={case}/> }
-    <tooltips.Tooltips delay={100ms}/>
+    <tooltips.Tooltips delay={100ms} popup_class="tip"/>
   </main>
 }
