@@ -39,6 +39,10 @@ pub fn to_export(ticket: Ticket) -> Export {
 }
 
 fn to_ticket(given: Export) -> Ticket {
+  claim result.id == given.id and result.request == given.request
+  claim result.history[0].team == given.team and result.history[0].at == given.arrived_at
+  claim result.history[1..].map(step => (step.at, step.event)) == given.events
+
   var ticket = Ticket(given.id, given.request, given.team, given.arrived_at)
   for (at, event) in given.events {
     ticket.record(event, at) catch _ { panic("a ticket has a history that can't have happened") }

@@ -28,6 +28,12 @@ pub type Event =
   | closed
   | reopened
 
+// Each of these promises the customer a reply.
+pub spec fn starts_promise(event: Event) -> Bool { event is :arrived | :followed_up | :reopened }
+
+// After one of these, no reply is outstanding.
+pub spec fn ends_promise(event: Event) -> Bool { event is :replied | :closed }
+
 // `since` is when the customer was promised the reply that they haven't had yet. A ticket that's
 // paused or answered is waiting on the customer.
 pub type Status = owed(since: Int) | paused(since: Int) | answered | closed
@@ -39,8 +45,33 @@ pub fn Status.promised_at(self) -> Int? {
   }
 }
 
+spec fn can_happen(event: Event, status: Status) -> Bool {
+  match event {
+    :arrived => false
+    :replied | :paused => status is :owed(_)
+    :resumed => status is :paused(_)
+    :followed_up => status == :answered
+    :transferred(_) | :closed => status != :closed
+    :reopened => status == :closed
+  }
+}
+
 // The status that an event leads to, or none if it can't happen now.
 fn Status.after(self, event: Event, at: Int) -> Status? {
+  claim (result is not none) == can_happen(event, self)
+  claim if result is some(next) {
+    match event {
+      :arrived | :followed_up | :reopened => next == :owed(at)
+      :replied => next == :answered
+      :closed => next == :closed
+
+      // None of these drops a promise, or starts its time afresh.
+      :paused => next is :paused(since) and self == :owed(since)
+      :resumed => next is :owed(since) and self == :paused(since)
+      :transferred(_) => next == self
+    }
+  }
+
   // A reply or a pause hands the turn to the customer, and only the customer can hand it back.
   claim if event is :replied | :paused { result is not some(:owed(_)) }
   claim if self is not :owed(_) and result is some(:owed(_)) {
@@ -82,6 +113,9 @@ pub type Ticket {
 pub type Refusal = out_of_order | impossible
 
 pub fn Ticket.new(id: Int, take request: Request, team: Team, at: Int) -> Ticket {
+  claim result.id == id and result.request == request
+  claim result.history == [Step { at, event: :arrived, status: :owed(at), team }]
+
   Ticket { id, request, history: [Step { at, event: :arrived, status: :owed(at), team }] }
 }
 
@@ -90,7 +124,20 @@ pub fn Ticket.arrived_at(self) -> Int { @history[0].at }
 pub fn Ticket.latest(self) -> Step { @history[@history.size - 1] }
 
 pub fn Ticket.record(edit self, event: Event, at: Int) {
+  spec before = old @history
+  spec last = before[before.size - 1]
+  claim succeeds == (last.at <= at and can_happen(event, last.status))
   claim if fails { identical(self, old self) }
+
+  // The event goes at the end, where the type's claims settle its status and its team.
+  claim if succeeds {
+    @history.size == before.size + 1
+      and @history[..before.size] == before
+      and @history[before.size].at == at
+      and @history[before.size].event == event
+  }
+
+  claim @id == old @id and @request == old @request
 
   latest = @latest()
   if at < latest.at { fail Refusal.out_of_order }
@@ -111,7 +158,11 @@ pub fn Ticket.step_at(self, minute: Int) -> Step? {
   @history.last_where(step => step.at <= minute)
 }
 
-pub fn Ticket.holder_at(self, minute: Int) -> Team? { @step_at(minute)?.team }
+pub fn Ticket.holder_at(self, minute: Int) -> Team? {
+  claim if @step_at(minute) is some(step) { result == step.team } else { result is none }
+
+  @step_at(minute)?.team
+}
 
 pub fn Ticket.is_open_at(self, minute: Int) -> Bool {
   @step_at(minute) is some(step) and step.status != :closed
