@@ -91,15 +91,18 @@ pub fn time_used(ticket: Ticket, span: Span) -> Int {
   used
 }
 
+// The minute that ends at `moment` is the one that brings the span's count up to `minutes`.
+pub spec fn is_reached_at(ticket: Ticket, span: Span, minutes: Int, moment: Int) -> Bool {
+  span.from < moment <= span.to
+    and is_running(ticket, moment - 1)
+    and minutes_run(ticket, span.from, moment) == minutes
+}
+
 // The moment at which a clock that starts with the span has run for `minutes`, if it gets that far.
 pub fn reaches(ticket: Ticket, span: Span, minutes: Int) -> Int? {
   require minutes > 0
   claim (result is none) == (minutes_run(ticket, span.from, span.to) < minutes)
-  claim if result is some(moment) {
-    span.from < moment <= span.to
-      and is_running(ticket, moment - 1)
-      and minutes_run(ticket, span.from, moment) == minutes
-  }
+  claim if result is some(moment) { is_reached_at(ticket, span, minutes, moment) }
 
   var left = minutes, at = span.from
   while at < span.to {

@@ -2,7 +2,7 @@
 // so many working hours. This finds those promises, and decides who missed any that weren't kept.
 import ./clock
 import ./teams { Team }
-import ./ticket { Priority, Ticket }
+import ./ticket { Priority, Ticket, ends_promise, starts_promise }
 import ./timeline { Span, hour }
 
 pub type Hours = Int where 1 <= it <= 24
@@ -49,24 +49,17 @@ pub fn Promise.is_overdue_at(self, minute: Int) -> Bool {
   @miss is some(miss) and miss.late_from <= minute < @span.to
 }
 
-// The last minute that was allowed ran on this team's clock.
-spec fn is_fair(miss: Miss, ticket: Ticket, from: Int, allowed: Int) -> Bool {
-  last_minute = miss.ran_out_at - 1
-  clock.minutes_run(ticket, from, miss.ran_out_at) == allowed
-    and clock.is_running(ticket, last_minute)
-    and ticket.holder_at(last_minute) == miss.team
+// The last minute that was allowed ran on this team's clock, and the next to run made it late.
+spec fn is_fair(miss: Miss, ticket: Ticket, span: Span, allowed: Int) -> Bool {
+  clock.is_reached_at(ticket, span, allowed, miss.ran_out_at)
+    and clock.is_reached_at(ticket, span, allowed + 1, miss.late_from)
+    and ticket.holder_at(miss.ran_out_at - 1) == miss.team
 }
 
 fn find_miss(ticket: Ticket, span: Span, allowed: Int) -> Miss? {
   require allowed > 0
   claim (result is not none) == (clock.minutes_run(ticket, span.from, span.to) > allowed)
-  claim if result is some(miss) { is_fair(miss, ticket, span.from, allowed) }
-
-  // A ticket turns overdue in the first minute that it's over its time.
-  claim if result is some(miss) {
-    clock.minutes_run(ticket, span.from, miss.late_from) == allowed + 1
-      and clock.is_running(ticket, miss.late_from - 1)
-  }
+  claim if result is some(miss) { is_fair(miss, ticket, span, allowed) }
 
   // Nobody is blamed for a deadline that passed while they were away.
   claim if result is some(miss) { miss.team.calendar.duty_at(miss.ran_out_at - 1) == :working }
@@ -85,12 +78,53 @@ fn measure(ticket: Ticket, span: Span, ending: Ending, last_team: Team, allowed:
   Promise { span, ending, last_team, allowed, used, miss: find_miss(ticket, span, allowed) }
 }
 
+// Where a promise starts and ends, how it ends, and who holds the ticket then.
+spec data Terms { from: Int, to: Int, ending: Ending, last_team: Team }
+
+spec fn Promise.terms(self) -> Terms {
+  Terms { from: @span.from, to: @span.to, ending: @ending, last_team: @last_team }
+}
+
+// The promises that the first `size` events make. This reads the bare events, and no status.
+spec fn promised(ticket: Ticket, size: Int, now: Int) -> [Terms] {
+  require 0 <= size <= ticket.history.size
+
+  if size == 0 { return [] }
+  step = ticket.history[size - 1]
+  earlier = promised(ticket, size - 1, now)
+  if starts_promise(step.event) {
+    earlier + [terms_from(ticket, step.at, size, now)]
+  } else {
+    earlier
+  }
+}
+
+// A promise lasts until the first reply or closure from step `next` on, or else until `now`.
+spec fn terms_from(ticket: Ticket, from: Int, next: Int, now: Int) -> Terms {
+  require 0 <= next <= ticket.history.size
+
+  step = ticket.history.get(next)
+    else return Terms { from, to: now, ending: :still_waiting, last_team: ticket.latest().team }
+  if not ends_promise(step.event) { return terms_from(ticket, from, next + 1, now) }
+  ending: Ending = if step.event == :closed { :closed_unanswered } else { :replied }
+  Terms { from, to: step.at, ending, last_team: step.team }
+}
+
 // A ticket's promises, oldest first. One that's still waiting is measured up to `now`.
 fn promises_of(ticket: Ticket, allowed: Int, now: Int) -> List<Promise> {
+  claim result.map(promise => promise.terms()) == promised(ticket, ticket.history.size, now)
   claim every promise in result { is_measured(promise, ticket, allowed) }
 
   var found = List<Promise>()
   for i in 1..ticket.history.size {
+    invariant promised(ticket, i, now)
+      == found.map(promise => promise.terms())
+        + if ticket.history[i - 1].status.promised_at() is some(since) {
+          [terms_from(ticket, since, i, now)]
+        } else {
+          []
+        }
+
     step = ticket.history[i]
     from = ticket.history[i - 1].status.promised_at() else continue
     if step.status.promised_at() is not none { continue }
@@ -110,19 +144,32 @@ spec fn is_measured(promise: Promise, ticket: Ticket, allowed: Int) -> Bool {
   promise.allowed == allowed
     and promise.used == clock.minutes_run(ticket, promise.span.from, promise.span.to)
     and match promise.miss {
-      some(miss) => promise.used > allowed and is_fair(miss, ticket, promise.span.from, allowed)
+      some(miss) => promise.used > allowed and is_fair(miss, ticket, promise.span, allowed)
       none => promise.used <= allowed
     }
 }
 
 // A ticket with its promises, which are measured once so that the charts can be redrawn quickly.
-pub type Case { pub readonly ticket: Ticket, pub readonly promises: List<Promise> }
+// `allowed` is the working minutes that each promise may use, and the records stop at `now`.
+pub type Case {
+  pub readonly ticket: Ticket,
+  pub readonly allowed: Int,
+  pub readonly now: Int,
+  pub readonly promises: List<Promise>,
+}
+  claim @promises.map(promise => promise.terms()) == promised(@ticket, @ticket.history.size, @now)
+  claim every promise in @promises { is_measured(promise, @ticket, @allowed) }
 
 pub fn Case.new(take ticket: Ticket, targets: Targets, now: Int) -> Case {
-  claim every promise in result.promises {
-    is_measured(promise, result.ticket, 60 * targets.hours(result.ticket.request.priority))
-  }
+  claim result.ticket == old ticket and result.now == now
+  claim result.allowed
+    == 60 * match result.ticket.request.priority {
+      :urgent => targets.urgent
+      :high => targets.high
+      :normal => targets.normal
+    }
 
-  promises = promises_of(ticket, targets.hours(ticket.request.priority) * hour, now)
-  Case { ticket, promises }
+  allowed = targets.hours(ticket.request.priority) * hour
+  promises = promises_of(ticket, allowed, now)
+  Case { ticket, allowed, now, promises }
 }

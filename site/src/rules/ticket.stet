@@ -121,7 +121,11 @@ pub fn Ticket.new(id: Int, take request: Request, team: Team, at: Int) -> Ticket
 
 pub fn Ticket.arrived_at(self) -> Int { @history[0].at }
 
-pub fn Ticket.latest(self) -> Step { @history[@history.size - 1] }
+pub fn Ticket.latest(self) -> Step {
+  claim @history.last() == result
+
+  @history[@history.size - 1]
+}
 
 pub fn Ticket.record(edit self, event: Event, at: Int) {
   spec before = old @history
