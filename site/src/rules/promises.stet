@@ -5,6 +5,8 @@ import ./teams { Team }
 import ./ticket { Priority, Ticket, ends_promise, starts_promise }
 import ./timeline { Span, hour }
 
+part proofs/promises
+
 pub type Hours = Int where 1 <= it <= 24
 
 pub data Targets { urgent: Hours = 2, high: Hours = 4, normal: Hours = 8 }
@@ -172,4 +174,17 @@ pub fn Case.new(take ticket: Ticket, targets: Targets, now: Int) -> Case {
   allowed = targets.hours(ticket.request.priority) * hour
   promises = promises_of(ticket, allowed, now)
   Case { ticket, allowed, now, promises }
+}
+
+// A reply is outstanding, and the clock has run for more than is allowed since it was promised.
+pub spec fn Case.is_over_time(self, minute: Int) -> Bool {
+  @ticket.promised_at(minute) is some(since)
+    and clock.minutes_run(@ticket, since, minute) > @allowed
+}
+
+pub fn Case.is_overdue_at(self, minute: Int) -> Bool {
+  claim if minute < @now { result == @is_over_time(minute) }
+
+  proof if minute < @now { overdue_when_over_time(self, minute) }
+  @promises.any(promise => promise.is_overdue_at(minute))
 }

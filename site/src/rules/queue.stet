@@ -12,11 +12,25 @@ pub table Standing | label: Str {
   customer         | "Waiting on customer"
 }
 
+// What each standing says about a ticket. An open ticket fits exactly one.
+spec fn fits(standing: Standing, case: Case, minute: Int) -> Bool {
+  step = case.ticket.step_at(minute) else return false
+  is_in_time = not case.is_over_time(minute)
+  is_at_work = step.team.calendar.duty_at(minute) == :working
+  match standing {
+    :overdue => not is_in_time
+    :running => is_in_time and step.status is :owed(_) and is_at_work
+    :stopped => is_in_time and step.status is :owed(_) and not is_at_work
+    :customer => is_in_time and step.status is :paused(_) | :answered
+  }
+}
+
 pub fn standing_at(case: Case, minute: Int) -> Standing? {
   claim (result is not none) == case.ticket.is_open_at(minute)
   claim if result == :running { clock.is_running(case.ticket, minute) }
+  claim if result is some(standing) and minute < case.now { fits(standing, case, minute) }
 
-  is_overdue = case.promises.any(promise => promise.is_overdue_at(minute))
+  is_overdue = case.is_overdue_at(minute)
   match clock.phase_at(case.ticket, minute) {
     :closed => none
     _ if is_overdue => :overdue

@@ -109,6 +109,9 @@ pub type Ticket {
   claim @history.size > 0 and @history[0].event == :arrived
   claim @history[0].status == :owed(@history[0].at)
   claim every i in 1..@history.size { follows(@history[i - 1], @history[i]) }
+  claim every step in @history {
+    if step.status.promised_at() is some(since) { since <= step.at }
+  }
 
 pub type Refusal = out_of_order | impossible
 
@@ -166,6 +169,14 @@ pub fn Ticket.holder_at(self, minute: Int) -> Team? {
   claim if @step_at(minute) is some(step) { result == step.team } else { result is none }
 
   @step_at(minute)?.team
+}
+
+// When the reply that's outstanding in a minute was promised.
+pub spec fn Ticket.promised_at(self, minute: Int) -> Int? {
+  match @step_at(minute)?.status {
+    some(:owed(since)) | some(:paused(since)) => since
+    else => none
+  }
 }
 
 pub fn Ticket.is_open_at(self, minute: Int) -> Bool {

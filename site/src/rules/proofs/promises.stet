@@ -1,0 +1,74 @@
+// Why a case's list of promises agrees with its ticket's history in every minute.
+part of promises
+
+proof fn overdue_when_over_time(case: Case, minute: Int) {
+  require minute < case.now
+  claim case.promises.any(promise => promise.is_overdue_at(minute)) == case.is_over_time(minute)
+
+  promises_cover(case, minute)
+  prove every promise in case.promises {
+    promise.is_overdue_at(minute)
+      == (promise.span.has(minute)
+        and clock.minutes_run(case.ticket, promise.span.from, minute) > case.allowed)
+  } by {
+    turns_overdue(promise, case.ticket, case.allowed, minute)
+  }
+}
+
+proof fn turns_overdue(promise: Promise, ticket: Ticket, allowed: Int, minute: Int) {
+  require is_measured(promise, ticket, allowed)
+  claim promise.is_overdue_at(minute)
+    == (promise.span.has(minute) and clock.minutes_run(ticket, promise.span.from, minute) > allowed)
+}
+
+// A minute is within a promise just when that promise's reply is outstanding.
+proof fn promises_cover(case: Case, minute: Int) {
+  require minute < case.now
+  claim every promise in case.promises {
+    if promise.span.has(minute) { case.ticket.promised_at(minute) == promise.span.from }
+  }
+
+  claim if case.ticket.promised_at(minute) is not none {
+    any promise in case.promises { promise.span.has(minute) }
+  }
+
+  terms_cover(case.ticket, case.ticket.history.size, case.now, minute)
+}
+
+proof fn terms_cover(ticket: Ticket, size: Int, now: Int, minute: Int) {
+  require 1 <= size <= ticket.history.size and minute < now
+
+  spec all = promised(ticket, size, now)
+  claim every terms in all {
+    if terms.from <= minute < terms.to { ticket.promised_at(minute) == terms.from }
+  }
+
+  claim if ticket.history[size - 1].status.promised_at() is some(since) {
+    all.last() == terms_from(ticket, since, size, now)
+  }
+
+  claim if ticket.promised_at(minute) is not none
+      and (size == ticket.history.size or minute < ticket.history[size].at) {
+    any terms in all { terms.from <= minute < terms.to }
+  }
+
+  if size > 1 { terms_cover(ticket, size - 1, now, minute) }
+  if ticket.history[size - 1].status.promised_at() is some(since) {
+    stays_promised(ticket, since, size, now, minute)
+  }
+}
+
+// A promise that's outstanding before step `next` stays so until its end.
+proof fn stays_promised(ticket: Ticket, since: Int, next: Int, now: Int, minute: Int) {
+  require 1 <= next <= ticket.history.size and minute < now
+  require ticket.history[next - 1].status.promised_at() == since
+
+  spec terms = terms_from(ticket, since, next, now)
+  claim terms.from == since
+  claim if ticket.history[next - 1].at <= minute < terms.to { ticket.promised_at(minute) == since }
+  claim if next == ticket.history.size or minute < ticket.history[next].at { minute < terms.to }
+
+  if next < ticket.history.size and not ends_promise(ticket.history[next].event) {
+    stays_promised(ticket, since, next + 1, now, minute)
+  }
+}
