@@ -43,9 +43,20 @@ pub fn standing_at(case: Case, minute: Int) -> Standing? {
 // `age` is all the minutes since the ticket first arrived, whether or not anyone was at work.
 pub data Waiting { key id: Int, request: Request, team: Team, standing: Standing, age: Int }
 
+spec fn shows(waiting: Waiting, case: Case, minute: Int) -> Bool {
+  ticket = case.ticket
+  waiting.id == ticket.id
+    and waiting.request == ticket.request
+    and waiting.team == ticket.holder_at(minute)
+    and waiting.age == minute - ticket.history[0].at
+    and if minute < case.now { fits(waiting.standing, case, minute) }
+}
+
 pub fn queue_at(cases: [Case], minute: Int) -> List<Waiting> {
-  claim result.map(it => it.id)
-    == cases.filter(case => case.ticket.is_open_at(minute)).map(case => case.ticket.id)
+  spec open = cases.filter(case => case.ticket.is_open_at(minute))
+  claim result.size == open.size
+  claim every i, waiting in result { shows(waiting, open[i], minute) }
+  claim every waiting in result { waiting.age >= 0 }
 
   var found = List<Waiting>()
   for case in cases {
@@ -68,20 +79,42 @@ pub table AgeBand | label: Str       | least_hours: Int {
 }
 
 pub fn Waiting.band(self) -> AgeBand {
+  claim result.least_hours * 60 <= @age
+  claim every band: AgeBand {
+    if band.least_hours > result.least_hours { @age < band.least_hours * 60 }
+  }
+
   AgeBand.all.last_where(band => band.least_hours * hour <= @age) else panic("an age is negative")
 }
 
 // `counts` has the number of open tickets for each standing, in order.
 pub data Census { minute: Int, counts: [Int; 4] = [0; 4] }
 
+spec fn is_census(census: Census, cases: [Case], minute: Int) -> Bool {
+  census.minute == minute and every standing: Standing {
+    census.counts[Int(standing)]
+      == cases.count(case => standing_at(case, census.minute) == standing)
+  }
+}
+
 // A census every `step` minutes, from the minute before the period up to its last.
 pub fn backlog_over(cases: [Case], period: Span, step: Int) -> List<Census> {
+  require step > 0
+  claim result.size == (period.to - period.from) / step + 1
+  claim every i, census in result { is_census(census, cases, period.from - 1 + i * step) }
+
   start = period.from - 1
   var series = List.filled_by(period.length() / step + 1, i => Census { minute: start + i * step })
-  for case in cases {
+  for done, case in cases {
+    invariant every i, census in series { is_census(census, cases[..done], start + i * step) }
+
     // Looking only at each ticket's lifetime keeps this quick enough to follow a drag.
     first = max(0, (case.ticket.arrived_at() - start).ceil_div(step))
     for i in first..series.size {
+      invariant every j, census in series {
+        is_census(census, cases[..done + Int(j < i)], start + j * step)
+      }
+
       edit census = series[i]
       if standing_at(case, census.minute) is some(standing) {
         census.counts[Int(standing)] += 1

@@ -2,6 +2,7 @@ import ../invented/histories
 import ../invented/quarter
 import ./ledger { Ledger }
 import ./promises { Targets }
+import ./ticket { story }
 import ./timeline { days }
 
 test "the backlog's curve agrees with a full count at each point, and ends where the ledger does" {
@@ -20,4 +21,21 @@ test "the backlog's curve agrees with a full count at each point, and ends where
     expect series[0].counts.sum() == ledger.opening
     expect series[series.size - 1].counts.sum() == ledger.closing
   }
+}
+
+fn band_label(age: Int) -> Text {
+  cases = [Case(story(:billing, "2026-10-05 00:00", []), Targets {}, quarter.end)]
+  queue_at(cases, age)[0].band().label
+}
+
+test band_label {
+  0    => "Under 6 hours"
+  359  => "Under 6 hours"
+  360  => "6 to 24 hours"
+  1439 => "6 to 24 hours"
+  1440 => "1 to 2 days"
+  2879 => "1 to 2 days"
+  2880 => "2 to 4 days"
+  5759 => "2 to 4 days"
+  5760 => "4 days or more"
 }
