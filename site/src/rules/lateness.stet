@@ -5,10 +5,50 @@ import ./teams { Team }
 import ./ticket { Request }
 import ./timeline { Span, hour, weekday_of }
 
+part proofs/lateness
+
 pub data Score { replies: Int, late: Int } where 0 <= late <= replies
+
+spec fn is_answered_in(promise: Promise, period: Span) -> Bool {
+  promise.ending == :replied and period.from <= promise.span.to < period.to
+}
+
+spec fn answered_in(cases: [Case], period: Span) -> [Promise] {
+  cases.flat_map(case => case.promises.filter(it => is_answered_in(it, period)))
+}
+
+spec fn count_replies(cases: [Case], period: Span, is_counted: fn(Case, Promise) -> Bool) -> Int {
+  cases.sum(case => case.promises.count(it => is_answered_in(it, period) and is_counted(case, it)))
+}
+
+// The replies whose time ran out while this team held the ticket, whoever sent them.
+spec fn count_missed(cases: [Case], period: Span, team: Team) -> Int {
+  count_replies(cases, period, (case, it) => case.runs_out_with(team, it.span))
+}
+
+// The replies that this team sent in time.
+spec fn count_kept(cases: [Case], period: Span, team: Team) -> Int {
+  count_replies(cases, period, (case, it) => it.last_team == team and not case.overruns(it.span))
+}
 
 // The promises that ended with a reply during the period, whenever they were made.
 pub fn replies_in(cases: [Case], period: Span) -> List<Promise> {
+  claim result == answered_in(cases, period)
+
+  // The figures that come from these replies are those that the histories and the clocks give.
+  claim score(result).replies == count_replies(cases, period, (_, _) => true)
+  claim score(result).late == count_replies(cases, period, (case, it) => case.overruns(it.span))
+  claim every team: Team {
+    own = team_score(result, team)
+    own.late == count_missed(cases, period, team)
+      and own.replies == own.late + count_kept(cases, period, team)
+  }
+
+  proof totals_follow_the_clocks(cases, period)
+  prove every team: Team { is_scored_by_the_clocks(cases, period, team) } by {
+    team_follows_the_clocks(cases, period, team)
+  }
+
   cases.flat_map(
     case => case.promises.filter(it => it.ending == :replied and period.has(it.span.to))
   )
@@ -33,6 +73,8 @@ pub proof fn teams_add_up(replies: [Promise]) {
 
 // How many late replies were sent by a team other than the one that missed.
 pub fn count_passed_on(replies: [Promise]) -> Int {
+  claim result == score(replies).late - replies.count(reply => reply.miss?.team == reply.last_team)
+
   replies.count(reply => reply.miss is some(miss) and miss.team != reply.last_team)
 }
 

@@ -188,3 +188,22 @@ pub fn Case.is_overdue_at(self, minute: Int) -> Bool {
   proof if minute < @now { overdue_when_over_time(self, minute) }
   @promises.any(promise => promise.is_overdue_at(minute))
 }
+
+pub spec fn Case.overruns(self, span: Span) -> Bool {
+  clock.minutes_run(@ticket, span.from, span.to) > @allowed
+}
+
+// The span used more time than is allowed, and this team held the ticket as that ran out.
+pub spec fn Case.runs_out_with(self, team: Team, span: Span) -> Bool {
+  @overruns(span) and any minute in span.from..span.to {
+    clock.is_reached_at(@ticket, span, @allowed, minute + 1) and @ticket.holder_at(minute) == team
+  }
+}
+
+pub proof fn misses_follow_the_clock(case: Case, team: Team) {
+  claim every promise in case.promises {
+    (promise.miss?.team == team) == case.runs_out_with(team, promise.span)
+  } by {
+    miss_follows_the_clock(case, promise, team)
+  }
+}

@@ -72,3 +72,31 @@ proof fn stays_promised(ticket: Ticket, since: Int, next: Int, now: Int, minute:
     stays_promised(ticket, since, next + 1, now, minute)
   }
 }
+
+// Time runs out only once, so no team but the miss's own can have held the ticket then.
+proof fn miss_follows_the_clock(case: Case, promise: Promise, team: Team) {
+  require is_measured(promise, case.ticket, case.allowed)
+  claim (promise.miss?.team == team) == case.runs_out_with(team, promise.span)
+
+  if promise.miss is some(miss) {
+    prove every minute in promise.span.from..promise.span.to {
+      clock.is_reached_at(case.ticket, promise.span, case.allowed, minute + 1)
+        == (minute == miss.ran_out_at - 1)
+    } by {
+      reached_once(case.ticket, promise.span, case.allowed, miss.ran_out_at, minute + 1)
+    }
+  }
+}
+
+proof fn reached_once(ticket: Ticket, span: Span, minutes: Int, moment: Int, other: Int) {
+  require clock.is_reached_at(ticket, span, minutes, moment)
+  claim if clock.is_reached_at(ticket, span, minutes, other) { other == moment }
+
+  if span.from < other < moment { never_runs_back(ticket, span.from, other, moment - 1) }
+  if moment < other { never_runs_back(ticket, span.from, moment, other - 1) }
+}
+
+proof fn never_runs_back(ticket: Ticket, from: Int, earlier: Int, later: Int) {
+  require from <= earlier <= later
+  claim clock.minutes_run(ticket, from, earlier) <= clock.minutes_run(ticket, from, later)
+}

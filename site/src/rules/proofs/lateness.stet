@@ -1,0 +1,61 @@
+// Counting the stored misses gives the same figures as asking the clocks.
+part of lateness
+
+proof fn totals_follow_the_clocks(cases: [Case], period: Span) {
+  spec replies = answered_in(cases, period)
+  claim replies.size == count_replies(cases, period, (_, _) => true)
+  claim replies.count(reply => reply.miss is not none)
+    == count_replies(cases, period, (case, it) => case.overruns(it.span))
+
+  counts_agree(cases, period, _ => true, (_, _) => true)
+  counts_agree(cases, period, reply => reply.miss is not none, (case, it) => case.overruns(it.span))
+}
+
+spec fn is_scored_by_the_clocks(cases: [Case], period: Span, team: Team) -> Bool {
+  replies = answered_in(cases, period)
+  replies.count(reply => reply.miss?.team == team) == count_missed(cases, period, team)
+    and replies.count(reply => reply.miss is none and reply.last_team == team)
+      == count_kept(cases, period, team)
+}
+
+proof fn team_follows_the_clocks(cases: [Case], period: Span, team: Team) {
+  claim is_scored_by_the_clocks(cases, period, team)
+
+  prove every case in cases {
+    every it in case.promises { (it.miss?.team == team) == case.runs_out_with(team, it.span) }
+  } by {
+    promises.misses_follow_the_clock(case, team)
+  }
+
+  counts_agree(
+    cases,
+    period,
+    reply => reply.miss?.team == team,
+    (case, it) => case.runs_out_with(team, it.span),
+  )
+  counts_agree(
+    cases,
+    period,
+    reply => reply.miss is none and reply.last_team == team,
+    (case, it) => it.last_team == team and not case.overruns(it.span),
+  )
+}
+
+proof fn counts_agree(
+  cases: [Case],
+  period: Span,
+  as_stored: fn(Promise) -> Bool,
+  by_the_clock: fn(Case, Promise) -> Bool,
+) {
+  require every case in cases {
+    every it in case.promises { as_stored(it) == by_the_clock(case, it) }
+  }
+
+  claim answered_in(cases, period).count(as_stored) == count_replies(cases, period, by_the_clock)
+
+  if cases.last() is some(case) {
+    counts_agree(cases[..cases.size - 1], period, as_stored, by_the_clock)
+    prove case.promises.filter(it => is_answered_in(it, period)).count(as_stored)
+      == case.promises.count(it => is_answered_in(it, period) and by_the_clock(case, it))
+  }
+}
