@@ -32,6 +32,13 @@ pub spec fn minutes_run(ticket: Ticket, from: Int, to: Int) -> Int {
   range_list(from, to).count(minute => is_running(ticket, minute))
 }
 
+pub proof fn minutes_add_up(ticket: Ticket, from: Int, middle: Int, to: Int) {
+  claim if from <= middle <= to {
+    minutes_run(ticket, from, middle) + minutes_run(ticket, middle, to)
+      == minutes_run(ticket, from, to)
+  }
+}
+
 // A time in which the ticket stayed with one team, and its clock stayed in one phase.
 pub data Stretch { span: Span, team: Team, phase: Phase }
 
@@ -96,6 +103,19 @@ pub spec fn is_reached_at(ticket: Ticket, span: Span, minutes: Int, moment: Int)
   span.from < moment <= span.to
     and is_running(ticket, moment - 1)
     and minutes_run(ticket, span.from, moment) == minutes
+}
+
+// The count is short of `minutes` until that moment, and never again.
+pub proof fn stays_reached(ticket: Ticket, span: Span, minutes: Int, moment: Int, other: Int) {
+  require is_reached_at(ticket, span, minutes, moment) and span.from <= other <= span.to
+  claim (minutes_run(ticket, span.from, other) >= minutes) == (other >= moment)
+
+  if other < moment {
+    minutes_add_up(ticket, span.from, other, moment - 1)
+    prove minutes_run(ticket, span.from, moment - 1) == minutes - 1
+  } else {
+    minutes_add_up(ticket, span.from, moment, other)
+  }
 }
 
 // The moment at which a clock that starts with the span has run for `minutes`, if it gets that far.

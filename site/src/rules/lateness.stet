@@ -88,12 +88,67 @@ pub data LateTicket {
   late_by: Int,
 }
 
+// The working minutes by which a promise was over its time, as of the period's last minute.
+spec fn minutes_over(case: Case, promise: Promise, period: Span) -> Int {
+  until = max(promise.span.from, min(promise.span.to, period.to - 1))
+  clock.minutes_run(case.ticket, promise.span.from, until) - case.allowed
+}
+
+spec fn is_late_in(case: Case, promise: Promise, period: Span) -> Bool {
+  promise.span.to >= period.from and minutes_over(case, promise, period) > 0
+}
+
+spec fn late_in(cases: [Case], period: Span) -> [(Case, Promise)] {
+  cases.flat_map(case => late_among(case, case.promises, period))
+}
+
+spec fn late_among(case: Case, made: [Promise], period: Span) -> [(Case, Promise)] {
+  made.filter(it => is_late_in(case, it, period)).map(it => (case, it))
+}
+
+spec fn reports(late: LateTicket, case: Case, promise: Promise, period: Span) -> Bool {
+  ending = if promise.span.to < period.to { promise.ending } else { :still_waiting }
+  late.id == case.ticket.id
+    and late.request == case.ticket.request
+    and late.miss == promise.miss
+    and case.runs_out_with(late.miss.team, promise.span)
+    and late.ending == ending
+    and (if ending == :replied { late.replier == promise.last_team } else { late.replier is none })
+    and late.late_by == minutes_over(case, promise, period)
+}
+
+spec fn reports_all(rows: [LateTicket], missed: [(Case, Promise)], period: Span) -> Bool {
+  rows.size == missed.size
+    and every i, late in rows { reports(late, missed[i].0, missed[i].1, period) }
+}
+
+// Nobody is listed for a reply that was in time, or for a deadline that passed while they were
+// away.
+spec fn is_deserved(late: LateTicket) -> Bool {
+  last_minute = late.miss.ran_out_at.checked_sub(1) else return false
+  late.late_by > 0 and late.miss.team.calendar.duty_at(last_minute) == :working
+}
+
 // The missed promises that ended during the period, and those still overdue in its last minute.
 pub fn late_tickets(cases: [Case], period: Span) -> List<LateTicket> {
+  claim reports_all(result, late_in(cases, period), period)
+  claim every late in result { is_deserved(late) }
+
   last_minute = period.to - 1
   var found = List<LateTicket>()
-  for case in cases {
-    for promise in case.promises {
+  for done, case in cases {
+    invariant reports_all(found, late_in(cases[..done], period), period)
+    invariant every late in found { is_deserved(late) }
+
+    for i, promise in case.promises {
+      invariant reports_all(
+        found,
+        late_in(cases[..done], period) + late_among(case, case.promises[..i], period),
+        period,
+      )
+      invariant every late in found { is_deserved(late) }
+
+      proof overtime_follows_the_miss(case, promise, period)
       miss = promise.miss else continue
       has_ended = period.has(promise.span.to)
       if not has_ended and not promise.is_overdue_at(last_minute) { continue }
@@ -113,8 +168,21 @@ pub fn late_tickets(cases: [Case], period: Span) -> List<LateTicket> {
   found
 }
 
+spec fn ran_out_in(miss: Miss, weekday: Int, start_hour: Int) -> Bool {
+  last_minute = miss.ran_out_at.checked_sub(1) else return false
+  wall = miss.team.calendar.local_time(last_minute)
+  weekday_of(wall.day) == weekday and 60 * start_hour <= wall.time < 60 * (start_hour + 1)
+}
+
 // A team's misses, counted by the local weekday and hour of the last minute that was allowed.
 pub fn misses_by_hour(late: [LateTicket], team: Team) -> Map<(Int, Int), Int> {
+  claim every weekday: Int {
+    every start: Int {
+      (result.get((weekday, start)) else 0)
+        == late.count(it => it.miss.team == team and ran_out_in(it.miss, weekday, start))
+    }
+  }
+
   var counts = Map<(Int, Int), Int>()
   for ticket in late {
     if ticket.miss.team != team { continue }

@@ -159,6 +159,7 @@ pub type Case {
   pub readonly now: Int,
   pub readonly promises: List<Promise>,
 }
+  claim @allowed > 0
   claim @promises.map(promise => promise.terms()) == promised(@ticket, @ticket.history.size, @now)
   claim every promise in @promises { is_measured(promise, @ticket, @allowed) }
 

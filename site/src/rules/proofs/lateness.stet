@@ -59,3 +59,23 @@ proof fn counts_agree(
       == case.promises.count(it => is_answered_in(it, period) and by_the_clock(case, it))
   }
 }
+
+proof fn overtime_follows_the_miss(case: Case, promise: Promise, period: Span) {
+  require case.promises.has(promise)
+
+  spec until = max(promise.span.from, min(promise.span.to, period.to - 1))
+  spec over = minutes_over(case, promise, period)
+  claim (over > 0) == (promise.miss is some(miss) and miss.late_from <= until)
+  claim if promise.miss is some(miss) and over > 0 {
+    over == clock.minutes_run(case.ticket, miss.ran_out_at, until)
+      and case.runs_out_with(miss.team, promise.span)
+  }
+
+  clock.minutes_add_up(case.ticket, promise.span.from, until, promise.span.to)
+  if promise.miss is some(miss) {
+    promises.misses_follow_the_clock(case, miss.team)
+    clock.stays_reached(case.ticket, promise.span, case.allowed, miss.ran_out_at, until)
+    clock.stays_reached(case.ticket, promise.span, case.allowed + 1, miss.late_from, until)
+    clock.minutes_add_up(case.ticket, promise.span.from, miss.ran_out_at, until)
+  }
+}

@@ -92,11 +92,6 @@ proof fn reached_once(ticket: Ticket, span: Span, minutes: Int, moment: Int, oth
   require clock.is_reached_at(ticket, span, minutes, moment)
   claim if clock.is_reached_at(ticket, span, minutes, other) { other == moment }
 
-  if span.from < other < moment { never_runs_back(ticket, span.from, other, moment - 1) }
-  if moment < other { never_runs_back(ticket, span.from, moment, other - 1) }
-}
-
-proof fn never_runs_back(ticket: Ticket, from: Int, earlier: Int, later: Int) {
-  require from <= earlier <= later
-  claim clock.minutes_run(ticket, from, earlier) <= clock.minutes_run(ticket, from, later)
+  clock.minutes_add_up(ticket, span.from, other, moment - 1)
+  if moment < other { clock.minutes_add_up(ticket, span.from, moment, other - 1) }
 }
