@@ -58,6 +58,7 @@ pub fn Calendar.duty_at(self, minute: Int) -> Duty {
   spec is_in_week = @first_weekday <= weekday_of(wall.day) <= @last_weekday
   spec is_holiday = any holiday in @holidays { holiday.day == wall.day }
   claim (result == :working) == (is_in_hours and is_in_week and not is_holiday)
+  claim (result == :holiday) == is_holiday
 
   local = @local_time(minute)
   if @holidays.any(holiday => holiday.day == local.day) { return :holiday }

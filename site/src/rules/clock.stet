@@ -8,6 +8,12 @@ pub type Phase = running | off_hours | holiday | with_customer | closed
 
 pub fn phase_at(ticket: Ticket, minute: Int) -> Phase {
   claim (result == :running) == is_running(ticket, minute)
+  claim (result == :closed) == not ticket.is_open_at(minute)
+  claim if ticket.step_at(minute) is some(step) {
+    (result == :with_customer) == (step.status is :paused(_) | :answered)
+      and (result == :holiday)
+        == (step.status is :owed(_) and step.team.calendar.duty_at(minute) == :holiday)
+  }
 
   step = ticket.step_at(minute) else return :closed
   match step.status {

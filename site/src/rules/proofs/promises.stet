@@ -92,6 +92,8 @@ proof fn reached_once(ticket: Ticket, span: Span, minutes: Int, moment: Int, oth
   require clock.is_reached_at(ticket, span, minutes, moment)
   claim if clock.is_reached_at(ticket, span, minutes, other) { other == moment }
 
-  clock.minutes_add_up(ticket, span.from, other, moment - 1)
-  if moment < other { clock.minutes_add_up(ticket, span.from, moment, other - 1) }
+  if clock.is_reached_at(ticket, span, minutes, other) {
+    clock.stays_reached(ticket, span, minutes, moment, other)
+    clock.stays_reached(ticket, span, minutes, other, moment)
+  }
 }
