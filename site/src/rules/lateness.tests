@@ -17,3 +17,25 @@ test "pausing an overdue ticket and then closing it doesn't hide the miss" {
   expect late_tickets(cases, days(3, 6)).is_empty()
   expect replies_in(cases, days(0, 6)).is_empty()
 }
+
+// An urgent ticket in Melbourne, which is at work across midnight UTC.
+fn overnight(arrived: Str, replied: Str) -> List<Case> {
+  ticket = story(:logistics, arrived, [(replied, :replied)], priority: :urgent)
+  [Case(ticket, Targets {}, utc("2026-10-12 00:00"))]
+}
+
+test "a late reply at midnight belongs to the day that it begins" {
+  cases = overnight("2026-10-05 21:00", "2026-10-06 00:00")
+  expect late_tickets(cases, days(0, 0)).map(it => (it.ending, it.late_by))
+    == [(:still_waiting, 59)]
+  expect late_tickets(cases, days(1, 1)).map(it => (it.ending, it.late_by)) == [(:replied, 60)]
+  expect score(replies_in(cases, days(0, 0))) == Score { replies: 0, late: 0 }
+  expect score(replies_in(cases, days(1, 1))) == Score { replies: 1, late: 1 }
+}
+
+test "a ticket isn't listed while a reply in the period's last minute would be on time" {
+  expect late_tickets(overnight("2026-10-05 21:59", "2026-10-06 02:00"), days(0, 0)).is_empty()
+  expect late_tickets(overnight("2026-10-05 21:58", "2026-10-06 02:00"), days(0, 0))
+      .map(it => it.late_by)
+    == [1]
+}

@@ -4,7 +4,7 @@ import ../sample { SampleRecords }
 
 with test_tabs, Records = SampleRecords {}
 
-fn rows(tab: BrowserTab) -> List<Text> {
+pub fn rows(tab: BrowserTab) -> List<Text> {
   tab.texts(css(".late-tickets td"))
     .filter(it => not it.is_empty())
     .chunks(7)
