@@ -24,6 +24,9 @@ pub fn Ledger.new(tickets: [Ticket], period: Span) -> Ledger {
   claim result.reopenings == tickets.sum(ticket => count_events(ticket.history, :reopened, period))
   claim result.closures == tickets.sum(ticket => count_events(ticket.history, :closed, period))
 
+  // No ticket arrives twice, however often it's transferred or reopened.
+  claim result.arrivals == tickets.count(ticket => period.from <= ticket.arrived_at() < period.to)
+
   var opening = 0, arrivals = 0, reopenings = 0, closures = 0, closing = 0
   for ticket in tickets {
     opening += Int(ticket.is_open_at(period.from - 1))
@@ -32,6 +35,7 @@ pub fn Ledger.new(tickets: [Ticket], period: Span) -> Ledger {
     closures += count_events(ticket.history, :closed, period)
     closing += Int(ticket.is_open_at(period.to - 1))
     proof history_balances(ticket, ticket.history.size, period)
+    proof arrives_once(ticket, period)
   }
 
   Ledger { opening, arrivals, reopenings, closures, closing }
@@ -58,4 +62,10 @@ spec fn balances(steps: [Step], period: Span) -> Bool {
 
 spec fn backlog(steps: [Step], minute: Int) -> Int {
   Int(steps.last_where(step => step.at <= minute) is some(last) and last.status != :closed)
+}
+
+proof fn arrives_once(ticket: Ticket, period: Span) {
+  claim count_events(ticket.history, :arrived, period) == Int(period.has(ticket.arrived_at()))
+
+  prove count_events(ticket.history[1..], :arrived, period) == 0
 }
