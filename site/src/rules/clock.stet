@@ -116,12 +116,7 @@ pub proof fn stays_reached(ticket: Ticket, span: Span, minutes: Int, moment: Int
   require is_reached_at(ticket, span, minutes, moment) and span.from <= other <= span.to
   claim (minutes_run(ticket, span.from, other) >= minutes) == (other >= moment)
 
-  if other < moment {
-    minutes_add_up(ticket, span.from, other, moment - 1)
-    prove minutes_run(ticket, span.from, moment - 1) == minutes - 1
-  } else {
-    minutes_add_up(ticket, span.from, moment, other)
-  }
+  if other < moment { minutes_add_up(ticket, span.from, other, moment - 1) }
 }
 
 // The moment at which a clock that starts with the span has run for `minutes`, if it gets that far.

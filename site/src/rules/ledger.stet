@@ -66,6 +66,4 @@ spec fn backlog(steps: [Step], minute: Int) -> Int {
 
 proof fn arrives_once(ticket: Ticket, period: Span) {
   claim count_events(ticket.history, :arrived, period) == Int(period.has(ticket.arrived_at()))
-
-  prove count_events(ticket.history[1..], :arrived, period) == 0
 }

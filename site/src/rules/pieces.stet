@@ -38,7 +38,6 @@ pub fn of_promise(ticket: Ticket, promise: Promise) -> List<Piece> {
       promise.span.from,
       stretches[..i].last()?.span.to else promise.span.from,
     )
-    invariant every piece in found { is_true_of(piece, ticket, promise) }
 
     (from, to, team, phase) = (stretch.span.from, stretch.span.to, stretch.team, stretch.phase)
     cut = match promise.miss {

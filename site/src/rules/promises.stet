@@ -201,6 +201,7 @@ pub spec fn Case.runs_out_with(self, team: Team, span: Span) -> Bool {
   }
 }
 
+// A promise's miss names the team that its time ran out with, and no other.
 pub proof fn misses_follow_the_clock(case: Case, team: Team) {
   claim every promise in case.promises {
     (promise.miss?.team == team) == case.runs_out_with(team, promise.span)

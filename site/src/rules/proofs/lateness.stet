@@ -55,11 +55,11 @@ proof fn counts_agree(
 
   if cases.last() is some(case) {
     counts_agree(cases[..cases.size - 1], period, as_stored, by_the_clock)
-    prove case.promises.filter(it => is_answered_in(it, period)).count(as_stored)
-      == case.promises.count(it => is_answered_in(it, period) and by_the_clock(case, it))
   }
 }
 
+// A promise is over its time from `late_from` on, by as long as its clock has run since time ran
+// out.
 proof fn overtime_follows_the_miss(case: Case, promise: Promise, period: Span) {
   require case.promises.has(promise)
 
@@ -71,11 +71,9 @@ proof fn overtime_follows_the_miss(case: Case, promise: Promise, period: Span) {
       and case.runs_out_with(miss.team, promise.span)
   }
 
-  clock.minutes_add_up(case.ticket, promise.span.from, until, promise.span.to)
   if promise.miss is some(miss) {
     promises.misses_follow_the_clock(case, miss.team)
     clock.stays_reached(case.ticket, promise.span, case.allowed, miss.ran_out_at, until)
     clock.stays_reached(case.ticket, promise.span, case.allowed + 1, miss.late_from, until)
-    clock.minutes_add_up(case.ticket, promise.span.from, miss.ran_out_at, until)
   }
 }

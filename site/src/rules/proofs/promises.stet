@@ -35,6 +35,7 @@ proof fn promises_cover(case: Case, minute: Int) {
   terms_cover(case.ticket, case.ticket.history.size, case.now, minute)
 }
 
+// The same, for the promises that the first `size` events make.
 proof fn terms_cover(ticket: Ticket, size: Int, now: Int, minute: Int) {
   require 1 <= size <= ticket.history.size and minute < now
 
@@ -94,6 +95,8 @@ proof fn reached_once(ticket: Ticket, span: Span, minutes: Int, moment: Int, oth
 
   if clock.is_reached_at(ticket, span, minutes, other) {
     clock.stays_reached(ticket, span, minutes, moment, other)
+
+    // With the two swapped, this shows that neither can come before the other.
     clock.stays_reached(ticket, span, minutes, other, moment)
   }
 }
