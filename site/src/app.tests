@@ -45,11 +45,14 @@ test "random use doesn't break the page" {
   open_tab("/").run_random_steps(40)
 }
 
-test "the late tickets go back to their first page when the period changes" {
+test "the late tickets go back to their first page when the period or the topic changes" {
   set_time_limit(120s)
   tab = open_tab("/")
   tab.click("Next page")
   expect tab.has_text(css(".late-tickets"), "11–20 of")
   tab.click("Whole quarter")
+  expect tab.has_text(css(".late-tickets"), "1–10 of")
+  tab.click("Next page")
+  tab.click(css(".topic:nth-child(3)"))
   expect tab.has_text(css(".late-tickets"), "1–10 of")
 }

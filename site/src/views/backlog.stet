@@ -2,7 +2,7 @@
 import ../dashboard
 import ../rules/ledger { Ledger }
 import ../rules/queue { Census, Standing }
-import ../rules/timeline { Span }
+import ../rules/timeline { Span, day_length }
 import ../wording
 import ./scale { Gridlines, TimeAxis }
 import ./time_controls { Scrubber }
@@ -75,6 +75,8 @@ view Chart() {
 
 // The minutes between points. Each choice divides a day, so the last point ends the period.
 fn step_for(period: Span) -> Int {
+  claim result > 0 and day_length % result == 0
+
   [5, 15, 30, 60, 120, 180].first_where(step => period.length() <= 400 * step) else 360
 }
 
