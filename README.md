@@ -25,6 +25,7 @@ It runs in the browser, with no server, and saves nothing. It's written in Stet,
 The brief left these open, so they were decided here.
 
 - An arrival, a follow-up and a reopening each start a new promise. A pause or a transfer keeps the time that's been used. Asking the customer for details is a pause, and not a reply.
+- A team can only reply to a ticket or pause it while a reply is owed, so a paused ticket has to be resumed before it's answered. A closed ticket can only be reopened.
 - A reply that uses exactly the time allowed is on time. If it uses more, the miss goes to the team that used the last allowed minute, even if the ticket was handed over just then, or had only a minute left when it came.
 - A period is made of whole days in UTC. Hours and holidays are in each team's own time, and follow summer time.
 - The share answered late is out of the replies sent in the period, whenever their tickets arrived. A reply that's on time counts for the team that sent it. Misses that are still waiting, or were closed unanswered, are listed with the late tickets but aren't in the share. A ticket that was missed twice is listed twice.
@@ -33,26 +34,36 @@ The brief left these open, so they were decided here.
 
 ## What's proved
 
-These hold for any ticket history, in every call that returns. That the code never panics isn't proved.
+These hold for any ticket history, in every call that returns. They stop at the values that the views are given.
 
-- The five figures of the ledger balance for every period. Each is counted separately, and none is worked out from the others.
-- The rebuilt queue has exactly the tickets that were open in that minute.
-- The clock runs in a minute just when a reply is owed and the holder is within its local hours, on one of its weekdays and not on a holiday. After a reply or a pause, only the customer can make a reply owed again.
-- The time that a promise used equals a count of those minutes, one by one. It's missed just when that's more than its priority allows, and the miss names the team whose clock ran in the last allowed minute. Finding where each promise starts and ends is only tested.
-- The teams' replies and late replies add up to the overall figures.
+- **Histories.** An event is accepted just when it's in order and possible, and is then added as it was given. Loading a ticket keeps all its events. After a reply or a pause, only the customer can make a reply owed again.
+- **The ledger.** Its five figures balance for every period. Each is counted separately, and a ticket's arrival counts once.
+- **The clock.** It runs in a minute just when a reply is owed and the holder is within its local hours, on one of its weekdays and not on a holiday.
+- **Promises.** There's exactly one for each arrival, follow-up and reopening. It lasts until the next reply or closure, or else until the records end, whatever pauses and transfers come between. It says how it ended, and who held the ticket then.
+- **Misses.** The time that a promise used equals a count of its running minutes, one by one. It's missed just when that's more than its priority allows, and the miss names the team whose clock ran in the last allowed minute.
+- **The share answered late.** It counts exactly the replies sent in the period. A late one counts against the team that held the ticket when time ran out, and any other for the team that sent it. The teams' figures add up to the overall ones.
+- **Late tickets.** The list has exactly the promises that were over their time by the period's last minute and hadn't ended before its first, each with the right team, outcome and time late. No team is listed for a deadline that passed while it was away. Each miss is counted under its team's local weekday and hour.
+- **The queue.** It has exactly the tickets that were open in that minute, each with its holder and age. Each is overdue just when its outstanding reply has used more than the time allowed. Otherwise it's running or away, as its team is, if a reply is owed, and waiting on the customer if not. Those standings are only proved for minutes before the records end, which are all that the page shows.
+- **The backlog's curve.** Each point equals a full count of those standings. The curve is sampled, from every five minutes for one day to every six hours for the quarter, so it can miss a brief peak.
+- **Strips.** A promise's pieces cover it with no gap or overlap. In every minute, the piece has the ticket's holder and what its clock was doing, and is marked late just when the clock ran after time had run out. The shifts and holidays behind a lane are exactly those in its team's calendar.
 
 ## What's only tested
 
-- Promises are compared with a slow stopwatch that replays generated histories minute by minute.
-- The four teams' calendars are tried on a few edges of shifts, holidays and summer time.
-- The backlog's curve is compared with a full count, and every invented promise's strip with its measured time. The curve is sampled, from every five minutes for one day to every six hours for the quarter, so it can miss a brief peak.
-- Page tests read back the figures, ages, table, charts and strips for seven tickets that were worked out by hand, in `site/src/sample.tests`. That covers which tickets and replies belong to a topic or a period. Others try interrupted drags, the replay, a phone's width and random use.
+- **The four teams' hours, holidays and time zones, and which date and weekday a day is.** The proofs take those as given. Every minute from 21 September to 3 January is compared with a roster that was worked out separately, from the IANA time zones. The calendars only know that stretch's holidays and clock changes.
+- **What the page passes to the rules:** the chosen topic's tickets, the period, the moment, the hours allowed and the records' end. So are the arrivals for each day and each topic.
+- **All drawing and wording,** including which lane a piece or a dot is put in, and the age bands' limits. Page tests read back the figures, ages, table, charts and strips for seven tickets that were worked out by hand, in `site/src/sample.tests`, and three more in `site/src/awkward.tests`. Others try interrupted drags, the replay, a phone's width and random use.
+
+As a check on the claims themselves, generated histories are compared with a slow stopwatch, and every invented strip with a replay of its events against the rosters.
+
+## What's checked as it runs
+
+That the code never panics isn't proved. A ticket with an impossible history panics as it's loaded, and so does measuring an unanswered promise that starts after the records end. The invented tickets are tested to have neither.
 
 ## The code
 
 | In `site/src` | |
 |-|-|
-| `rules/` | Calendars, histories, clocks, promises and the ledger, with their claims. It has no vars or views. |
+| `rules/` | Calendars, histories, clocks, promises and the ledger, with their claims. It has no vars or views. The longer proofs are in `rules/proofs/`. |
 | `invented/` | The tickets, made from a fixed seed. `records.stet` hands them to the page. |
 | `dashboard.stet`, `playhead.stet` | What the person has chosen. |
 | `views/` | The panels, each with its styles and page tests. |
