@@ -1,4 +1,4 @@
-import test_tabs { BrowserTab, css, open_tab, wait }
+import test_tabs { BrowserTab, css, open_blank_tab, open_tab, wait }
 import ../records { Records }
 import ../sample { SampleRecords }
 
@@ -45,6 +45,19 @@ test "dragging on the backlog moves the moment, until the pointer is let go" {
   tab.pointer_up()
   tab.point_at(css(".scrubber"), width / 2.0, 50.0)
   expect shown(tab) == "Wed 25 Nov, 00:00"
+}
+
+test "scrolling a phone past the backlog leaves the moment at the period's end" {
+  tab = open_blank_tab()
+  tab.add_touch_screen()
+  tab.resize(390, 800)
+  tab.visit("/")
+  tab.finger_down(css(".scrubber"), 60.0, 100.0)
+  tab.finger_move(css(".scrubber"), 60.0, 10.0)
+  tab.finger_up()
+  expect shown(tab) == "Wed 2 Dec, 23:59"
+  tab.click("Whole quarter")
+  expect shown(tab) == "Sun 3 Jan, 23:59"
 }
 
 test "a replay starts from the beginning, can be paused, and stops at the end" {
