@@ -10,9 +10,10 @@ It runs in the browser, with no server, and saves nothing. It's written in Stet,
 
 ## Using it
 
-- **Choose a period.** Drag across the arrivals, drag inside the period to slide it, or use the slider or an incident's name. Escape abandons a drag.
+- **Choose a period.** Drag across the arrivals, drag inside the period to slide it, or use the slider or an incident's name.
 - **Click a topic** to narrow the rest of the page to it.
 - **Go back in time.** Drag the line on the backlog, enter a day and a time, or press Replay. The queue is rebuilt for that minute.
+- **Abandon a drag** on either chart with Escape. That leaves the page as it was, and so does a touch that turns into a scroll.
 - **Open a ticket** from its dot or from the late tickets. Each of its promises has a strip that shows whose clock was running.
 - **Change the hours allowed,** at the top, to measure the same histories against another promise.
 

@@ -13,9 +13,15 @@ var all_tickets = records.load()
 
 // The first and last day of the period. The page opens on one that has something to see.
 pub var days = days_of(:sale)
+var days_before_brushing: Range? = none
 pub var topic: Topic? = none
 pub var targets = Targets {}
 var opened_id: Int? = none
+
+// The panels follow a drag across the arrivals, but it may yet be abandoned. So whatever couldn't
+// be undone waits for the settled days.
+pub live is_brushing = @days_before_brushing is not none
+pub live settled_days = @days_before_brushing else @days
 
 pub live period = timeline.days(@days.low, @days.high)
 live all_cases = @all_tickets.map(ticket => Case(ticket, @targets, quarter.end))
@@ -33,6 +39,15 @@ pub fn choose_topic(chosen: Topic?) { @topic = chosen }
 pub fn days_of(incident: Incident) -> Range { Range { low: incident.first, high: incident.last } }
 
 pub fn choose_days(chosen: Range) { @days = chosen }
+
+pub fn begin_brushing() { @days_before_brushing = @days }
+
+pub fn finish_brushing() { @days_before_brushing = none }
+
+pub fn abandon_brushing() {
+  @days = @settled_days
+  finish_brushing()
+}
 
 pub fn choose_target(priority: Priority, hours: Hours) { @targets.set(priority, hours) }
 

@@ -79,6 +79,21 @@ test "a drag that's abandoned leaves the whole page as it was" {
   }
 }
 
+test "a period that's dragged and let go turns back the late tickets, and lets a replay go on" {
+  set_time_limit(120s)
+  tab = open_during(:paging)
+  tab.click("Replay")
+  width = tab.bounding_box(css(".bars")).width
+  tab.point_at(css(".bars"), 1.0, 90.0)
+  tab.pointer_down()
+  tab.point_at(css(".bars"), width - 1.0, 90.0)
+  tab.pointer_up()
+  expect tab.has_text(css(".late-tickets"), "1–10 of 12")
+  expect tab.has_text(css("#ages-title"), "Wed 25 Nov")
+  wait(300ms)
+  expect tab.has_text(css("#ages-title"), "Thu 26 Nov")
+}
+
 test "a second finger neither moves a drag nor ends it" {
   set_time_limit(120s)
   chart = css(each(Chart.all).selector)

@@ -5,8 +5,11 @@ import ./dashboard
 const replay_frames = 400
 const frame_time = 50ms
 
+data Position { chosen: Int?, is_playing: Bool }
+
 var chosen: Int? = none
 pub var is_playing = false
+var before_scrubbing: Position? = none
 
 pub live last_minute = dashboard.period.to - 1
 pub live minute = if @chosen is some(at) and dashboard.period.has(at) { at } else { @last_minute }
@@ -25,9 +28,21 @@ pub fn play() {
 
 pub fn pause() { @is_playing = false }
 
-// The replay waits while a ticket is being read.
+pub fn begin_scrubbing() {
+  @before_scrubbing = Position { chosen: @chosen, is_playing: @is_playing }
+}
+
+pub fn finish_scrubbing() { @before_scrubbing = none }
+
+pub fn abandon_scrubbing() {
+  before = @before_scrubbing.take() else panic("only a drag that has begun can be abandoned")
+  @chosen = before.chosen
+  @is_playing = before.is_playing
+}
+
+// The replay waits while a ticket is being read, or a period is being dragged.
 task replay {
-  run while @is_playing and dashboard.opened is none
+  run while @is_playing and dashboard.opened is none and not dashboard.is_brushing
 
   while @minute < @last_minute {
     await sleep(frame_time)

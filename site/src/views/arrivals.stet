@@ -3,7 +3,8 @@ import ../dashboard { DaysSlider }
 import ../invented/quarter { Incident, day_count }
 import ../rules/ledger
 import ../wording
-import ./brush { Drag }
+import ./brush { Day, Drag }
+import ./drag_area { DragArea }
 import ./scale { Gridlines, percent }
 
 pub view Arrivals() {
@@ -48,52 +49,30 @@ view Incidents() {
 }
 
 view Bars() {
-  var drag: Drag? = none
+  var anchor: Day = 0
   live counts = ledger.daily_arrivals(dashboard.tickets, day_count)
   live top = scale.axis_top(@counts.max() else 0)
 
   fn begin(event: PointerEvent) {
-    if event.button != 0 or @drag is not none { return }
-    anchor = brush.day_under(event.x, event.width)
-    @drag = Drag { pointer: event.id, anchor, before: dashboard.days }
-    follow(event)
+    @anchor = brush.day_under(event.x, event.width)
+    dashboard.begin_brushing()
   }
 
   fn follow(event: PointerEvent) {
-    if @drag is some(drag) and drag.pointer == event.id {
-      dashboard.choose_days(drag.days_at(brush.day_under(event.x, event.width)))
-    }
-  }
-
-  fn cancel() {
-    if @drag.take() is some(drag) { dashboard.choose_days(drag.before) }
-  }
-
-  task cancel_on_escape {
-    run while @drag is not none
-
-    await Window.wait_for_key("Escape")
-    cancel()
-  }
-
-  // A button that's let go in another window is never reported.
-  task end_on_blur {
-    run while @drag is not none
-
-    await Window.wait_for(["blur"])
-    @drag = none
+    drag = Drag { anchor: @anchor, before: dashboard.settled_days }
+    dashboard.choose_days(drag.days_at(brush.day_under(event.x, event.width)))
   }
 
   (first, last) = (dashboard.days.low, dashboard.days.high)
 
-  <div
+  <DragArea
     class="plot bars"
     role="img"
     aria-label="Tickets that arrived on each day"
-    on.pointerdown={begin(event)}
-    on.pointermove={follow(event)}
-    on.pointerup={if @drag?.pointer == event.id { @drag = none }}
-    on.pointercancel={if @drag?.pointer == event.id { cancel() }}
+    on.begin={begin(value)}
+    on.follow={follow(value)}
+    on.finish={dashboard.finish_brushing()}
+    on.abandon={dashboard.abandon_brushing()}
   >
     <Gridlines top={@top}/>
     for day, count in @counts key day {
@@ -111,5 +90,5 @@ view Bars() {
         style.width="{percent(last + 1 - first, day_count)}%"
       ></div>
     }
-  </div>
+  </DragArea>
 }

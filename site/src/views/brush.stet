@@ -4,8 +4,8 @@ import ../invented/quarter { day_count, last_day }
 
 pub type Day = Int where 0 <= it <= last_day
 
-// `before` is the period to go back to if the drag is canceled.
-pub data Drag { pointer: Int, anchor: Day, before: Range }
+// `anchor` is the day that was pressed, and `before` is what the period was then.
+pub data Drag { anchor: Day, before: Range }
 
 pub fn day_under(x: F64, width: F64) -> Day {
   (x / width * F64(day_count)).floor().to_int_clamped(0, last_day)

@@ -54,11 +54,16 @@ pub view LateTickets() {
     @columns,
     @query,
     default_sort: "-late_by",
-    on.query: @query = value,
+    on.query: change_query(value),
   )
 
+  // The table turns back when its page has no rows, but an abandoned drag would bring them back.
+  fn change_query(next: Query) {
+    @query = if dashboard.is_brushing { Query { ..next, page: @query.page } } else { next }
+  }
+
   task show_worst_first {
-    restart on dashboard.period, dashboard.topic
+    restart on dashboard.settled_days, dashboard.topic
 
     @query.page = 1
   }

@@ -5,6 +5,7 @@ import ../dashboard
 import ../playhead
 import ../rules/timeline { day_length, day_of, hour, time_of_day }
 import ../wording
+import ./drag_area { DragArea }
 import ./scale
 
 pub view TimeControls() {
@@ -62,10 +63,7 @@ pub view TimeControls() {
 
 // This lies over a chart of the period, and marks the moment with a line that can be dragged.
 pub view Scrubber() {
-  var pointer: Int? = none
-
   fn follow(event: PointerEvent) {
-    if @pointer != event.id { return }
     length = dashboard.period.length()
     offset = (event.x / event.width * F64(length)).to_int_clamped(0, length)
     playhead.choose(dashboard.period.from + offset)
@@ -73,20 +71,16 @@ pub view Scrubber() {
 
   place = scale.place(playhead.minute, dashboard.period)
 
-  <div
+  <DragArea
     class="scrubber"
     aria-hidden="true"
-    on.pointerdown={
-      if event.button != 0 { return }
-      @pointer = event.id
-      follow(event)
-    }
-    on.pointermove={follow(event)}
-    on.pointerup={@pointer = none}
-    on.pointercancel={@pointer = none}
+    on.begin={playhead.begin_scrubbing()}
+    on.follow={follow(value)}
+    on.finish={playhead.finish_scrubbing()}
+    on.abandon={playhead.abandon_scrubbing()}
   >
     <div class="playhead" class.on-right={place > 50.0} style.left="{place}%">
       <span><Icon name={icons.move_horizontal}/>{wording.moment(playhead.minute)}</span>
     </div>
-  </div>
+  </DragArea>
 }
