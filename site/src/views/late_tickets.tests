@@ -39,3 +39,9 @@ test "a topic with no misses says so" {
   tab.click(css(".topic:nth-child(1)"))
   expect tab.is_visible("Nothing was late in this period.")
 }
+
+test "sorting by priority puts the most urgent first" {
+  tab = open_tab("/")
+  tab.click(css("th button", text: "Priority"))
+  expect tab.texts(css(".row-link")) == ["#3 Question 3", "#5 Question 5", "#2 Question 2"]
+}
