@@ -2,6 +2,8 @@
 import test_tabs { css, open_tab }
 import ./invented/histories
 import ./invented/quarter { Incident }
+import ./rules/lateness { LateTicket }
+import ./rules/promises { Case, Targets }
 import ./rules/ticket { Event }
 import ./rules/timeline
 import ./views/backlog { equation }
@@ -55,4 +57,32 @@ test "the late tickets go back to their first page when the period or the topic 
   tab.click("Next page")
   tab.click(css(".topic:nth-child(3)"))
   expect tab.has_text(css(".late-tickets"), "1–10 of")
+}
+
+// Names go by the alphabet, and anything that has an order of its own goes by that.
+fn sorted_by_column(late: [LateTicket], heading: Str) -> List<LateTicket> {
+  match heading {
+    "Ticket" => late.sorted_by(it => it.id)
+    "Topic" => late.sorted_by(it => it.request.topic.label)
+    "Priority" => late.sorted_by(it => Targets {}.hours(it.request.priority))
+    "Missed by" => late.sorted_by(it => it.miss.team.label)
+    "Time ran out" => late.sorted_by(it => it.miss.ran_out_at)
+    "Working time late" => late.sorted_by(it => it.late_by)
+    "Outcome" => late.sorted_by(it => (Int(it.ending), it.replier?.label else ""))
+    else => panic("a new column needs its order here")
+  }
+}
+
+test "every column of the late tickets sorts by what it means" {
+  set_time_limit(120s)
+  cases = histories.invent(1).map(ticket => Case(ticket, Targets {}, quarter.end))
+  late = lateness.late_tickets(cases, timeline.days(Incident.sale.first, Incident.sale.last))
+  tab = open_tab("/")
+  headings = tab.texts(css("th button"))
+  expect headings.size >= 7
+  for heading in headings {
+    tab.click(css("th button", text: heading))
+    first_page = sorted_by_column(late, heading)[..10].map(it => "#{it.id} {it.request.subject}")
+    expect (heading, tab.texts(css(".row-link"))) == (heading, first_page)
+  }
 }
