@@ -1,16 +1,18 @@
 // The table of the period's missed promises, each of which opens its ticket.
 import fields
-import extra/data_table { DataTable, Query, column }
+import extra/data_table { DataTable, FilterOption, Query, column }
 import ../dashboard
 import ../rules/lateness { LateTicket }
+import ../rules/ticket { Priority }
 import ../wording
 import ./topics { TopicBadge }
 
+// A column sorts by its field, so only names are kept as text.
 pub data Row {
   id: Int,
   ticket: Text,
   topic: Text,
-  priority: Text,
+  priority: Priority,
   missed_by: Text,
   ran_out_at: Int,
   late_by: Int,
@@ -19,12 +21,14 @@ pub data Row {
 
 pub Row is fields.Fields
 
+const priorities = Priority.all.map(it => FilterOption { value: it.name, label: it.label })
+
 fn to_row(late: LateTicket) -> Row {
   Row {
     id: late.id,
     ticket: "#{late.id} {late.request.subject}",
     topic: late.request.topic.label,
-    priority: late.request.priority.label,
+    priority: late.request.priority,
     missed_by: late.miss.team.label,
     ran_out_at: late.miss.ran_out_at,
     late_by: late.late_by,
@@ -42,7 +46,7 @@ pub view LateTickets() {
   live columns = [
     column("ticket", "Ticket"),
     column("topic", "Topic"),
-    column("priority", "Priority", filter: true),
+    column("priority", "Priority", options: priorities),
     column("missed_by", "Missed by", filter: true),
     column("ran_out_at", "Time ran out", searchable: false),
     column("late_by", "Working time late", searchable: false),
@@ -80,6 +84,7 @@ pub view LateTickets() {
           "ticket" => <button class="plain row-link" on.click={dashboard.open_ticket(row.id)}>
             {row.ticket}
           </button>
+          "priority" => "{row.priority.label}"
           "ran_out_at" => "{wording.moment(row.ran_out_at)}"
           "late_by" => <b class="danger">{wording.hours(row.late_by)}</b>
           else => "{@table.cell_text(row, field)}"

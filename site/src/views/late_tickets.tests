@@ -1,4 +1,4 @@
-import test_tabs { BrowserTab, css, open_tab }
+import test_tabs { BrowserTab, becomes_true, css, open_tab }
 import ../records { Records }
 import ../sample { SampleRecords }
 
@@ -44,4 +44,16 @@ test "sorting by priority puts the most urgent first" {
   tab = open_tab("/")
   tab.click(css("th button", text: "Priority"))
   expect tab.texts(css(".row-link")) == ["#3 Question 3", "#5 Question 5", "#2 Question 2"]
+}
+
+test "a priority can be filtered by, or searched for" {
+  tab = open_tab("/")
+  if each(true, false) {
+    tab.click("Filter by Priority")
+    tab.click(css(".late-tickets label", showing: "Urgent"))
+  } else {
+    tab.type("Search", "Urgent")
+  }
+
+  expect becomes_true(1s, () => tab.texts(css(".row-link")) == ["#3 Question 3"])
 }
