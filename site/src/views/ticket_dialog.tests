@@ -71,6 +71,16 @@ test "each piece is drawn in the lane of the party whose turn it was" {
   expect lane(tab, 3) == ["Waiting on the customer for 1h from Thu 26 Nov, 09:30"]
 }
 
+test "the keyboard can read when a clock ran, and still close the ticket" {
+  tab = open_tab("/")
+  tab.press_in("#3 Question 3", "enter")
+  tab.press_in("Close", "tab")
+  wait(1s)
+  expect tab.texts(role(:tooltip)) == ["Front desk's clock ran for 30m from Thu 26 Nov, 09:00"]
+  tab.press("escape")
+  expect not tab.is_visible(role(:dialog))
+}
+
 test "a replay waits while a ticket is open" {
   tab = open_tab("/")
   tab.click("Replay")
