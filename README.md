@@ -14,7 +14,7 @@ It runs in the browser, with no server, and saves nothing. It's written in Stet,
 - **Click a topic** to narrow the rest of the page to it.
 - **Go back in time.** Drag the line on the backlog, enter a day and a time, or press Replay. The queue is rebuilt for that minute.
 - **Abandon a drag** on either chart with Escape. That leaves the page as it was, and so does a touch that turns into a scroll.
-- **Open a ticket** from its dot or from the late tickets. Each of its promises has a strip that shows whose clock was running.
+- **Open a ticket** from its dot or from the late tickets. Each of its promises has a strip that shows whose clock was running. Point at a piece, or Tab to it, for its times.
 - **Change the hours allowed,** at the top, to measure the same histories against another promise.
 
 ## The rules

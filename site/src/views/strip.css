@@ -19,6 +19,7 @@
 .track > .phase-running { inset-block: 20%; min-width: 1px; background: var(--running) }
 .track > .phase-with_customer { inset-block: 32%; background: var(--customer) }
 .track > .late { background: var(--overdue) }
+.track > .piece:focus-visible { z-index: 1; outline: 2px solid var(--foreground); outline-offset: 1px }
 
 .overlay { position: absolute; inset: 0 1px 1.25rem calc(var(--names) + 1px); pointer-events: none }
 .deadline { position: absolute; inset-block: 0; width: 2px; margin-left: -1px; background: var(--overdue) }

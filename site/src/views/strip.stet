@@ -58,6 +58,7 @@ view Pieces(held: List<Piece>, span: Span) {
       class="piece phase-{piece.phase.name}"
       class.late={piece.is_late}
       role="img"
+      tabindex="0"
       aria-label={describe(piece)}
       data-tip={describe(piece)}
       part={piece.span}

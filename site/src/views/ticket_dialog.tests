@@ -77,6 +77,10 @@ test "the keyboard can read when a clock ran, and still close the ticket" {
   tab.press_in("Close", "tab")
   wait(1s)
   expect tab.texts(role(:tooltip)) == ["Front desk's clock ran for 30m from Thu 26 Nov, 09:00"]
+
+  // Escape puts away a tooltip first.
+  tab.press("escape")
+  expect not tab.is_visible(role(:tooltip)) and tab.is_visible(role(:dialog))
   tab.press("escape")
   expect not tab.is_visible(role(:dialog))
 }
