@@ -39,3 +39,8 @@ test band_label {
   5759 => "2 to 4 days"
   5760 => "4 days or more"
 }
+
+test "a ticket that's never answered is still overdue once the records have ended" {
+  case = Case(story(:billing, "2026-12-30 15:00", []), Targets {}, quarter.end)
+  expect standing_at(case, quarter.end + each(-1, 0, 5000)) == :overdue
+}
