@@ -184,7 +184,7 @@ pub spec fn Case.is_over_time(self, minute: Int) -> Bool {
 }
 
 pub fn Case.is_overdue_at(self, minute: Int) -> Bool {
-  claim if minute < @now { result == @is_over_time(minute) }
+  claim result == @is_over_time(minute)
 
   proof if minute < @now { overdue_when_over_time(self, minute) }
   @promises.any(promise => promise.is_overdue_at(minute))

@@ -28,7 +28,7 @@ spec fn fits(standing: Standing, case: Case, minute: Int) -> Bool {
 pub fn standing_at(case: Case, minute: Int) -> Standing? {
   claim (result is not none) == case.ticket.is_open_at(minute)
   claim if result == :running { clock.is_running(case.ticket, minute) }
-  claim if result is some(standing) and minute < case.now { fits(standing, case, minute) }
+  claim if result is some(standing) { fits(standing, case, minute) }
 
   is_overdue = case.is_overdue_at(minute)
   match clock.phase_at(case.ticket, minute) {
@@ -49,7 +49,7 @@ spec fn shows(waiting: Waiting, case: Case, minute: Int) -> Bool {
     and waiting.request == ticket.request
     and waiting.team == ticket.holder_at(minute)
     and waiting.age == minute - ticket.history[0].at
-    and if minute < case.now { fits(waiting.standing, case, minute) }
+    and fits(waiting.standing, case, minute)
 }
 
 pub fn queue_at(cases: [Case], minute: Int) -> List<Waiting> {
