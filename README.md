@@ -44,7 +44,7 @@ These hold for any ticket history, in every call that returns. They stop at the 
 - **Misses.** The time that a promise used equals a count of its running minutes, one by one. It's missed just when that's more than its priority allows, and the miss names the team whose clock ran in the last allowed minute.
 - **The share answered late.** It counts exactly the replies sent in the period. A late one counts against the team that held the ticket when time ran out, and any other for the team that sent it. The teams' figures add up to the overall ones.
 - **Late tickets.** The list has exactly the promises that were over their time by the period's last minute and hadn't ended before its first, each with the right team, outcome and time late. No team is listed for a deadline that passed while it was away. Each miss is counted under its team's local weekday and hour.
-- **The queue.** It has exactly the tickets that were open in that minute, each with its holder and age. Each is overdue just when its outstanding reply has used more than the time allowed. Otherwise it's running or away, as its team is, if a reply is owed, and waiting on the customer if not. Those standings are only proved for minutes before the records end, which are all that the page shows.
+- **The queue.** It has exactly the tickets that were open in that minute, each with its holder and age. Each is overdue just when its outstanding reply has used more than the time allowed. Otherwise it's running or away, as its team is, if a reply is owed, and waiting on the customer if not. That holds after the records end too, as if nothing more had happened.
 - **The backlog's curve.** Each point equals a full count of those standings. The curve is sampled, from every five minutes for one day to every six hours for the quarter, so it can miss a brief peak.
 - **Strips.** A promise's pieces cover it with no gap or overlap. In every minute, the piece has the ticket's holder and what its clock was doing, and is marked late just when the clock ran after time had run out. The shifts and holidays behind a lane are exactly those in its team's calendar.
 

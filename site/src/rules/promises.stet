@@ -186,7 +186,14 @@ pub spec fn Case.is_over_time(self, minute: Int) -> Bool {
 pub fn Case.is_overdue_at(self, minute: Int) -> Bool {
   claim result == @is_over_time(minute)
 
-  proof if minute < @now { overdue_when_over_time(self, minute) }
+  // The promises were only measured as far as the records go.
+  if minute >= @now {
+    step = @ticket.step_at(minute) else return false
+    since = step.status.promised_at() else return false
+    return clock.time_used(@ticket, Span { from: since, to: minute }) > @allowed
+  }
+
+  proof overdue_when_over_time(self, minute)
   @promises.any(promise => promise.is_overdue_at(minute))
 }
 

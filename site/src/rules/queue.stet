@@ -92,8 +92,7 @@ pub data Census { minute: Int, counts: [Int; 4] = [0; 4] }
 
 spec fn is_census(census: Census, cases: [Case], minute: Int) -> Bool {
   census.minute == minute and every standing: Standing {
-    census.counts[Int(standing)]
-      == cases.count(case => standing_at(case, census.minute) == standing)
+    census.counts[Int(standing)] == cases.count(case => fits(standing, case, census.minute))
   }
 }
 
