@@ -113,3 +113,11 @@ test "time that runs out as a shift ends is marked then, and turns red the next 
   expect marks(tab, ".deadline", 28.0) == [(11.0, 11.0)]
   expect marks(tab, ".piece.late", 28.0) == [(27.0, 28.0)]
 }
+
+test "a phone's axis keeps its date when it has no room for every label" {
+  tab = open_tab("/")
+  tab.resize(500, 800)
+  open(tab, 3)
+  expect not tab.overflows_horizontally(css("dialog"))
+  expect tab.texts(css(".strip .axis span")) == ["12:00", "18:00", "Fri 27 Nov"]
+}
