@@ -1,0 +1,40 @@
+import test_tabs { css, open_tab }
+import ../records { Export, Records, to_export }
+import ../rules/ticket { story }
+import ../rules/timeline { utc }
+
+// One late ticket, whose later promises begin at many times of day, and last up to three days.
+data VariedRecords {}
+
+VariedRecords is Records {
+  fn exports(self) -> List<Export> {
+    var ticket = to_export(story(:billing, "2026-11-24 09:00", [("2026-11-26 09:00", :replied)]))
+    var midnight = utc("2026-11-27 00:00")
+    for hours in [3, 6, 18, 36, 72] {
+      for sixths_before in [1, 2, 3] {
+        from = midnight - sixths_before * hours * hour / 6
+        ticket.events += [(from, :followed_up), (from + hours * hour, :replied)]
+        midnight += (hours / 24 + 1) * day_length
+      }
+
+      midnight += day_length
+    }
+
+    [ticket]
+  }
+}
+
+with test_tabs, Records = VariedRecords {}
+
+test "a narrow axis drops times of day, and never a date that's between them" {
+  set_time_limit(120s)
+  tab = open_tab("/")
+  tab.click(css(".late-tickets tr:first-child .row-link"))
+  wide = tab.texts(css(".strip .axis span"))
+  tab.resize(500, 800)
+  expect not tab.overflows_horizontally(css("dialog"))
+  narrow = tab.texts(css(".strip .axis span"))
+  dates = wide.filter(label => not label.has(':'))
+  expect dates.size >= 15 and narrow.size < wide.size
+  expect narrow.filter(label => not label.has(':')) == dates
+}
