@@ -65,7 +65,7 @@ html, body { background: light-dark(#f5f2ec, #141312) }
 .axis span::before { content: ""; height: 1.25rem; border-left: 1px solid var(--idle) }
 
 @container (width < 38rem) {
-  .axis span:nth-child(even) { display: none }
+  .axis span.minor { display: none }
 }
 
 .legend { display: flex; flex-wrap: wrap; gap: 0.25rem 0.875rem; margin: 0; padding: 0; font-size: 0.75rem }

@@ -25,7 +25,9 @@ pub view Arrivals() {
       <Bars/>
       <div class="axis" aria-hidden="true">
         for monday in 0..day_count by 7 {
-          <span style.left="{percent(monday, day_count)}%">{wording.date(monday)}</span>
+          <span class.minor={monday % 14 != 0} style.left="{percent(monday, day_count)}%">
+            {wording.date(monday)}
+          </span>
         }
       </div>
       <DaysSlider/>

@@ -9,10 +9,14 @@ pub fn percent(part: Int, whole: Int) -> F64 {
 
 pub fn place(minute: Int, span: Span) -> F64 { percent(minute - span.from, span.length()) }
 
+fn tick_step(span: Span) -> Int {
+  steps = [10, 30, hour, 3 * hour, 6 * hour, 12 * hour, day_length, 2 * day_length, 7 * day_length]
+  steps.first_where(it => span.length() <= 8 * it) else (14 * day_length)
+}
+
 // At most eight round times within the span.
 fn ticks(span: Span) -> List<Int> {
-  steps = [10, 30, hour, 3 * hour, 6 * hour, 12 * hour, day_length, 2 * day_length, 7 * day_length]
-  step = steps.first_where(it => span.length() <= 8 * it) else (14 * day_length)
+  step = tick_step(span)
   first = span.from.ceil_div(step)
   List.filled_by(span.to.ceil_div(step) - first, i => (first + i) * step)
 }
@@ -33,10 +37,13 @@ pub view Gridlines(top: Int) {
   }
 }
 
+// A narrow axis leaves out the minor ticks, so it keeps the rounder times, such as midnight.
 pub view TimeAxis(span: Span) {
+  major_step = 2 * tick_step(span)
+
   <div class="axis" aria-hidden="true">
     for tick in ticks(span) if place(tick, span) < 94.0 {
-      <span style.left="{place(tick, span)}%">
+      <span class.minor={tick % major_step != 0} style.left="{place(tick, span)}%">
         {
           if time_of_day(tick) == 0 {
             wording.weekday_and_date(day_of(tick))
