@@ -43,6 +43,13 @@ pub fn Ledger.new(tickets: [Ticket], period: Span) -> Ledger {
 
 // How many tickets arrived on each day, from day 0.
 pub fn daily_arrivals(tickets: [Ticket], day_count: Size) -> List<Int> {
+  claim result.size == day_count
+
+  // Each day has the arrivals that its own ledger would.
+  claim every day, count in result {
+    count == tickets.count(ticket => 1440 * day <= ticket.arrived_at() < 1440 * (day + 1))
+  }
+
   List.filled_by(day_count, day => tickets.count(ticket => day_of(ticket.arrived_at()) == day))
 }
 

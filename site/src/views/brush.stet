@@ -20,6 +20,22 @@ pub fn Drag.days_at(self, day: Day) -> Range {
   require 0 <= @before.low and @before.high <= last_day
   claim 0 <= result.low and result.high <= last_day
 
+  // A drag from outside the period, or across the whole quarter, chooses just the days that it
+  // spans.
+  spec is_inside = @before.low <= @anchor <= @before.high
+  spec is_whole = @before.low == 0 and @before.high == last_day
+  claim if is_whole or not is_inside {
+    (result.low, result.high) == (@anchor, day) or (result.low, result.high) == (day, @anchor)
+  }
+
+  // Any other keeps the period's length, and its place under the pointer until it meets an edge.
+  claim if is_inside and not is_whole {
+    wanted = @before.low + day - @anchor
+    result.high - result.low == @before.high - @before.low
+      and (result.low <= wanted or result.low == 0)
+      and (result.low >= wanted or result.high == last_day)
+  }
+
   if not @is_sliding() {
     return Range { low: min(@anchor, day), high: max(@anchor, day) }
   }

@@ -36,6 +36,9 @@ fn to_row(late: LateTicket) -> Row {
   }
 }
 
+// A ticket that was missed twice has two rows.
+fn row_key(row: Row) -> Text { "{row.id} {row.ran_out_at}" }
+
 fn outcome(late: LateTicket) -> Text {
   if late.replier is some(team) { return "Answered by {team.label}" }
   if late.ending == :still_waiting { "Still waiting" } else { "Closed unanswered" }
@@ -54,7 +57,7 @@ pub view LateTickets() {
   ]
   live table = data_table.table(
     dashboard.late.map(to_row),
-    row => "{row.id} {row.ran_out_at}",
+    row_key,
     @columns,
     @query,
     default_sort: "-late_by",

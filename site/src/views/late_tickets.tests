@@ -1,5 +1,9 @@
 import test_tabs { BrowserTab, becomes_true, css, open_tab }
+import ../invented/histories
+import ../invented/quarter
 import ../records { Records }
+import ../rules/promises { Case, Targets }
+import ../rules/timeline
 import ../sample { SampleRecords }
 
 with test_tabs, Records = SampleRecords {}
@@ -56,4 +60,12 @@ test "a priority can be filtered by, or searched for" {
   }
 
   expect becomes_true(1s, () => tab.texts(css(".row-link")) == ["#3 Question 3"])
+}
+
+test "each miss has a key of its own, though misses share tickets and deadlines" {
+  cases = histories.invent(1).map(it => Case(it, Targets {}, quarter.end))
+  late = lateness.late_tickets(cases, timeline.days(0, quarter.last_day)).map(to_row)
+  expect Set.of(late.map(row => row.id)).size < late.size
+  expect Set.of(late.map(row => row.ran_out_at)).size < late.size
+  expect Set.of(late.map(row_key)).size == late.size
 }
