@@ -8,6 +8,19 @@ It runs in the browser, with no server, and saves nothing. It's written in Stet,
     stet prove --thorough             # proves the claims
     stet test --thorough --scripts    # runs the tests, some of them in Chromium
 
+## Questions for the owner
+
+The brief doesn't settle these, and the proofs allow each of them. Answer the first four before anyone judges a team by this page. The figures are for the usual hours allowed.
+
+1. **Should unanswered misses count in the share?** They don't, so a team looks better while it leaves late tickets unanswered, and for good if it closes them. For Black Friday, Billing shows 57.4% late, and would show 64.1% with its 34 unanswered misses.
+2. **Should closing a ticket unanswered end its promise?** It does, with no miss if there was time left, and a reopening gets the whole time again. So a team could close its way out of a deadline. The invented teams only close unanswered tickets that are paused. Instead, a reopening could keep the time that was used.
+3. **Whose miss is it when a ticket is handed over just as time runs out?** It's the sender's, though a reply in that minute would have been on time, and the queue for that minute shows the ticket with the receiver. That decides #1554 and #3587.
+4. **Should a transfer to a team that's away stop the clock?** It does, so passing a ticket on can put off its deadline. #4662 was transferred three times over Christmas, waited 5 days 12 hours, and counts as on time. Instead, the sender's clock could run until the receiver opens.
+5. **Should an overdue ticket that's paused show as waiting on the customer?** Its clock is stopped, but it shows as "Overdue" and "Still waiting". That's 9 of the 35 overdue on the opening screen.
+6. **Should a reopening start a ticket's age afresh?** It doesn't, so the age includes the time that it was closed. That affects 12 of the opening screen's 157.
+7. **Does the backlog's curve have to show every peak?** Over the whole quarter it shows at most 64 overdue, where the true peak is 79. The Black Friday view shows 79. More samples would slow a drag.
+8. **Will this ever load real exports?** A reply to a paused ticket, a second reply in a row, or a follow-up while a reply is owed counts as impossible, and one such ticket stops the whole page from loading. No invented ticket has one. Real ones would need a rule for each, and a list of the tickets that were refused.
+
 ## Using it
 
 - **Choose a period.** Drag across the arrivals, drag inside the period to slide it, or use the slider or an incident's name.
@@ -38,7 +51,7 @@ The brief left these open, so they were decided here.
 These hold for any ticket history, in every call that returns. They stop at the values that the views are given.
 
 - **Histories.** An event is accepted just when it's in order and possible, and is then added as it was given. Loading a ticket keeps all its events. After a reply or a pause, only the customer can make a reply owed again.
-- **The ledger.** Its five figures balance for every period. Each is counted separately, and a ticket's arrival counts once.
+- **The ledger.** Its five figures balance for every period. Each is counted separately, and a ticket's arrival counts once. The count for each day's bar is the tickets that arrived on that day.
 - **The clock.** It runs in a minute just when a reply is owed and the holder is within its local hours, on one of its weekdays and not on a holiday.
 - **Promises.** There's exactly one for each arrival, follow-up and reopening. It lasts until the next reply or closure, or else until the records end, whatever pauses and transfers come between. It says how it ended, and who held the ticket then.
 - **Misses.** The time that a promise used equals a count of its running minutes, one by one. It's missed just when that's more than its priority allows, and the miss names the team whose clock ran in the last allowed minute.
@@ -47,12 +60,13 @@ These hold for any ticket history, in every call that returns. They stop at the 
 - **The queue.** It has exactly the tickets that were open in that minute, each with its holder and age. Each is overdue just when its outstanding reply has used more than the time allowed. Otherwise it's running or away, as its team is, if a reply is owed, and waiting on the customer if not. That holds after the records end too, as if nothing more had happened.
 - **The backlog's curve.** Each point equals a full count of those standings. The curve is sampled, from every five minutes for one day to every six hours for the quarter, so it can miss a brief peak.
 - **Strips.** A promise's pieces cover it with no gap or overlap. In every minute, the piece has the ticket's holder and what its clock was doing, and is marked late just when the clock ran after time had run out. The shifts and holidays behind a lane are exactly those in its team's calendar.
+- **Dragging a period.** Given the days under the pointer, a drag chooses just the days that it spans. One that starts inside a period shorter than the quarter slides it instead, and keeps its length.
 
 ## What's only tested
 
 - **The four teams' hours, holidays and time zones, and which date and weekday a day is.** The proofs take those as given. Every minute from 21 September to 3 January is compared with a roster that was worked out separately, from the IANA time zones. The calendars only know that stretch's holidays and clock changes.
-- **What the page passes to the rules:** the chosen topic's tickets, the period, the moment, the hours allowed and the records' end. So are the arrivals for each day and each topic.
-- **All drawing and wording,** including which lane a piece or a dot is put in, and the age bands' limits. Page tests read back the figures, ages, table, charts and strips for seven tickets that were worked out by hand, in `site/src/sample.tests`, and three more in `site/src/awkward.tests`. Others try interrupted drags, the replay, a phone's width and random use.
+- **What the page passes to the rules:** the chosen topic's tickets, the period, the moment, the hours allowed and the records' end. So are each topic's arrivals, the day under the pointer, and turning the invented tickets into exports.
+- **All drawing and wording,** including which lane a piece or a dot is put in, and the age bands' limits. Page tests read back the figures, ages, table, charts and strips for seven tickets that were worked out by hand, in `site/src/sample.tests`, and three more in `site/src/awkward.tests`. Others try interrupted drags, each column's order, the keyboard, the replay, a phone's width and random use.
 
 As a check on the claims themselves, generated histories are compared with a slow stopwatch, and every invented strip with a replay of its events against the rosters.
 
