@@ -8,19 +8,6 @@ It runs in the browser, with no server, and saves nothing. It's written in Stet,
     stet prove --thorough             # proves the claims
     stet test --thorough --scripts    # runs the tests, some of them in Chromium
 
-## Questions for the owner
-
-The brief doesn't settle these, and the proofs allow each of them. Answer the first four before anyone judges a team by this page. The figures are for the usual hours allowed.
-
-1. **Should unanswered misses count in the share?** They don't, so a team looks better while it leaves late tickets unanswered, and for good if it closes them. For Black Friday, Billing shows 57.4% late, and would show 64.1% with its 34 unanswered misses.
-2. **Should closing a ticket unanswered end its promise?** It does, with no miss if there was time left, and a reopening gets the whole time again. So a team could close its way out of a deadline. The invented teams only close unanswered tickets that are paused. Instead, a reopening could keep the time that was used.
-3. **Whose miss is it when a ticket is handed over just as time runs out?** It's the sender's, though a reply in that minute would have been on time, and the queue for that minute shows the ticket with the receiver. That decides #1554 and #3587.
-4. **Should a transfer to a team that's away stop the clock?** It does, so passing a ticket on can put off its deadline. #4662 was transferred three times over Christmas, waited 5 days 12 hours, and counts as on time. Instead, the sender's clock could run until the receiver opens.
-5. **Should an overdue ticket that's paused show as waiting on the customer?** Its clock is stopped, but it shows as "Overdue" and "Still waiting". That's 9 of the 35 overdue on the opening screen.
-6. **Should a reopening start a ticket's age afresh?** It doesn't, so the age includes the time that it was closed. That affects 12 of the opening screen's 157.
-7. **Does the backlog's curve have to show every peak?** Over the whole quarter it shows at most 64 overdue, where the true peak is 79. The Black Friday view shows 79. More samples would slow a drag.
-8. **Will this ever load real exports?** A reply to a paused ticket, a second reply in a row, or a follow-up while a reply is owed counts as impossible, and one such ticket stops the whole page from loading. No invented ticket has one. Real ones would need a rule for each, and a list of the tickets that were refused.
-
 ## Using it
 
 - **Choose a period.** Drag across the arrivals, drag inside the period to slide it, or use the slider or an incident's name.
@@ -35,16 +22,22 @@ The brief doesn't settle these, and the proofs allow each of them. Answer the fi
 1. The opening backlog plus arrivals and reopenings, minus closures, is exactly the closing backlog.
 2. The clock never runs outside the working hours of the team that holds the ticket, or while it's waiting on the customer.
 3. A miss belongs to the team that held the ticket when time ran out.
+4. For each team and overall, late replies plus unanswered misses equal the rows listed as late tickets.
+5. No minute of the period has more open or overdue tickets than its peak says, and the queue at the peak's minute has exactly that many.
 
-The brief left these open, so they were decided here.
+The brief left these open, and the owner has settled them.
 
 - An arrival, a follow-up and a reopening each start a new promise. A pause or a transfer keeps the time that's been used. Asking the customer for details is a pause, and not a reply.
-- A team can only reply to a ticket or pause it while a reply is owed, so a paused ticket has to be resumed before it's answered. A closed ticket can only be reopened.
-- A reply that uses exactly the time allowed is on time. If it uses more, the miss goes to the team that used the last allowed minute, even if the ticket was handed over just then, or had only a minute left when it came.
+- Closing a ticket ends its promise, with no miss if there was time left, and a reopening gets the whole time again.
+- A transfer to a team that's away stops the clock until that team is back.
+- A team can only reply to a ticket or pause it while a reply is owed, so a paused ticket has to be resumed before it's answered. A closed ticket can only be reopened. The page won't load real exports, so an impossible history may stop it from loading.
+- A reply that uses exactly the time allowed is on time. If it uses more, the miss goes to the team that used the last allowed minute, even if the ticket had only a minute left when it came. So a handover just as time runs out is the sender's miss.
 - A period is made of whole days in UTC. Hours and holidays are in each team's own time, and follow summer time.
-- The share answered late is out of the replies sent in the period, whenever their tickets arrived. A reply that's on time counts for the team that sent it. Misses that are still waiting, or were closed unanswered, are listed with the late tickets but aren't in the share. A ticket that was missed twice is listed twice.
-- The backlog includes tickets that are waiting on the customer. An overdue ticket stays overdue while it's paused.
-- A ticket's age is all the time since it first arrived. An opened ticket shows its whole history, including what came after the chosen moment.
+- The share answered late is out of the replies sent in the period, whenever their tickets arrived. A reply that's on time counts for the team that sent it. A ticket that was missed twice is listed twice.
+- The unanswered misses are the period's late tickets that were closed unanswered or are still waiting at its end, whether or not they're paused. Each counts against the team that missed it, whoever holds it now. They aren't in the share answered late. Where there are any, a second share counts them: late replies plus unanswered misses, out of replies plus unanswered misses.
+- The backlog includes tickets that are waiting on the customer. An overdue ticket stays overdue in every count while it's paused, but the queue marks it as waiting on the customer. So do the late tickets, if it's paused in the period's last minute.
+- The peaks are the most tickets open, and the most overdue, in any minute of the period, each with the earliest such minute. A peak of zero has no minute.
+- A ticket's age is all the time since it first arrived, and a reopening doesn't restart it. An opened ticket shows its whole history, including what came after the chosen moment.
 
 ## What's proved
 
