@@ -46,6 +46,13 @@ test "every miss is listed, but only those that were answered are in the share" 
   expect tab.has_text(css(".late-tickets"), "2 answered late, 1 closed unanswered, and 1 still")
   expect tab.texts(css(".team-scores small")) == ["1 of 1", "1 of 1", "0 of 0", "0 of 0"]
   expect not tab.has_text(css(".late-share"), "Another team sent")
+  expect tab.texts(css(".unanswered")) == [
+    "2 unanswered misses, 100.0% with them",
+    "1 unanswered miss, 100.0% with it",
+    "0 unanswered misses",
+    "1 unanswered miss, 100.0% with it",
+    "0 unanswered misses",
+  ]
 }
 
 test "a ticket that's never answered is still overdue in the records' last minute" {

@@ -168,6 +168,25 @@ pub fn late_tickets(cases: [Case], period: Span) -> List<LateTicket> {
   found
 }
 
+// The late tickets that were closed unanswered, or were still waiting at the period's end.
+pub fn unanswered(late: [LateTicket]) -> Int {
+  claim result == late.count(it => it.ending is :closed_unanswered | :still_waiting)
+
+  late.count(it => it.ending != :replied)
+}
+
+// Each counts against the team that missed it, whoever has held the ticket since.
+pub fn team_unanswered(late: [LateTicket], team: Team) -> Int {
+  late.count(it => it.ending != :replied and it.miss.team == team)
+}
+
+// The score as it would be if each unanswered miss were a late reply.
+pub fn Score.with_unanswered(self, misses: Int) -> Score {
+  claim result.late == @late + misses and result.replies == @replies + misses
+
+  Score { replies: @replies + misses, late: @late + misses }
+}
+
 spec fn ran_out_in(miss: Miss, weekday: Int, start_hour: Int) -> Bool {
   last_minute = miss.ran_out_at.checked_sub(1) else return false
   wall = miss.team.calendar.local_time(last_minute)

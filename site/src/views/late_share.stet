@@ -1,4 +1,5 @@
-// The share of the period's replies that were late, and whose misses they were.
+// The share of the period's replies that were late, and whose misses they were. The misses that
+// have had no reply are shown beside it.
 import ../dashboard
 import ../invented/quarter
 import ../rules/lateness { Score }
@@ -24,9 +25,14 @@ pub view LateShare() {
       <span>"{@overall.late} of {@overall.replies.with_noun("reply", "replies")}"</span>
       <small>"{wording.share(@usual.late, @usual.replies)} over the whole quarter"</small>
     </p>
+    <Unanswered score={@overall} count={lateness.unanswered(dashboard.late)}/>
     <ul class="team-scores">
       for team in Team.all {
-        <TeamScore team={team} score={lateness.team_score(@replies, team)}/>
+        <TeamScore
+          team={team}
+          score={lateness.team_score(@replies, team)}
+          unanswered={lateness.team_unanswered(dashboard.late, team)}
+        />
       }
     </ul>
     <p class="footnote">
@@ -36,11 +42,23 @@ pub view LateShare() {
   </section>
 }
 
-view TeamScore(team: Team, score: Score) {
+view TeamScore(team: Team, score: Score, unanswered: Int) {
   <li>
     <span>"{team.label} "</span>
     <small>"{score.late} of {score.replies.with_commas()} "</small>
     <b>{wording.share(score.late, score.replies)}</b>
     <Meter part={score.late} whole={score.replies}/>
+    <Unanswered score={score} count={unanswered}/>
   </li>
+}
+
+view Unanswered(score: Score, count: Int) {
+  <p class="unanswered" class.muted={count == 0}>
+    {count.with_noun("unanswered miss", "unanswered misses")}
+    if count > 0 {
+      counted = score.with_unanswered(count)
+      pronoun = if count == 1 { "it" } else { "them" }
+      ", {wording.share(counted.late, counted.replies)} with {pronoun}"
+    }
+  </p>
 }

@@ -1,0 +1,45 @@
+// The figures that the owner gave for the invented quarter, as the page shows them.
+import test_tabs { BrowserTab, css, open_tab }
+import ./rules/timeline { date }
+import ./views/late_share { team_scores }
+
+with test_tabs
+
+fn open_day(day: Int) -> BrowserTab {
+  tab = open_tab("/")
+
+  // The thumbs can't pass each other, so the first is moved out of the way.
+  tab.type("First day", "0")
+  tab.type("Last day", "{day}")
+  tab.type("First day", "{day}")
+  tab
+}
+
+test "the opening screen keeps its share, and has the unanswered misses beside it" {
+  set_time_limit(120s)
+  tab = open_tab("/")
+  expect tab.texts(css(".headline > *"))[..2] == ["28.5%", "137 of 480 replies"]
+  expect tab.texts(css(".late-share > .unanswered")) == ["36 unanswered misses, 33.5% with them"]
+  expect team_scores(tab) == [
+    "Front desk 11 of 119 9.2% 0 unanswered misses",
+    "Billing 105 of 183 57.4% 34 unanswered misses, 64.1% with them",
+    "Engineering 11 of 105 10.5% 0 unanswered misses",
+    "Logistics 10 of 73 13.7% 2 unanswered misses, 16.0% with them",
+  ]
+}
+
+test "misses that were answered later are unanswered on 30 November" {
+  set_time_limit(120s)
+  scores = team_scores(open_day(date(2026, 11, 30)))
+  expect scores[1] == "Billing 30 of 62 48.4% 46 unanswered misses, 70.4% with them"
+  expect scores[3] == "Logistics 1 of 12 8.3% 5 unanswered misses, 35.3% with them"
+}
+
+test "an unanswered miss counts against the team that missed it, and not its holder" {
+  set_time_limit(120s)
+  tab = open_day(date(2026, 11, 26))
+  tab.click(css(".topic", showing: "App and firmware"))
+  expect tab.count(css(".team-engineering .dot[data-tip^='#3418 ']")) == 1
+  expect team_scores(tab)[0] == "Front desk 0 of 0 – 1 unanswered miss, 100.0% with it"
+  expect team_scores(tab)[2] == "Engineering 0 of 6 0.0% 0 unanswered misses"
+}
