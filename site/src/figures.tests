@@ -43,3 +43,28 @@ test "an unanswered miss counts against the team that missed it, and not its hol
   expect team_scores(tab)[0] == "Front desk 0 of 0 – 1 unanswered miss, 100.0% with it"
   expect team_scores(tab)[2] == "Engineering 0 of 6 0.0% 0 unanswered misses"
 }
+
+fn queue_summary(tab: BrowserTab) -> Text { tab.texts(css(".ages header :is(h2, p)")).join(": ") }
+
+test "the queue says which of the overdue are waiting on the customer, and has a key to them" {
+  set_time_limit(120s)
+  tab = open_tab("/")
+  expect queue_summary(tab)
+    == "The queue on Wed 2 Dec, 23:59: 157 open, 35 overdue, 9 of them waiting on the customer."
+  expect tab.count(css(".dot.is-overdue")) == 35 and tab.count(css(".dot.paused")) == 9
+  expect tab.texts(css(".ages .legend li:has(.paused)")) == ["Overdue, waiting on customer"]
+}
+
+test "an overdue dot changes in the minute that its ticket is paused" {
+  set_time_limit(120s)
+  tab = open_tab("/")
+  dot = ".dot[data-tip^='#3515 ']"
+  tab.type("Time in UTC", "21:31")
+  tab.press("enter")
+  expect queue_summary(tab).ends_with(", 36 overdue, 8 of them waiting on the customer.")
+  expect tab.name_of(css("{dot}.is-overdue:not(.paused)")).ends_with("· Overdue")
+  tab.type("Time in UTC", "21:32")
+  tab.press("enter")
+  expect queue_summary(tab).ends_with(", 36 overdue, 9 of them waiting on the customer.")
+  expect tab.name_of(css("{dot}.is-overdue.paused")).ends_with("· Overdue, waiting on customer")
+}

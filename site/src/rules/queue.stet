@@ -41,7 +41,10 @@ pub fn standing_at(case: Case, minute: Int) -> Standing? {
 }
 
 // `age` is all the minutes since the ticket first arrived, whether or not anyone was at work.
-pub data Waiting { key id: Int, request: Request, team: Team, standing: Standing, age: Int }
+pub data Waiting { key id: Int, request: Request, team: Team, standing: Standing, is_paused: Bool, age: Int }
+
+// Its promise was missed, but the team couldn't answer it now.
+pub fn Waiting.is_overdue_and_paused(self) -> Bool { @standing == :overdue and @is_paused }
 
 spec fn shows(waiting: Waiting, case: Case, minute: Int) -> Bool {
   ticket = case.ticket
@@ -50,6 +53,7 @@ spec fn shows(waiting: Waiting, case: Case, minute: Int) -> Bool {
     and waiting.team == ticket.holder_at(minute)
     and waiting.age == minute - ticket.history[0].at
     and fits(waiting.standing, case, minute)
+    and waiting.is_paused == (ticket.step_at(minute)?.status is some(:paused(_)))
 }
 
 pub fn queue_at(cases: [Case], minute: Int) -> List<Waiting> {
@@ -58,13 +62,20 @@ pub fn queue_at(cases: [Case], minute: Int) -> List<Waiting> {
   claim every i, waiting in result { shows(waiting, open[i], minute) }
   claim every waiting in result { waiting.age >= 0 }
 
+  // A pause hides no overdue ticket, and none is excused unless it's the customer's turn.
+  claim result.count(it => it.standing == :overdue) == cases.count(case => case.is_over_time(minute))
+  claim result.count(it => it.is_overdue_and_paused()) == cases.count(
+    case => case.is_over_time(minute) and clock.phase_at(case.ticket, minute) == :with_customer
+  )
+
   var found = List<Waiting>()
   for case in cases {
     standing = standing_at(case, minute) else continue
     ticket = case.ticket
     team = ticket.holder_at(minute) else panic("an open ticket is always held")
     age = minute - ticket.arrived_at()
-    found.push(Waiting { id: ticket.id, request: ticket.request, team, standing, age })
+    is_paused = ticket.is_paused_at(minute)
+    found.push(Waiting { id: ticket.id, request: ticket.request, team, standing, is_paused, age })
   }
 
   found

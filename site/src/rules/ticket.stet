@@ -183,6 +183,11 @@ pub fn Ticket.is_open_at(self, minute: Int) -> Bool {
   @step_at(minute) is some(step) and step.status != :closed
 }
 
+// A reply is outstanding, but the team can't send it until the customer has come back.
+pub fn Ticket.is_paused_at(self, minute: Int) -> Bool {
+  @step_at(minute)?.status is some(:paused(_))
+}
+
 // When the next event happens, or `limit` if that's sooner.
 pub fn Ticket.next_change(self, minute: Int, limit: Int) -> Int {
   require minute < limit

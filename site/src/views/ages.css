@@ -27,6 +27,12 @@
 .dot { width: 12px; height: 12px; min-height: 0; padding: 0; border-radius: 50%; background: var(--mark) }
 .dot:hover { outline: 2px solid var(--foreground) }
 
+/* An overdue ticket that's paused is a ring, so that it differs by more than color. */
+.is-overdue.paused { border: 2px solid var(--mark); background: none }
+
+.key { display: flex; flex-wrap: wrap; justify-content: space-between; gap: 0.25rem 0.875rem }
+.key .swatch { border-radius: 50% }
+
 @media (width < 48rem) {
   .lane { grid-template-columns: repeat(5, minmax(0, 1fr)) }
   .holder { grid-column: 1 / -1; padding-block: 0.3rem }

@@ -2,22 +2,27 @@
 import icons { Icon }
 import ../dashboard
 import ../playhead
-import ../rules/queue { AgeBand, Waiting }
+import ../rules/queue { AgeBand, Standing, Waiting }
 import ../rules/teams { Team }
 import ../wording
 import ./time_controls { TimeControls }
 import ./topics { TopicBadge }
 
+const overdue_and_paused = "Overdue, waiting on customer"
+
 pub view Ages() {
   live waiting = queue.queue_at(dashboard.cases, playhead.minute)
   live overdue = @waiting.count(it => it.standing == :overdue)
+  live paused = @waiting.count(it => it.is_overdue_and_paused())
 
   <section class="panel full-width ages" aria-labelledby="ages-title">
     <header>
       <h2 id="ages-title">"The queue on {wording.moment(playhead.minute)}"</h2>
       <TopicBadge/>
       <p>
-        "{@waiting.size} open, {@overdue} overdue. Each dot is a ticket, by age. Click one to open it."
+        "{@waiting.size} open, {@overdue} overdue"
+        if @paused > 0 { ", {@paused} of them waiting on the customer" }
+        "."
       </p>
       <TimeControls/>
     </header>
@@ -33,7 +38,22 @@ pub view Ages() {
         <Lane team={team} minute={playhead.minute} held={@waiting.filter(it => it.team == team)}/>
       }
     </div>
+    <Key/>
   </section>
+}
+
+view Key() {
+  <div class="key">
+    <p class="footnote">"Each dot is a ticket, by age. Click one to open it."</p>
+    <ul class="legend" aria-label="Key to the dots">
+      for standing in Standing.all {
+        <li><span class="swatch is-{standing.name}"></span>{standing.label}</li>
+        if standing == :overdue {
+          <li><span class="swatch is-overdue paused"></span>{overdue_and_paused}</li>
+        }
+      }
+    </ul>
+  </div>
 }
 
 view Lane(team: Team, minute: Int, held: List<Waiting>) {
@@ -58,7 +78,8 @@ view Lane(team: Team, minute: Int, held: List<Waiting>) {
     </div>
     for band in AgeBand.all {
       <div class="dots band-{band.name}">
-        for ticket in held.filter(it => it.band() == band).sorted_by(it => Int(it.standing)) {
+        in_band = held.filter(it => it.band() == band)
+        for ticket in in_band.sorted_by(it => (Int(it.standing), it.is_overdue_and_paused())) {
           <Dot ticket={ticket}/>
         }
       </div>
@@ -73,10 +94,12 @@ fn duty_text(team: Team, minute: Int) -> Text {
 
 view Dot(ticket: Waiting) {
   age = wording.elapsed(ticket.age)
-  label = "#{ticket.id} {ticket.request.subject} · {age} old · {ticket.standing.label}"
+  standing = if ticket.is_overdue_and_paused() { overdue_and_paused } else { ticket.standing.label }
+  label = "#{ticket.id} {ticket.request.subject} · {age} old · {standing}"
 
   <button
     class="plain dot is-{ticket.standing.name}"
+    class.paused={ticket.is_overdue_and_paused()}
     aria-label={label}
     data-tip={label}
     on.click={dashboard.open_ticket(ticket.id)}

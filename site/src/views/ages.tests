@@ -50,3 +50,13 @@ test "the keyboard can skip the dots" {
   tab.press_in("Skip the dots", "enter")
   expect tab.is_focused(css("#late-tickets-title"))
 }
+
+test "a ticket that's paused with time left is only waiting on the customer" {
+  tab = open_tab("/")
+  tab.type("Day", "Thu 26 Nov")
+  tab.type("Time in UTC", "09:45")
+  tab.press("enter")
+  expect tip(tab, ".band-fresh .is-customer") == "#3 Question 3 · 45m old · Waiting on customer"
+  expect tab.count(css(".dot.paused")) == 0
+  expect tab.texts(css(".ages header p")) == ["2 open, 0 overdue."]
+}
