@@ -68,7 +68,7 @@ fn sorted_by_column(late: [LateTicket], heading: Str) -> List<LateTicket> {
     "Missed by" => late.sorted_by(it => it.miss.team.label)
     "Time ran out" => late.sorted_by(it => it.miss.ran_out_at)
     "Working time late" => late.sorted_by(it => it.late_by)
-    "Outcome" => late.sorted_by(it => (Int(it.ending), it.replier?.label else ""))
+    "Outcome" => late.sorted_by(it => (Int(it.ending), it.is_paused, it.replier?.label else ""))
     else => panic("a new column needs its order here")
   }
 }

@@ -1,7 +1,8 @@
 // The figures that the owner gave for the invented quarter, as the page shows them.
-import test_tabs { BrowserTab, css, open_tab }
+import test_tabs { BrowserTab, becomes_true, css, open_tab }
 import ./rules/timeline { date }
 import ./views/late_share { team_scores }
+import ./views/late_tickets { rows }
 
 with test_tabs
 
@@ -67,4 +68,22 @@ test "an overdue dot changes in the minute that its ticket is paused" {
   tab.press("enter")
   expect queue_summary(tab).ends_with(", 36 overdue, 9 of them waiting on the customer.")
   expect tab.name_of(css("{dot}.is-overdue.paused")).ends_with("· Overdue, waiting on customer")
+}
+
+test "the late tickets can be filtered to those that are waiting on the customer, or aren't" {
+  set_time_limit(120s)
+  tab = open_tab("/")
+  expect tab.has_text(css(".late-tickets"), "1–10 of 173")
+  expect tab.texts(css(".late-tickets > header p"))[0].starts_with(
+    "137 answered late, 1 closed unanswered, 26 still waiting, and 9 waiting on the customer at"
+  )
+  tab.click("Filter by Outcome")
+  paused = css(".late-tickets label", showing: "Waiting on customer")
+  tab.click(paused)
+  expect becomes_true(1s, () => rows(tab).size == 9)
+  expect rows(tab).all(row => row.ends_with("| Waiting on customer"))
+  expect ["#3515 ", "#3455 "].all(id => rows(tab).any(row => row.starts_with(id)))
+  tab.click(paused)
+  tab.click(css(".late-tickets label", showing: "Still waiting"))
+  expect becomes_true(1s, () => tab.has_text(css(".late-tickets"), "1–10 of 26"))
 }

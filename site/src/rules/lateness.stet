@@ -78,12 +78,14 @@ pub fn count_passed_on(replies: [Promise]) -> Int {
   replies.count(reply => reply.miss is some(miss) and miss.team != reply.last_team)
 }
 
-// A missed promise, as it stood at the end of a period. `late_by` is in working minutes.
+// A missed promise, as it stood at the end of a period. `late_by` is in working minutes, and only a
+// promise that's still waiting can be paused.
 pub data LateTicket {
   id: Int,
   request: Request,
   miss: Miss,
   ending: Ending,
+  is_paused: Bool,
   replier: Team?,
   late_by: Int,
 }
@@ -108,11 +110,13 @@ spec fn late_among(case: Case, made: [Promise], period: Span) -> [(Case, Promise
 
 spec fn reports(late: LateTicket, case: Case, promise: Promise, period: Span) -> Bool {
   ending = if promise.span.to < period.to { promise.ending } else { :still_waiting }
+  last_status = case.ticket.step_at(period.to - 1)?.status
   late.id == case.ticket.id
     and late.request == case.ticket.request
     and late.miss == promise.miss
     and case.runs_out_with(late.miss.team, promise.span)
     and late.ending == ending
+    and late.is_paused == (ending == :still_waiting and last_status is some(:paused(_)))
     and (if ending == :replied { late.replier == promise.last_team } else { late.replier is none })
     and late.late_by == minutes_over(case, promise, period)
 }
@@ -159,6 +163,7 @@ pub fn late_tickets(cases: [Case], period: Span) -> List<LateTicket> {
         request: case.ticket.request,
         miss,
         ending,
+        is_paused: ending == :still_waiting and case.ticket.is_paused_at(last_minute),
         replier: if ending == :replied { promise.last_team } else { none },
         late_by: clock.time_used(case.ticket, overtime),
       })

@@ -39,3 +39,22 @@ test "a ticket isn't listed while a reply in the period's last minute would be o
       .map(it => it.late_by)
     == [1]
 }
+
+test "a miss is paused only if it's the one that's waiting in the period's last minute" {
+  ticket = story(
+    :front_desk,
+    "2026-10-05 08:00",
+    [
+      ("2026-10-05 11:00", :replied),
+      ("2026-10-05 12:00", :followed_up),
+      ("2026-10-06 00:00", :paused),
+      ("2026-10-07 00:00", :resumed),
+      ("2026-10-08 23:59", :paused),
+    ],
+    priority: :urgent,
+  )
+  cases = [Case(ticket, Targets {}, utc("2026-10-12 00:00"))]
+  (last_day, is_paused) = each((0, false), (1, true), (2, false), (3, true))
+  expect late_tickets(cases, days(0, last_day)).map(it => (it.ending, it.is_paused))
+    == [(:replied, false), (:still_waiting, is_paused)]
+}

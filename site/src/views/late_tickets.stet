@@ -41,6 +41,7 @@ fn row_key(row: Row) -> Text { "{row.id} {row.ran_out_at}" }
 
 fn outcome(late: LateTicket) -> Text {
   if late.replier is some(team) { return "Answered by {team.label}" }
+  if late.is_paused { return "Waiting on customer" }
   if late.ending == :still_waiting { "Still waiting" } else { "Closed unanswered" }
 }
 
@@ -100,7 +101,14 @@ pub view LateTickets() {
 fn summary(late: [LateTicket], last_day: Int) -> Text {
   answered = late.count(it => it.ending == :replied)
   closed = late.count(it => it.ending == :closed_unanswered)
-  waiting = late.count(it => it.ending == :still_waiting)
-  "{answered} answered late, {closed} closed unanswered, and {waiting} still waiting at the end of "
+  waiting = late.count(it => it.ending == :still_waiting and not it.is_paused)
+  paused = late.count(it => it.is_paused)
+  outstanding = if paused == 0 {
+    "and {waiting} still waiting"
+  } else {
+    "{waiting} still waiting, and {paused} waiting on the customer"
+  }
+
+  "{answered} answered late, {closed} closed unanswered, {outstanding} at the end of "
     + "{wording.date(last_day)}. Open one to see whose clock was running."
 }
