@@ -1,6 +1,7 @@
 // The figures that the owner gave for the invented quarter, as the page shows them.
 import test_tabs { BrowserTab, becomes_true, css, open_tab }
 import ./rules/timeline { date }
+import ./views/backlog { peaks_shown }
 import ./views/late_share { team_scores }
 import ./views/late_tickets { rows }
 
@@ -86,4 +87,33 @@ test "the late tickets can be filtered to those that are waiting on the customer
   tab.click(paused)
   tab.click(css(".late-tickets label", showing: "Still waiting"))
   expect becomes_true(1s, () => tab.has_text(css(".late-tickets"), "1–10 of 26"))
+}
+
+test "the quarter's peaks lie between the curve's samples, and follow the hours allowed" {
+  set_time_limit(120s)
+  tab = open_tab("/")
+  tab.click("Whole quarter")
+  open = "Most open: 239 on Mon 30 Nov, 14:37"
+  overdue = "Most overdue: 79 on Tue 1 Dec, 15:28"
+  expect peaks_shown(tab) == [open, overdue]
+  tab.click(overdue)
+  expect queue_summary(tab)
+    == "The queue on Tue 1 Dec, 15:28: 181 open, 79 overdue, 5 of them waiting on the customer."
+  tab.click(open)
+  expect queue_summary(tab).starts_with("The queue on Mon 30 Nov, 14:37: 239 open,")
+  tab.type("Normal", "24h")
+  expect peaks_shown(tab) == [open, "Most overdue: 33 on Mon 30 Nov, 19:01"]
+}
+
+test "a peak can be in the period's first minute" {
+  set_time_limit(120s)
+  expect peaks_shown(open_day(date(2027, 1, 3)))
+    == ["Most open: 138 on Sun 3 Jan, 23:05", "Most overdue: 4 on Sun 3 Jan, 00:00"]
+}
+
+test "the peaks follow the topic" {
+  set_time_limit(120s)
+  tab = open_day(date(2026, 10, 5))
+  tab.click(css(".topic", showing: "Account"))
+  expect peaks_shown(tab) == ["Most open: 16 on Mon 5 Oct, 05:57", "None were overdue"]
 }

@@ -8,3 +8,6 @@
 .curve { flex: 1; min-height: 9rem; margin-top: 1rem }
 .curve > svg { position: absolute; width: 100%; height: 100%; scale: 1 -1 }
 .curve polygon { fill: var(--mark) }
+
+.peaks { display: flex; flex-wrap: wrap; justify-content: center; gap: 0.25rem 0.75rem; margin: 0; padding: 0 }
+.peaks li { display: flex; align-items: center; min-height: 1.75rem; margin: 0; color: var(--muted-foreground); font-size: 0.8125rem }

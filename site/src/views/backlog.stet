@@ -1,6 +1,9 @@
-// The backlog over the period: its ledger, and a chart of what the open tickets were waiting for.
+// The backlog over the period: its ledger, a chart of what the open tickets were waiting for, and
+// its peaks.
 import ../dashboard
+import ../playhead
 import ../rules/ledger { Ledger }
+import ../rules/peaks { Peak }
 import ../rules/queue { Census, Standing }
 import ../rules/timeline { Span, day_length }
 import ../wording
@@ -16,6 +19,7 @@ pub view Backlog() {
     </header>
     <Equation/>
     <Chart/>
+    <Peaks/>
   </section>
 }
 
@@ -88,4 +92,28 @@ fn outline(series: [Census], standing: Standing) -> Text {
   }
 
   "{points} {series.size - 1},0"
+}
+
+view Peaks() {
+  live open = peaks.most_open(dashboard.cases, dashboard.period)
+  live overdue = peaks.most_overdue(dashboard.cases, dashboard.period)
+
+  <ul class="peaks" aria-label="Peaks">
+    <PeakItem state="open" found={@open}/>
+    <PeakItem state="overdue" found={@overdue}/>
+  </ul>
+}
+
+view PeakItem(state: Str, found: Peak?) {
+  <li>
+    if found is some(peak) {
+      <button class="small" on.click={playhead.choose(peak.minute)}>
+        <span>
+          "Most {state}: " <b>{peak.count.with_commas()}</b> " on {wording.moment(peak.minute)}"
+        </span>
+      </button>
+    } else {
+      "None were {state}"
+    }
+  </li>
 }

@@ -1,10 +1,12 @@
-import test_tabs { BrowserTab, css, open_tab }
+import test_tabs { BrowserTab, css, open_tab, wait }
 import ../records { Records }
 import ../sample { SampleRecords }
 
 with test_tabs, Records = SampleRecords {}
 
 pub fn equation(tab: BrowserTab) -> Text { tab.texts(css(".equation dd")).join(" ") }
+
+pub fn peaks_shown(tab: BrowserTab) -> List<Text> { tab.texts(css(".peaks li")) }
 
 // The height of each layer, from the bottom up, at a point of the chart.
 fn layers(tab: BrowserTab, index: Int) -> List<Text> {
@@ -41,4 +43,24 @@ test "the axis and the moment's line are placed by the period" {
   expect tab.attribute(css(".backlog .axis span", text: "Fri 27 Nov"), "style") == "left: 25%;"
   tab.type("Day", "Sat 28 Nov")
   expect tab.attribute(css(".playhead"), "style") == "left: 49.99%;"
+}
+
+test "choosing a peak, by pointer or keyboard, moves the queue there and stops a replay" {
+  tab = open_tab("/")
+  (figure, moment) =
+    each(("Most open: 5", "Wed 2 Dec, 23:00"), ("Most overdue: 1", "Thu 26 Nov, 12:01"))
+  peak = "{figure} on {moment}"
+  tab.click("Replay")
+  wait(200ms)
+  if each(true, false) { tab.click(peak) } else { tab.press_in(peak, "enter") }
+  wait(1s)
+  expect tab.is_visible("The queue on {moment}") and tab.is_visible("Replay")
+}
+
+test "a peak of zero has no minute to choose" {
+  tab = open_tab("/")
+  expect tab.count(css(".peaks button")) == 2
+  tab.click("Bad firmware")
+  expect peaks_shown(tab) == ["None were open", "None were overdue"]
+  expect tab.count(css(".peaks button")) == 0
 }
