@@ -9,11 +9,13 @@ import ../rules/timeline { Span, day_length }
 import ../wording
 import ./scale { Gridlines, TimeAxis }
 import ./time_controls { Scrubber }
+import ./topics { TopicBadge }
 
 pub view Backlog() {
   <section class="panel backlog" aria-labelledby="backlog-title">
     <header>
       <h2 id="backlog-title">"Backlog"</h2>
+      <TopicBadge/>
       <p>{wording.dates(dashboard.days.low, dashboard.days.high)}</p>
       <Legend/>
     </header>

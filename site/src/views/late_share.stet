@@ -7,6 +7,7 @@ import ../rules/teams { Team }
 import ../rules/timeline
 import ../wording
 import ./scale { Meter }
+import ./topics { TopicBadge }
 
 pub view LateShare() {
   live replies = lateness.replies_in(dashboard.cases, dashboard.period)
@@ -18,6 +19,7 @@ pub view LateShare() {
   <section class="panel late-share" aria-labelledby="late-share-title">
     <header>
       <h2 id="late-share-title">"Answered late"</h2>
+      <TopicBadge/>
       <p>"Replies sent {wording.dates(dashboard.days.low, dashboard.days.high)}"</p>
     </header>
     <p class="headline">

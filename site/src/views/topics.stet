@@ -50,7 +50,7 @@ view TopicButton(topic: Topic) {
   </button>
 }
 
-// A reminder for the panels that are read when the topics have scrolled out of sight.
+// A reminder that a panel's figures are for one topic.
 pub view TopicBadge() {
   if dashboard.topic is some(topic) { <span class="badge primary">{topic.label}</span> }
 }

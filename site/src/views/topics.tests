@@ -23,3 +23,12 @@ test "a topic narrows the arrivals, the backlog and the share, until it's clicke
   tab.click(each(payments, "All topics"))
   expect equation(tab) == "1 + 6 + 1 − 3 = 5"
 }
+
+test "Backlog and Answered late name the topic while one is chosen" {
+  tab = open_tab("/")
+  badges = css(":is(.backlog, .late-share) > header .badge")
+  tab.click(css(".topic:nth-child(3)"))
+  expect tab.texts(badges) == ["Payments", "Payments"]
+  tab.click("All topics")
+  expect tab.count(badges) == 0
+}
