@@ -1,4 +1,5 @@
 // What the person has chosen to look at, and the tickets that fall within it.
+import browser
 import widgets/range_slider { Range }
 import ./invented/quarter { Incident }
 import ./records
@@ -6,6 +7,7 @@ import ./rules/lateness
 import ./rules/promises { Case, Hours, Targets }
 import ./rules/ticket { Priority, Topic }
 import ./rules/timeline
+import ./wording
 
 pub const whole_quarter = Range { low: 0, high: quarter.last_day }
 
@@ -57,6 +59,19 @@ pub fn close_ticket() { @opened_id = none }
 
 // This view is here because only a var's own file can tie a control to it.
 pub view DaysSlider() {
+  var group: HTMLElement? = none
+
+  // The slider has no parameter for how its values are spoken, so that's set on its thumbs.
+  task speak_dates {
+    run while @group is not none
+    restart on @days
+
+    for i, day in [@days.low, @days.high] {
+      thumb = @group?.query_selector_all("input").get(i) else panic("the slider has two thumbs")
+      thumb.set_attribute("aria-valuetext", wording.weekday_and_date(day))
+    }
+  }
+
   <range_slider.Slider
     class="days-slider"
     aria-label="Period"
@@ -64,5 +79,6 @@ pub view DaysSlider() {
     high_label="Last day"
     max={quarter.last_day}
     value={edit @days}
+    on.mount={@group = element}
   />
 }

@@ -1,16 +1,21 @@
 // The ways to choose the moment at which the queue is shown.
 import icons { Icon }
-import time { TimeOfDay }
 import ../dashboard
 import ../playhead
 import ../rules/timeline { day_length, day_of, hour, time_of_day }
 import ../wording
+import ./clock_time { ClockTime }
 import ./drag_area { DragArea }
 import ./scale
 
 pub view TimeControls() {
   live day = day_of(playhead.minute)
-  live clock_time = TimeOfDay.from_ms_since_midnight(time_of_day(playhead.minute) * 60_000)
+  live typed_time: ClockTime = wording.time(playhead.minute)
+
+  fn choose_time(text: ClockTime) {
+    minutes = clock_time.to_minutes(text) else panic("the field only gives a time that reads")
+    playhead.choose(@day * day_length + minutes)
+  }
 
   <div class="time-controls">
     <button
@@ -33,11 +38,15 @@ pub view TimeControls() {
       }
     </select>
     <input
-      type="time"
+      inputmode="numeric"
+      autocomplete="off"
+      placeholder="HH:MM"
       aria-label="Time in UTC"
-      value={@clock_time}
+      value={@typed_time}
       on.focus={playhead.pause()}
-      on.change={playhead.choose(@day * day_length + Int(value.hour) * hour + value.minute)}
+      on.change={choose_time(value)}
+      on.keydown.up={playhead.choose(playhead.minute + 1)}
+      on.keydown.down={playhead.choose(playhead.minute - 1)}
     />
     <button
       class="small icon"

@@ -35,6 +35,31 @@ test "the moment stays within the period, and a blank time changes nothing" {
   expect shown(tab) == "Thu 12 Nov, 23:59"
 }
 
+test "the time field has the 24-hour clock, whatever the browser's language" {
+  tab = open_tab("/")
+  expect tab.attribute("Time in UTC", "type") is none
+  expect tab.value("Time in UTC") == "23:59"
+  tab.type("Time in UTC", "1305")
+  tab.press("enter")
+  expect shown(tab) == "Wed 2 Dec, 13:05" and tab.value("Time in UTC") == "13:05"
+}
+
+test "the arrow keys step the time by a minute" {
+  tab = open_tab("/")
+  tab.click("An hour earlier")
+  (key, time) = each(("up", "23:00"), ("down", "22:58"))
+  tab.press_in("Time in UTC", key)
+  expect shown(tab) == "Wed 2 Dec, {time}" and tab.value("Time in UTC") == time
+}
+
+test "a time that doesn't exist changes nothing, and the page says so" {
+  tab = open_tab("/")
+  tab.type("Time in UTC", "12:75")
+  tab.focus("Day")
+  expect shown(tab) == "Wed 2 Dec, 23:59" and tab.value("Time in UTC") == "23:59"
+  expect tab.has_text(css("body"), "Time in UTC: This isn't valid.")
+}
+
 test "dragging on the backlog moves the moment, until the pointer is let go" {
   tab = open_tab("/")
   width = tab.bounding_box(css(".scrubber")).width
