@@ -60,9 +60,10 @@ html, body { background: light-dark(#f5f2ec, #141312) }
 .axis { position: relative; height: 1.25rem; overflow: hidden; container-type: inline-size }
 .axis, .gridline { color: var(--muted-foreground); font-size: 0.6875rem; white-space: nowrap }
 
-/* A label with no room beside its tick wraps out of sight, so that it's never cut in half. */
-.axis span { position: absolute; right: 0; display: flex; flex-wrap: wrap; gap: 0.25rem; line-height: 1.25rem }
-.axis span::before { content: ""; height: 1.25rem; border-left: 1px solid var(--idle) }
+/* A tick with no room for its label wraps out of sight, below an empty line, so it's never cut in half. */
+.axis span { position: absolute; right: 0; display: flex; flex-wrap: wrap; line-height: 1.25rem }
+.axis span::before { content: ""; height: 1.25rem }
+.axis small { padding-left: 0.25rem; border-left: 1px solid var(--idle); font: inherit }
 
 @container (width < 38rem) {
   .axis span.minor { display: none }

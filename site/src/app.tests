@@ -42,6 +42,23 @@ test "the page and a ticket fit a phone" {
   expect not tab.overflows_horizontally(css("dialog"))
 }
 
+test "a tick shows with its whole label, or not at all" {
+  set_time_limit(120s)
+  tab = open_tab("/")
+  tab.click("Whole quarter")
+
+  // Each last tick is on 28 December, and only has room in the wider of its two windows.
+  for (panel, width, count) in [
+    (".backlog", 1280, 6), (".backlog", 1440, 7), (".arrivals", 390, 6), (".arrivals", 1280, 13),
+  ] {
+    tab.resize(width, 800)
+    axis = tab.bounding_box(css("{panel} .axis"))
+    shown = tab.bounding_boxes(css("{panel} .axis small")).filter(it => it.y < axis.y + axis.height)
+    expect (panel, width, shown.size) == (panel, width, count)
+    expect shown.all(it => it.x + it.width <= axis.x + axis.width)
+  }
+}
+
 test "random use doesn't break the page" {
   set_time_limit(120s)
   open_tab("/").run_random_steps(40)

@@ -5,7 +5,7 @@ import ../rules/ledger
 import ../wording
 import ./brush { Day, Drag }
 import ./drag_area { DragArea }
-import ./scale { Gridlines, percent }
+import ./scale { Gridlines, Tick, percent }
 
 pub view Arrivals() {
   <section class="panel arrivals" aria-labelledby="arrivals-title">
@@ -25,9 +25,9 @@ pub view Arrivals() {
       <Bars/>
       <div class="axis" aria-hidden="true">
         for monday in 0..day_count by 7 {
-          <span class.minor={monday % 14 != 0} style.left="{percent(monday, day_count)}%">
+          <Tick class.minor={monday % 14 != 0} style.left="{percent(monday, day_count)}%">
             {wording.date(monday)}
-          </span>
+          </Tick>
         }
       </div>
       <DaysSlider/>

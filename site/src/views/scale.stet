@@ -43,7 +43,7 @@ pub view TimeAxis(span: Span) {
 
   <div class="axis" aria-hidden="true">
     for tick in ticks(span) if place(tick, span) < 94.0 {
-      <span class.minor={tick % major_step != 0} style.left="{place(tick, span)}%">
+      <Tick class.minor={tick % major_step != 0} style.left="{place(tick, span)}%">
         {
           if time_of_day(tick) == 0 {
             wording.weekday_and_date(day_of(tick))
@@ -51,10 +51,13 @@ pub view TimeAxis(span: Span) {
             wording.time(tick)
           }
         }
-      </span>
+      </Tick>
     }
   </div>
 }
+
+// The mark is the label's own edge, so one never shows without the other.
+pub view Tick(children: view(), ...span) {<span ...><small>children()</small></span>}
 
 pub view Meter(part: Int, whole: Int) {
   <span class="share-meter"><span style.width="{percent(part, whole)}%"></span></span>
