@@ -30,7 +30,7 @@
 /* An overdue ticket that's paused is a ring, so that it differs by more than color. */
 .is-overdue.paused { border: 2px solid var(--mark); background: none }
 
-.key { display: flex; flex-wrap: wrap; justify-content: space-between; gap: 0.25rem 0.875rem }
+.key { display: flex; flex-wrap: wrap; justify-content: space-between; align-items: baseline; gap: 0.25rem 0.875rem }
 .key .swatch { border-radius: 50% }
 
 @media (width < 48rem) {

@@ -1,6 +1,6 @@
 .time-controls { display: flex; flex-wrap: wrap; align-items: center; align-self: center; gap: 0.25rem }
 .time-controls :is(select, input) { width: auto; height: 1.75rem; min-height: 0; padding-block: 0 }
-.time-controls input { width: 4.75rem; padding-inline: 0.25rem; text-align: center }
+.time-controls input { width: 3.75rem; padding-inline: 0.25rem; text-align: center }
 .time-controls input:invalid { color: var(--destructive) }
 .time-controls .primary { width: 5.25rem }
 
