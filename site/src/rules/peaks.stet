@@ -20,7 +20,16 @@ spec fn is_peak(found: Peak?, period: Span, count_at: fn(Int) -> Int) -> Bool {
 pub fn most_open(cases: [Case], period: Span) -> Peak? {
   claim is_peak(result, period, minute => cases.count(case => case.ticket.is_open_at(minute)))
 
-  most_at_once(cases.flat_map(case => open_spans(case.ticket, period)), period)
+  var spans = List<Span>()
+  for done, case in cases {
+    invariant every minute in period.from..period.to {
+      covering(spans, minute) == cases[..done].count(it => it.ticket.is_open_at(minute))
+    }
+
+    spans.append(open_spans(case.ticket, period))
+  }
+
+  most_at_once(spans, period)
 }
 
 pub fn most_overdue(cases: [Case], period: Span) -> Peak? {
@@ -28,13 +37,35 @@ pub fn most_overdue(cases: [Case], period: Span) -> Peak? {
   require cases.all(case => period.to <= case.now)
   claim is_peak(result, period, minute => cases.count(case => case.is_over_time(minute)))
 
-  most_at_once(cases.flat_map(case => overdue_spans(case)), period)
+  var spans = List<Span>()
+  for done, case in cases {
+    invariant every minute in period.from..period.to {
+      covering(spans, minute) == cases[..done].count(it => it.is_over_time(minute))
+    }
+
+    spans.append(overdue_spans(case))
+  }
+
+  most_at_once(spans, period)
+}
+
+spec fn covering(spans: [Span], minute: Int) -> Int {
+  spans.count(span => span.from <= minute < span.to)
 }
 
 // The parts of the period in which a ticket was open.
 fn open_spans(ticket: Ticket, period: Span) -> List<Span> {
+  claim every minute in period.from..period.to {
+    covering(result, minute) == Int(ticket.is_open_at(minute))
+  }
+
   var spans = List<Span>()
   for i, step in ticket.history {
+    invariant every minute in period.from..period.to {
+      is_done = i == ticket.history.size or minute < ticket.history[i].at
+      covering(spans, minute) == Int(is_done and ticket.is_open_at(minute))
+    }
+
     from = max(step.at, period.from)
     to = min(ticket.history.get(i + 1)?.at else period.to, period.to)
     if from < to and step.status != :closed { spans.push(Span { from, to }) }
@@ -44,8 +75,18 @@ fn open_spans(ticket: Ticket, period: Span) -> List<Span> {
 }
 
 fn overdue_spans(case: Case) -> List<Span> {
+  claim every minute: Int {
+    if minute < case.now { covering(result, minute) == Int(case.is_over_time(minute)) }
+  } by {
+    promises.one_is_overdue(case, minute)
+  }
+
   var spans = List<Span>()
-  for promise in case.promises {
+  for i, promise in case.promises {
+    invariant every minute: Int {
+      covering(spans, minute) == case.promises[..i].count(it => it.is_overdue_at(minute))
+    }
+
     if promise.miss is some(miss) {
       spans.push(Span { from: miss.late_from, to: promise.span.to })
     }
@@ -56,8 +97,15 @@ fn overdue_spans(case: Case) -> List<Span> {
 
 // Adding up each minute's starts and ends keeps this quick enough to follow a drag.
 fn most_at_once(spans: [Span], period: Span) -> Peak? {
+  claim is_peak(result, period, minute => covering(spans, minute))
+
   var changes = List.filled(period.length(), 0)
-  for span in spans {
+  for done, span in spans {
+    invariant every i, change in changes {
+      change
+        == covering(spans[..done], period.from + i) - covering(spans[..done], period.from + i - 1)
+    }
+
     if period.has(span.from) { changes[span.from - period.from] += 1 }
     if period.has(span.to) { changes[span.to - period.from] -= 1 }
   }
@@ -65,6 +113,13 @@ fn most_at_once(spans: [Span], period: Span) -> Peak? {
   var count = spans.count(span => span.has(period.from - 1))
   var peak: Peak? = none
   for i, change in changes {
+    invariant count == covering(spans, period.from + i - 1)
+    invariant is_peak(
+      peak,
+      Span { from: period.from, to: period.from + i },
+      minute => covering(spans, minute),
+    )
+
     count += change
     if count > (peak?.count else 0) { peak = Peak { count, minute: period.from + i } }
   }

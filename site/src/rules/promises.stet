@@ -216,3 +216,13 @@ pub proof fn misses_follow_the_clock(case: Case, team: Team) {
     miss_follows_the_clock(case, promise, team)
   }
 }
+
+// An overdue ticket has just one overdue promise, however many it has missed before.
+pub proof fn one_is_overdue(case: Case, minute: Int) {
+  claim if minute < case.now {
+    case.promises.count(it => it.is_overdue_at(minute)) == Int(case.is_over_time(minute))
+  } by {
+    overdue_when_over_time(case, minute)
+    terms_are_apart(case.ticket, case.ticket.history.size, case.now)
+  }
+}

@@ -41,7 +41,14 @@ pub fn standing_at(case: Case, minute: Int) -> Standing? {
 }
 
 // `age` is all the minutes since the ticket first arrived, whether or not anyone was at work.
-pub data Waiting { key id: Int, request: Request, team: Team, standing: Standing, is_paused: Bool, age: Int }
+pub data Waiting {
+  key id: Int,
+  request: Request,
+  team: Team,
+  standing: Standing,
+  is_paused: Bool,
+  age: Int,
+}
 
 // Its promise was missed, but the team couldn't answer it now.
 pub fn Waiting.is_overdue_and_paused(self) -> Bool { @standing == :overdue and @is_paused }
@@ -63,7 +70,8 @@ pub fn queue_at(cases: [Case], minute: Int) -> List<Waiting> {
   claim every waiting in result { waiting.age >= 0 }
 
   // A pause hides no overdue ticket, and none is excused unless it's the customer's turn.
-  claim result.count(it => it.standing == :overdue) == cases.count(case => case.is_over_time(minute))
+  claim result.count(it => it.standing == :overdue)
+    == cases.count(case => case.is_over_time(minute))
   claim result.count(it => it.is_overdue_and_paused()) == cases.count(
     case => case.is_over_time(minute) and clock.phase_at(case.ticket, minute) == :with_customer
   )

@@ -74,6 +74,27 @@ proof fn stays_promised(ticket: Ticket, since: Int, next: Int, now: Int, minute:
   }
 }
 
+// Each promise ends before the next is made.
+proof fn terms_are_apart(ticket: Ticket, size: Int, now: Int) {
+  require 1 <= size <= ticket.history.size
+
+  spec all = promised(ticket, size, now)
+  spec step = ticket.history[size - 1]
+  claim every later in 0..all.size {
+    every earlier in 0..later { all[earlier].to <= all[later].from }
+  }
+
+  claim every i, terms in all {
+    if i == all.size - 1 and step.status.promised_at() is some(since) {
+      terms == terms_from(ticket, since, size, now)
+    } else {
+      terms.to <= step.at
+    }
+  }
+
+  if size > 1 { terms_are_apart(ticket, size - 1, now) }
+}
+
 // Time runs out only once, so no team but the miss's own can have held the ticket then.
 proof fn miss_follows_the_clock(case: Case, promise: Promise, team: Team) {
   require is_measured(promise, case.ticket, case.allowed)
