@@ -185,6 +185,44 @@ pub fn team_unanswered(late: [LateTicket], team: Team) -> Int {
   late.count(it => it.ending != :replied and it.miss.team == team)
 }
 
+// The listed promises whose time ran out with this team, and that were answered or weren't.
+spec fn count_listed(
+  missed: [(Case, Promise)],
+  period: Span,
+  team: Team,
+  is_answered: Bool,
+) -> Int {
+  missed.count(
+    ((case, it)) => is_answered_in(it, period) == is_answered and case.runs_out_with(team, it.span)
+  )
+}
+
+// Each row of the late tickets is a late reply or an unanswered miss, overall and for each team.
+pub proof fn misses_add_up(cases: [Case], period: Span, team: Team) {
+  require replies_in(cases, period) returns _ and late_tickets(cases, period) returns _
+
+  spec replies = replies_in(cases, period)
+  spec late = late_tickets(cases, period)
+  claim score(replies).late + unanswered(late) == late.size
+  claim team_score(replies, team).late + team_unanswered(late, team)
+    == late.count(it => it.miss.team == team)
+  claim Team.all.sum(it => team_unanswered(late, it)) == unanswered(late)
+
+  // No team sheds an unanswered miss by passing the ticket on, or gains one by taking it.
+  spec missed = late_in(cases, period)
+  claim team_unanswered(late, team) == count_listed(missed, period, team, is_answered: false)
+
+  listed_promises_were_made(cases, period)
+  prove every pair in missed {
+    (pair.1.miss?.team == team) == pair.0.runs_out_with(team, pair.1.span)
+  } by {
+    promises.misses_follow_the_clock(pair.0, team)
+  }
+
+  rows_agree(late, missed, period, team)
+  late_replies_are_listed(cases, period, team)
+}
+
 // The score as it would be if each unanswered miss were a late reply.
 pub fn Score.with_unanswered(self, misses: Int) -> Score {
   claim result.late == @late + misses and result.replies == @replies + misses

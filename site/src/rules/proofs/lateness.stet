@@ -77,3 +77,53 @@ proof fn overtime_follows_the_miss(case: Case, promise: Promise, period: Span) {
     clock.stays_reached(case.ticket, promise.span, case.allowed + 1, miss.late_from, until)
   }
 }
+
+// Counting the rows is the same as counting the promises that they report.
+proof fn rows_agree(rows: [LateTicket], missed: [(Case, Promise)], period: Span, team: Team) {
+  require rows.size == missed.size
+  require every i, row in rows {
+    (case, promise) = missed[i]
+    (row.ending == :replied) == is_answered_in(promise, period)
+      and (row.miss.team == team) == case.runs_out_with(team, promise.span)
+  }
+
+  claim rows.count(it => it.ending == :replied)
+    == missed.count(((_, it)) => is_answered_in(it, period))
+  claim rows.count(it => it.ending == :replied and it.miss.team == team)
+    == count_listed(missed, period, team, is_answered: true)
+  claim rows.count(it => it.ending != :replied and it.miss.team == team)
+    == count_listed(missed, period, team, is_answered: false)
+
+  if rows.size > 0 {
+    rows_agree(rows[..rows.size - 1], missed[..rows.size - 1], period, team)
+  }
+}
+
+// Each late reply is listed, under the team that its time ran out with.
+proof fn late_replies_are_listed(cases: [Case], period: Span, team: Team) {
+  spec missed = late_in(cases, period)
+  claim missed.count(((_, it)) => is_answered_in(it, period))
+    == count_replies(cases, period, (case, it) => case.overruns(it.span))
+  claim count_listed(missed, period, team, is_answered: true) == count_missed(cases, period, team)
+
+  if cases.last() is some(case) {
+    late_replies_are_listed(cases[..cases.size - 1], period, team)
+    case_lists_late_replies(case, case.promises, period, team)
+  }
+}
+
+proof fn case_lists_late_replies(case: Case, made: [Promise], period: Span, team: Team) {
+  spec missed = late_among(case, made, period)
+  claim missed.count(((_, it)) => is_answered_in(it, period))
+    == made.count(it => is_answered_in(it, period) and case.overruns(it.span))
+  claim count_listed(missed, period, team, is_answered: true)
+    == made.count(it => is_answered_in(it, period) and case.runs_out_with(team, it.span))
+
+  if made.size > 0 {
+    case_lists_late_replies(case, made[..made.size - 1], period, team)
+  }
+}
+
+proof fn listed_promises_were_made(cases: [Case], period: Span) {
+  claim every pair in late_in(cases, period) { pair.0.promises.has(pair.1) }
+}
