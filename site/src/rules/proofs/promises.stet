@@ -115,6 +115,7 @@ proof fn reached_once(ticket: Ticket, span: Span, minutes: Int, moment: Int, oth
   claim if clock.is_reached_at(ticket, span, minutes, other) { other == moment }
 
   if clock.is_reached_at(ticket, span, minutes, other) {
+    // The count is short until `moment`, so `other` can't be earlier.
     clock.stays_reached(ticket, span, minutes, moment, other)
 
     // With the two swapped, this shows that neither can come before the other.
