@@ -12,7 +12,8 @@ It runs in the browser, with no server, and saves nothing. It's written in Stet,
 
 - **Choose a period.** Drag across the arrivals, drag inside the period to slide it, or use the slider or an incident's name.
 - **Click a topic** to narrow the rest of the page to it.
-- **Go back in time.** Drag the line on the backlog, enter a day and a time, or press Replay. The queue is rebuilt for that minute.
+- **Go back in time.** Drag the line on the backlog, enter a day and a time, or press Replay. The queue is rebuilt for that minute. A time is on the 24-hour clock, as 21:30 or 2130, and the up and down arrows step it by a minute.
+- **Choose a peak,** under the backlog, to see the queue when the most tickets were open or overdue. That stops a replay.
 - **Abandon a drag** on either chart with Escape. That leaves the page as it was, and so does a touch that turns into a scroll.
 - **Open a ticket** from its dot or from the late tickets. Each of its promises has a strip that shows whose clock was running. Point at a piece, or Tab to it, for its times.
 - **Change the hours allowed,** at the top, to measure the same histories against another promise.
@@ -49,31 +50,33 @@ These hold for any ticket history, in every call that returns. They stop at the 
 - **Promises.** There's exactly one for each arrival, follow-up and reopening. It lasts until the next reply or closure, or else until the records end, whatever pauses and transfers come between. It says how it ended, and who held the ticket then.
 - **Misses.** The time that a promise used equals a count of its running minutes, one by one. It's missed just when that's more than its priority allows, and the miss names the team whose clock ran in the last allowed minute.
 - **The share answered late.** It counts exactly the replies sent in the period. A late one counts against the team that held the ticket when time ran out, and any other for the team that sent it. The teams' figures add up to the overall ones.
-- **Late tickets.** The list has exactly the promises that were over their time by the period's last minute and hadn't ended before its first, each with the right team, outcome and time late. No team is listed for a deadline that passed while it was away. Each miss is counted under its team's local weekday and hour.
-- **The queue.** It has exactly the tickets that were open in that minute, each with its holder and age. Each is overdue just when its outstanding reply has used more than the time allowed. Otherwise it's running or away, as its team is, if a reply is owed, and waiting on the customer if not. That holds after the records end too, as if nothing more had happened.
+- **Late tickets.** The list has exactly the promises that were over their time by the period's last minute and hadn't ended before its first, each with the right team, outcome and time late. One is marked as paused just when it's still waiting and its ticket is paused in that last minute. No team is listed for a deadline that passed while it was away. Each miss is counted under its team's local weekday and hour.
+- **Unanswered misses.** They're the listed promises that had no reply in the period, and each counts against the team that held the ticket when time ran out. With the late replies they equal the list's rows, overall and for each team. The second share adds them to both sides of the first.
+- **The queue.** It has exactly the tickets that were open in that minute, each with its holder and age. Each is overdue just when its outstanding reply has used more than the time allowed. Otherwise it's running or away, as its team is, if a reply is owed, and waiting on the customer if not. An overdue ticket is marked as paused just when it's the customer's turn in that minute. That all holds after the records end too, as if nothing more had happened.
 - **The backlog's curve.** Each point equals a full count of those standings. The curve is sampled, from every five minutes for one day to every six hours for the quarter, so it can miss a brief peak.
+- **The peaks.** No minute of the period has more open or overdue tickets than its peak says. The queue has exactly that many in the peak's minute, and fewer in each earlier one. There's no peak just when every minute has none.
 - **Strips.** A promise's pieces cover it with no gap or overlap. In every minute, the piece has the ticket's holder and what its clock was doing, and is marked late just when the clock ran after time had run out. The shifts and holidays behind a lane are exactly those in its team's calendar.
 - **Dragging a period.** Given the days under the pointer, a drag chooses just the days that it spans. One that starts inside a period shorter than the quarter slides it instead, and keeps its length.
 
 ## What's only tested
 
 - **The four teams' hours, holidays and time zones, and which date and weekday a day is.** The proofs take those as given. Every minute from 21 September to 3 January is compared with a roster that was worked out separately, from the IANA time zones. The calendars only know that stretch's holidays and clock changes.
-- **What the page passes to the rules:** the chosen topic's tickets, the period, the moment, the hours allowed and the records' end. So are each topic's arrivals, the day under the pointer, and turning the invented tickets into exports.
-- **All drawing and wording,** including which lane a piece or a dot is put in, and the age bands' limits. Page tests read back the figures, ages, table, charts and strips for seven tickets that were worked out by hand, in `site/src/sample.tests`, and three more in `site/src/awkward.tests`. Others try interrupted drags, each column's order, the keyboard, the replay, a phone's width and random use.
+- **What the page passes to the rules:** the chosen topic's tickets, the period, the moment, the hours allowed and the records' end. So are each topic's arrivals, the day under the pointer, reading a typed time, moving the queue to a peak, and turning the invented tickets into exports.
+- **All drawing and wording,** including which lane a piece or a dot is put in, and the age bands' limits. Page tests read back the figures, ages, table, charts and strips for seven tickets that were worked out by hand, in `site/src/sample.tests`, and three more in `site/src/awkward.tests`. The owner's figures for the invented quarter are in `site/src/figures.tests`. Others try interrupted drags, each column's order, the keyboard, the replay, a phone's width and random use.
 
 As a check on the claims themselves, generated histories are compared with a slow stopwatch, and every invented strip with a replay of its events against the rosters.
 
 ## What's checked as it runs
 
-That the code never panics isn't proved. A ticket with an impossible history panics as it's loaded, and so does measuring an unanswered promise that starts after the records end. The invented tickets are tested to have neither.
+That the code never panics isn't proved. A ticket with an impossible history panics as it's loaded, and so does measuring an unanswered promise that starts after the records end. The invented tickets are tested to have neither. Asking for the most overdue in a period that outlasts the records panics too, but no control can choose such a period.
 
 ## The code
 
 | In `site/src` | |
 |-|-|
-| `rules/` | Calendars, histories, clocks, promises and the ledger, with their claims. It has no vars or views. The longer proofs are in `rules/proofs/`. |
+| `rules/` | Calendars, histories, clocks, promises, the ledger and the peaks, with their claims. It has no vars or views. The longer proofs are in `rules/proofs/`. |
 | `invented/` | The tickets, made from a fixed seed. `records.stet` hands them to the page. |
 | `dashboard.stet`, `playhead.stet` | What the person has chosen. |
 | `views/` | The panels, each with its styles and page tests. |
 
-The page uses Stet's look, data table, dialog, tooltips, range slider and icons. Stet has no part for charts, so those are drawn here. That includes the grids of ages and of working hours, which aren't data tables because they have no rows to sort, search or page. The day and the hours allowed are plain selects rather than comboboxes, since their choices are in order and need no search. Everything is on one screen and nothing is saved, so there are no tabs, toasts or shortcuts.
+The page uses Stet's look, data table, dialog, tooltips, range slider and icons. Stet has no part for charts, so those are drawn here. That includes the grids of ages and of working hours, which aren't data tables because they have no rows to sort, search or page. The day and the hours allowed are plain selects rather than comboboxes, since their choices are in order and need no search. The time is a text field, since the browser's own time field may have a 12-hour clock. The range slider can't be told how to speak its values, so the page sets dates on its thumbs. Everything is on one screen and nothing is saved, so there are no tabs, toasts or shortcuts.
