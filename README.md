@@ -25,6 +25,8 @@ It runs in the browser, with no server, and saves nothing. It's written in Stet,
 3. A miss belongs to the team that held the ticket when time ran out.
 4. For each team and overall, late replies plus unanswered misses equal the rows listed as late tickets.
 5. No minute of the period has more open or overdue tickets than its peak says, and the queue at the peak's minute has exactly that many.
+6. Each miss's parts add up to exactly its allowed time, and the team that missed it has at least a minute of them.
+7. At most one handoff led to any miss, and its receiver is the team that missed it.
 
 The brief left these open, and the owner has settled them.
 
@@ -39,6 +41,10 @@ The brief left these open, and the owner has settled them.
 - The backlog includes tickets that are waiting on the customer. An overdue ticket stays overdue in every count while it's paused, but the queue marks it as waiting on the customer. So do the late tickets, if it's paused in the period's last minute.
 - The peaks are the most tickets open, and the most overdue, in any minute of the period, each with the earliest such minute. A peak of zero has no minute.
 - A ticket's age is all the time since it first arrived, and a reopening doesn't restart it. An opened ticket shows its whole history, including what came after the chosen moment.
+- A miss's allowed time is split among the teams whose clocks ran before it ran out. A team's part has all its spells, and nothing that ran afterward or on another promise. The miss is *Own* if no other team used any, *Inherited* if the others together used more than half, and otherwise *Shared*. Its kind never changes whose miss it is.
+- A handoff is a transfer to another team while a reply is outstanding, even if it's paused. Its time left is the time allowed less what the clock had used by then, and never below zero. Its receiver was away if that minute was outside its hours or on one of its holidays.
+- A handoff led to a miss if it's its promise's last before time ran out, and that promise is among the period's late tickets. Of several handoffs in one minute, the last is the last in the history.
+- A route is a sender and a receiver, and its figures are for the handoffs made in the period. Its median time left counts those with none, and is the lower of two middle values. Routes go by most misses, then most handoffs, then the teams' usual order, sender first. A route's handoffs go by least time left, then the earliest, then the lowest ticket number.
 
 ## What's proved
 
