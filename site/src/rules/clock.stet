@@ -104,6 +104,18 @@ pub fn time_used(ticket: Ticket, span: Span) -> Int {
   used
 }
 
+// The part of `time_used` that ran while this team held the ticket.
+pub fn time_used_by(team: Team, ticket: Ticket, span: Span) -> Int {
+  var used = 0, at = span.from
+  while at < span.to {
+    stretch = stretch_from(ticket, at, span.to)
+    if stretch.team == team { used += stretch.minutes_run() }
+    at = stretch.span.to
+  }
+
+  used
+}
+
 // The minute that ends at `moment` is the one that brings the span's count up to `minutes`.
 pub spec fn is_reached_at(ticket: Ticket, span: Span, minutes: Int, moment: Int) -> Bool {
   span.from < moment <= span.to

@@ -33,7 +33,10 @@ pub fn Targets.set(edit self, priority: Priority, hours: Hours) {
 
 // Time ran out at `ran_out_at`, and a reply at `late_from` or after is late. They're a minute
 // apart, unless the clock stopped just as time ran out, as it does at the very end of a shift.
-pub data Miss { team: Team, ran_out_at: Int, late_from: Int }
+// `parts` has the minutes that each team had used when time ran out, in the teams' usual order.
+pub data Miss { team: Team, ran_out_at: Int, late_from: Int, parts: List<Int> }
+
+pub fn Miss.used_by(self, team: Team) -> Int { @parts[Int(team)] }
 
 pub type Ending = replied | closed_unanswered | still_waiting
 
@@ -72,7 +75,9 @@ fn find_miss(ticket: Ticket, span: Span, allowed: Int) -> Miss? {
   late_from = try clock.reaches(ticket, span, allowed + 1)
   ran_out_at = clock.reaches(ticket, span, allowed) else panic("the clock has gone past this")
   team = ticket.holder_at(ran_out_at - 1) else panic("a clock only runs for a team")
-  Miss { team, ran_out_at, late_from }
+  in_time = Span { from: span.from, to: ran_out_at }
+  parts = Team.all.map(it => clock.time_used_by(it, ticket, in_time))
+  Miss { team, ran_out_at, late_from, parts }
 }
 
 fn measure(ticket: Ticket, span: Span, ending: Ending, last_team: Team, allowed: Int) -> Promise {

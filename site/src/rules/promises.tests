@@ -31,6 +31,7 @@ test "time that runs out as a shift ends isn't blamed on the team that takes ove
     team: :front_desk,
     ran_out_at: utc("2026-11-02 18:00"),
     late_from: utc("2026-11-03 04:31"),
+    parts: [120, 0, 0, 0],
   }
 }
 
@@ -50,7 +51,12 @@ test "a pause keeps the time that's used, but a follow-up or a reopening starts 
   ]
 }
 
-data Outcome { ending: Ending = :still_waiting, used: Int = 0, holder_at_zero: Team? = none }
+data Outcome {
+  ending: Ending = :still_waiting,
+  used: Int = 0,
+  holder_at_zero: Team? = none,
+  parts: List<Int> = [0, 0, 0, 0],
+}
 
 // A slow model, which replays the bare events beside a stopwatch, one minute at a time.
 fn replay(ticket: Ticket, allowed: Int, now: Int) -> List<Outcome> {
@@ -73,6 +79,7 @@ fn replay(ticket: Ticket, allowed: Int, now: Int) -> List<Outcome> {
     if is_owed and team.calendar.duty_at(minute) == :working {
       edit last = outcomes[outcomes.size - 1]
       last.used += 1
+      if last.used <= allowed { last.parts[Int(team)] += 1 }
       if last.used == allowed { last.holder_at_zero = team }
     }
   }
@@ -99,4 +106,6 @@ test "any history is measured as a stopwatch would measure it" (
   expect found.map(it => (it.ending, it.used, it.miss?.team)) == expected.map(
     it => (it.ending, it.used, if it.used > hours * 60 { it.holder_at_zero } else { none })
   )
+  expect found.filter_map(it => it.miss?.parts)
+    == expected.filter(it => it.used > hours * 60).map(it => it.parts)
 }
