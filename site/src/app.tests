@@ -2,6 +2,7 @@
 import test_tabs { css, open_tab }
 import ./invented/histories
 import ./invented/quarter { Incident }
+import ./rules/kinds
 import ./rules/lateness { LateTicket }
 import ./rules/promises { Case, Targets }
 import ./rules/ticket { Event }
@@ -40,6 +41,17 @@ test "the page and a ticket fit a phone" {
   expect not tab.overflows_horizontally(css("html"))
   tab.click(css(".late-tickets tr:first-child .row-link"))
   expect not tab.overflows_horizontally(css("dialog"))
+}
+
+test "all the late tickets' columns fit a laptop" {
+  set_time_limit(120s)
+  tab = open_tab("/")
+  for width in [1440, 1280, 1024] {
+    tab.resize(width, 800)
+    panel = tab.bounding_box(css(".late-tickets"))
+    last = tab.bounding_box(css(".late-tickets th:last-child"))
+    expect last.x + last.width <= panel.x + panel.width
+  }
 }
 
 test "a tick shows with its whole label, or not at all" {
@@ -83,6 +95,8 @@ fn sorted_by_column(late: [LateTicket], heading: Str) -> List<LateTicket> {
     "Topic" => late.sorted_by(it => it.request.topic.label)
     "Priority" => late.sorted_by(it => Targets {}.hours(it.request.priority))
     "Missed by" => late.sorted_by(it => it.miss.team.label)
+    "Kind" => late.sorted_by(it => Int(kinds.kind_of(it.miss)))
+    "Used by others" => late.sorted_by(it => kinds.used_by_others(it.miss))
     "Time ran out" => late.sorted_by(it => it.miss.ran_out_at)
     "Working time late" => late.sorted_by(it => it.late_by)
     "Outcome" => late.sorted_by(it => (Int(it.ending), it.is_paused, it.replier?.label else ""))

@@ -38,10 +38,10 @@ test "every miss is listed, but only those that were answered are in the share" 
   tab = open_tab("/")
   tab.click("Whole quarter")
   expect rows(tab) == [
-    "#1 Question 1 | Account | Urgent | Engineering | Fri 1 Jan, 06:30 | 7h | Still waiting",
-    "#2 Question 2 | Account | Urgent | Front desk | Wed 25 Nov, 11:00 | 1h | Closed unanswered",
-    "#3 Question 3 | Account | Urgent | Front desk | Wed 25 Nov, 11:00 | 30m | Answered by Front desk",
-    "#3 Question 3 | Account | Urgent | Billing | Wed 25 Nov, 18:00 | 10m | Answered by Billing",
+    "#1 Question 1 | Account | Urgent | Engineering | Own | 0m | Fri 1 Jan, 06:30 | 7h | Still waiting",
+    "#2 Question 2 | Account | Urgent | Front desk | Own | 0m | Wed 25 Nov, 11:00 | 1h | Closed unanswered",
+    "#3 Question 3 | Account | Urgent | Front desk | Own | 0m | Wed 25 Nov, 11:00 | 30m | Answered by Front desk",
+    "#3 Question 3 | Account | Urgent | Billing | Own | 0m | Wed 25 Nov, 18:00 | 10m | Answered by Billing",
   ]
   expect tab.has_text(css(".late-tickets"), "2 answered late, 1 closed unanswered, and 1 still")
   expect tab.texts(css(".team-scores small")) == ["1 of 1", "1 of 1", "0 of 0", "0 of 0"]

@@ -117,3 +117,14 @@ test "the peaks follow the topic" {
   tab.click(css(".topic", showing: "Account"))
   expect peaks_shown(tab) == ["Most open: 16 on Mon 5 Oct, 05:57", "None were overdue"]
 }
+
+test "the late tickets can be sorted by the time that others used, and filtered by kind" {
+  set_time_limit(120s)
+  tab = open_tab("/")
+  for _ in 0..2 { tab.click(css("th button", text: "Used by others")) }
+  expect rows(tab)[0].starts_with("#3300 ") and rows(tab)[0].contains("| Inherited | 7h 31m |")
+  tab.click("Filter by Kind")
+  tab.click(css(".late-tickets label", showing: "Inherited"))
+  expect becomes_true(1s, () => tab.is_visible("1–10 of 12"))
+  expect rows(tab).all(row => row.contains("| Inherited |"))
+}

@@ -2,6 +2,7 @@
 import fields
 import extra/data_table { DataTable, FilterOption, Query, column }
 import ../dashboard
+import ../rules/kinds { Kind }
 import ../rules/lateness { LateTicket }
 import ../rules/ticket { Priority }
 import ../wording
@@ -14,6 +15,8 @@ pub data Row {
   topic: Text,
   priority: Priority,
   missed_by: Text,
+  kind: Kind,
+  used_by_others: Int,
   ran_out_at: Int,
   late_by: Int,
   outcome: Text,
@@ -22,6 +25,7 @@ pub data Row {
 pub Row is fields.Fields
 
 const priorities = Priority.all.map(it => FilterOption { value: it.name, label: it.label })
+const miss_kinds = Kind.all.map(it => FilterOption { value: it.name, label: it.label })
 
 fn to_row(late: LateTicket) -> Row {
   Row {
@@ -30,6 +34,8 @@ fn to_row(late: LateTicket) -> Row {
     topic: late.request.topic.label,
     priority: late.request.priority,
     missed_by: late.miss.team.label,
+    kind: kinds.kind_of(late.miss),
+    used_by_others: kinds.used_by_others(late.miss),
     ran_out_at: late.miss.ran_out_at,
     late_by: late.late_by,
     outcome: outcome(late),
@@ -52,6 +58,8 @@ pub view LateTickets() {
     column("topic", "Topic"),
     column("priority", "Priority", options: priorities),
     column("missed_by", "Missed by", filter: true),
+    column("kind", "Kind", options: miss_kinds, searchable: false),
+    column("used_by_others", "Used by others", searchable: false),
     column("ran_out_at", "Time ran out", searchable: false),
     column("late_by", "Working time late", searchable: false),
     column("outcome", "Outcome", filter: true),
@@ -89,6 +97,8 @@ pub view LateTickets() {
             {row.ticket}
           </button>
           "priority" => "{row.priority.label}"
+          "kind" => "{row.kind.label}"
+          "used_by_others" => "{wording.hours(row.used_by_others)}"
           "ran_out_at" => "{wording.moment(row.ran_out_at)}"
           "late_by" => <b class="danger">{wording.hours(row.late_by)}</b>
           else => "{@table.cell_text(row, field)}"
