@@ -128,3 +128,42 @@ test "the late tickets can be sorted by the time that others used, and filtered 
   expect becomes_true(1s, () => tab.is_visible("1–10 of 12"))
   expect rows(tab).all(row => row.contains("| Inherited |"))
 }
+
+fn open_late_ticket(tab: BrowserTab, id: Int) {
+  tab.type("Search", "#{id}")
+  expect becomes_true(1s, () => rows(tab).all(row => row.starts_with("#{id} ")))
+  tab.click(css(".late-tickets tr:first-child .row-link"))
+}
+
+test "each of an opened ticket's misses has its kind and its parts" {
+  set_time_limit(120s)
+  tab = open_tab("/")
+  tab.click("Whole quarter")
+  for (id, expected) in [
+    (3587, "Missed by Logistics Inherited. Front desk 3h 9m Billing 37m Logistics 14m"),
+    (2525, "Missed by Billing Inherited. Front desk 1h 1m Billing 1h 59m Logistics 1h"),
+  ] {
+    expect misses_of(tab, id) == [expected]
+  }
+
+  expect misses_of(tab, 3871) == [
+    "Missed by Billing Shared. Front desk 28m Billing 1h 16m Logistics 16m",
+    "Missed by Billing Shared. Billing 1h Logistics 1h",
+  ]
+  expect misses_of(tab, 1554)[1] == "Missed by Billing Own. Billing 4h"
+}
+
+fn misses_of(tab: BrowserTab, id: Int) -> List<Text> {
+  open_late_ticket(tab, id)
+  var misses = List<Text>()
+  for text in tab.texts(css(".promise :is(.badge.danger, .kind b, .parts li)")) {
+    if text.starts_with("Missed") {
+      misses.push(text)
+    } else {
+      misses[misses.size - 1] += " {text}"
+    }
+  }
+
+  tab.click("Close")
+  misses
+}

@@ -3,9 +3,9 @@ import ./promises { Miss }
 import ./teams { Team }
 
 pub table Kind | label: Str  | meaning: Str {
-  own          | "Own"       | "No other team used any of the time allowed."
-  shared       | "Shared"    | "Other teams used some, but no more than half."
-  inherited    | "Inherited" | "Other teams together used more than half."
+  own          | "Own"       | "No other team used any of the time."
+  shared       | "Shared"    | "Other teams used some of the time, up to half."
+  inherited    | "Inherited" | "Other teams together used more than half of the time."
 }
 
 pub fn used_by_others(miss: Miss) -> Int {

@@ -2,11 +2,13 @@
 import icons { Icon }
 import widgets/dialog
 import ../dashboard
+import ../rules/kinds
 import ../rules/promises { Case, Promise }
 import ../rules/ticket { Ticket }
 import ../wording
 import ./history { History }
 import ./strip { Strip, StripLegend }
+import ./time_split { TimeSplit }
 
 pub view TicketDialog(case: Case) {
   request = case.ticket.request
@@ -47,6 +49,13 @@ view PromiseCard(ticket: Ticket, promise: Promise) {
       }
       {outcome(promise)}
     </p>
+    if promise.miss is some(miss) {
+      kind = kinds.kind_of(miss)
+      <p class="kind">
+        <b>"{kind.label}."</b>" {kind.meaning} Who used the {wording.hours(promise.allowed)}:"
+      </p>
+      <TimeSplit parts={miss.parts}/>
+    }
   </section>
 }
 

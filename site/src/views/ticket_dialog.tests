@@ -121,3 +121,14 @@ test "a phone's axis keeps its date when it has no room for every label" {
   expect not tab.overflows_horizontally(css("dialog"))
   expect tab.texts(css(".strip .axis span")) == ["12:00", "18:00", "Fri 27 Nov"]
 }
+
+test "a missed promise gives its kind and each team's part, and a kept one has neither" {
+  tab = open_tab("/")
+  tab.click("#2 Question 2")
+  expect tab.texts(css(".kind"))
+    == ["Shared. Other teams used some of the time, up to half. Who used the 8h:"]
+  expect tab.texts(css("dialog .parts li")) == ["Front desk 1h", "Billing 7h"]
+  tab.click("Close")
+  open(tab, 4)
+  expect tab.count(css("dialog :is(.kind, .parts)")) == 0
+}
