@@ -5,6 +5,7 @@ import ./records { InventedRecords, Records }
 import ./views/ages { Ages }
 import ./views/arrivals { Arrivals }
 import ./views/backlog { Backlog }
+import ./views/handoffs { Handoffs }
 import ./views/late_share { LateShare }
 import ./views/late_tickets { LateTickets }
 import ./views/targets { TargetPicker }
@@ -29,6 +30,7 @@ view Page() {
     <Backlog/>
     <LateShare/>
     <Ages/>
+    <Handoffs/>
     <LateTickets/>
     <TeamHours/>
     if dashboard.opened is some(case) { <TicketDialog case={case}/> }

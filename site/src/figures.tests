@@ -2,6 +2,7 @@
 import test_tabs { BrowserTab, becomes_true, css, open_tab }
 import ./rules/timeline { date }
 import ./views/backlog { peaks_shown }
+import ./views/handoffs { kinds_shown, split_shown }
 import ./views/late_share { team_scores }
 import ./views/late_tickets { rows }
 
@@ -166,4 +167,18 @@ fn misses_of(tab: BrowserTab, id: Int) -> List<Text> {
 
   tab.click("Close")
   misses
+}
+
+test "the opening screen says who used the time of each team's late tickets" {
+  set_time_limit(120s)
+  tab = open_tab("/")
+  expect kinds_shown(tab) == [
+    "11 Own 0 Shared 0 Inherited",
+    "61 Own 73 Shared 5 Inherited",
+    "8 Own 3 Shared 0 Inherited",
+    "2 Own 3 Shared 7 Inherited",
+  ]
+  expect split_shown(tab, :logistics)
+    == "Logistics 12 late tickets, allowed 62h"
+      + " | Front desk 18h 25m | Billing 16h 14m | Logistics 27h 21m"
 }

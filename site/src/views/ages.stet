@@ -26,7 +26,7 @@ pub view Ages() {
       </p>
       <TimeControls/>
     </header>
-    <button class="link skip" on.click={Window.focus("late-tickets-title")}>"Skip the dots"</button>
+    <button class="link skip" on.click={Window.focus("handoffs-title")}>"Skip the dots"</button>
     <div class="lanes">
       <div class="lane bands">
         <div class="holder"></div>

@@ -48,7 +48,7 @@ test "a ticket moves to the next band in the minute that it's old enough" {
 test "the keyboard can skip the dots" {
   tab = open_tab("/")
   tab.press_in("Skip the dots", "enter")
-  expect tab.is_focused(css("#late-tickets-title"))
+  expect tab.is_focused(css("#handoffs-title"))
 }
 
 test "a ticket that's paused with time left is only waiting on the customer" {

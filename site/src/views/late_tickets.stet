@@ -86,7 +86,7 @@ pub view LateTickets() {
 
   <section class="panel full-width late-tickets" aria-labelledby="late-tickets-title">
     <header>
-      <h2 id="late-tickets-title" tabindex="-1">"Late tickets"</h2>
+      <h2 id="late-tickets-title">"Late tickets"</h2>
       <TopicBadge/>
       <p>{summary(dashboard.late, dashboard.days.high)}</p>
     </header>
