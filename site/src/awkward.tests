@@ -77,3 +77,9 @@ test "a ticket that's closed in time without a reply is neither kept nor missed"
     == ["It was closed without a reply after 3h on the clock, and 3h in all."]
   expect tab.count(css(".promise .badge")) == 0
 }
+
+test "the history gives no time left for moving an answered ticket" {
+  tab = open_tab("/")
+  tab.click(css(".late-tickets tr:last-child .row-link"))
+  expect tab.texts(css(".history .what"))[2] == "Transferred to Billing"
+}

@@ -182,3 +182,14 @@ test "the opening screen says who used the time of each team's late tickets" {
     == "Logistics 12 late tickets, allowed 62h"
       + " | Front desk 18h 25m | Billing 16h 14m | Logistics 27h 21m"
 }
+
+test "a ticket's history gives the time left at each handoff" {
+  set_time_limit(120s)
+  tab = open_tab("/")
+  open_late_ticket(tab, 3587)
+  expect tab.texts(css(".history .what")).filter(it => it.starts_with("Transferred")) == [
+    "Transferred to Billing with 51m left",
+    "Transferred to Logistics with 14m left",
+    "Transferred to Billing with no time left",
+  ]
+}

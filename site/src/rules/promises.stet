@@ -1,8 +1,9 @@
 // Each time that a customer opens, follows up or reopens a ticket, they're promised a reply within
 // so many working hours. This finds those promises, and decides who missed any that weren't kept.
 import ./clock
+import ./handoffs { Handoff }
 import ./teams { Team }
-import ./ticket { Priority, Ticket, ends_promise, starts_promise }
+import ./ticket { Priority, Steps, Ticket, ends_promise, starts_promise }
 import ./timeline { Span, hour }
 
 part proofs/promises
@@ -43,15 +44,23 @@ pub type Ending = replied | closed_unanswered | still_waiting
 // `last_team` held the ticket at the end of the span, so it's the one that sent any reply.
 pub data Promise {
   span: Span,
+  steps: Steps,
   ending: Ending,
   last_team: Team,
   allowed: Int,
   used: Int,
   miss: Miss?,
+  handoffs: List<Handoff>,
 }
 
 pub fn Promise.is_overdue_at(self, minute: Int) -> Bool {
   @miss is some(miss) and miss.late_from <= minute < @span.to
+}
+
+// A missed promise's last handoff before time ran out.
+pub fn Promise.handoff_to_miss(self) -> Handoff? {
+  miss = try @miss
+  @handoffs.last_where(handoff => handoff.at < miss.ran_out_at)
 }
 
 // The last minute that was allowed ran on this team's clock, and the next to run made it late.
@@ -80,9 +89,24 @@ fn find_miss(ticket: Ticket, span: Span, allowed: Int) -> Miss? {
   Miss { team, ran_out_at, late_from, parts }
 }
 
-fn measure(ticket: Ticket, span: Span, ending: Ending, last_team: Team, allowed: Int) -> Promise {
-  used = clock.time_used(ticket, span)
-  Promise { span, ending, last_team, allowed, used, miss: find_miss(ticket, span, allowed) }
+fn measure(
+  ticket: Ticket,
+  span: Span,
+  steps: Steps,
+  ending: Ending,
+  last_team: Team,
+  allowed: Int,
+) -> Promise {
+  Promise {
+    span,
+    steps,
+    ending,
+    last_team,
+    allowed,
+    used: clock.time_used(ticket, span),
+    miss: find_miss(ticket, span, allowed),
+    handoffs: handoffs.among(ticket, steps, allowed),
+  }
 }
 
 // Where a promise starts and ends, how it ends, and who holds the ticket then.
@@ -122,7 +146,7 @@ fn promises_of(ticket: Ticket, allowed: Int, now: Int) -> List<Promise> {
   claim result.map(promise => promise.terms()) == promised(ticket, ticket.history.size, now)
   claim every promise in result { is_measured(promise, ticket, allowed) }
 
-  var found = List<Promise>()
+  var found = List<Promise>(), first = 0
   for i in 1..ticket.history.size {
     invariant promised(ticket, i, now)
       == found.map(promise => promise.terms())
@@ -133,15 +157,18 @@ fn promises_of(ticket: Ticket, allowed: Int, now: Int) -> List<Promise> {
         }
 
     step = ticket.history[i]
+    if step.event is :followed_up | :reopened { first = i }
     from = ticket.history[i - 1].status.promised_at() else continue
     if step.status.promised_at() is not none { continue }
     ending: Ending = if step.event == :replied { :replied } else { :closed_unanswered }
-    found.push(measure(ticket, Span { from, to: step.at }, ending, step.team, allowed))
+    steps = Steps { first, end: i }
+    found.push(measure(ticket, Span { from, to: step.at }, steps, ending, step.team, allowed))
   }
 
   latest = ticket.latest()
   if latest.status.promised_at() is some(from) {
-    found.push(measure(ticket, Span { from, to: now }, :still_waiting, latest.team, allowed))
+    steps = Steps { first, end: ticket.history.size }
+    found.push(measure(ticket, Span { from, to: now }, steps, :still_waiting, latest.team, allowed))
   }
 
   found

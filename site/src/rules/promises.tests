@@ -1,3 +1,4 @@
+import ./handoffs { Route }
 import ./ticket { Event, story }
 import ./timeline { utc }
 
@@ -56,15 +57,28 @@ data Outcome {
   used: Int = 0,
   holder_at_zero: Team? = none,
   parts: List<Int> = [0, 0, 0, 0],
+  handoffs: List<Handoff> = [],
+  handoff_at_zero: Handoff? = none,
 }
 
 // A slow model, which replays the bare events beside a stopwatch, one minute at a time.
 fn replay(ticket: Ticket, allowed: Int, now: Int) -> List<Outcome> {
   var outcomes = List<Outcome>(), team = ticket.history[0].team, is_owed = false
   for minute in ticket.arrived_at()..now {
-    for step in ticket.history {
+    for i, step in ticket.history {
       if step.at != minute { continue }
       if step.event is :transferred(to) {
+        edit last = outcomes[outcomes.size - 1]
+        if to != team and last.ending == :still_waiting {
+          last.handoffs.push(Handoff {
+            step: i,
+            at: minute,
+            route: Route { sender: team, receiver: to },
+            is_receiver_away: to.calendar.duty_at(minute) is :off_hours | :holiday,
+            time_left: allowed - last.parts.sum(),
+          })
+        }
+
         team = to
         continue
       }
@@ -80,7 +94,10 @@ fn replay(ticket: Ticket, allowed: Int, now: Int) -> List<Outcome> {
       edit last = outcomes[outcomes.size - 1]
       last.used += 1
       if last.used <= allowed { last.parts[Int(team)] += 1 }
-      if last.used == allowed { last.holder_at_zero = team }
+      if last.used == allowed {
+        last.holder_at_zero = team
+        last.handoff_at_zero = last.handoffs.last()
+      }
     }
   }
 
@@ -108,4 +125,7 @@ test "any history is measured as a stopwatch would measure it" (
   )
   expect found.filter_map(it => it.miss?.parts)
     == expected.filter(it => it.used > hours * 60).map(it => it.parts)
+  expect found.map(it => (it.handoffs, it.handoff_to_miss())) == expected.map(
+    it => (it.handoffs, if it.used > hours * 60 { it.handoff_at_zero } else { none })
+  )
 }

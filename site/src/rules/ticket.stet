@@ -93,6 +93,9 @@ fn Status.after(self, event: Event, at: Int) -> Status? {
 // An event, with the status and the team that it left the ticket with.
 pub data Step { at: Int, event: Event, status: Status, team: Team }
 
+// The positions in a history from `first` up to `end`, which is left out.
+pub data Steps { first: Int, end: Int }
+
 spec fn follows(before: Step, step: Step) -> Bool {
   holder = if step.event is :transferred(to) { to } else { before.team }
   before.at <= step.at

@@ -25,7 +25,7 @@ pub view TicketDialog(case: Case) {
     </header>
     <StripLegend/>
     for i, promise in case.promises key i { <PromiseCard ticket={case.ticket} promise={promise}/> }
-    <History ticket={case.ticket}/>
+    <History case={case}/>
   </dialog.Dialog>
 }
 

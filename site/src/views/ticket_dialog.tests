@@ -101,7 +101,7 @@ test "the history lists each event, in UTC and in its holder's time" {
     "Arrived at Front desk Thu 26 Nov, 09:00 Thu 09:00 in Dublin",
     "Front desk paused it to ask the customer for details Thu 26 Nov, 09:30 Thu 09:30 in Dublin",
     "The customer sent the details Thu 26 Nov, 10:30 Thu 10:30 in Dublin",
-    "Transferred to Engineering Thu 26 Nov, 12:30 Thu 18:00 in Bengaluru",
+    "Transferred to Engineering with no time left Thu 26 Nov, 12:30 Thu 18:00 in Bengaluru",
     "Engineering replied Fri 27 Nov, 04:30 Fri 10:00 in Bengaluru",
   ]
 }
