@@ -133,7 +133,12 @@ spec fn is_deserved(late: LateTicket) -> Bool {
   late.late_by > 0 and late.miss.team.calendar.duty_at(last_minute) == :working
 }
 
-// The missed promises that ended during the period, and those still overdue in its last minute.
+// The late tickets are the missed promises that ended during the period, and those still overdue in
+// its last minute.
+pub fn is_listed(promise: Promise, period: Span) -> Bool {
+  promise.miss is not none and (period.has(promise.span.to) or promise.is_overdue_at(period.to - 1))
+}
+
 pub fn late_tickets(cases: [Case], period: Span) -> List<LateTicket> {
   claim reports_all(result, late_in(cases, period), period)
   claim every late in result { is_deserved(late) }
@@ -154,9 +159,8 @@ pub fn late_tickets(cases: [Case], period: Span) -> List<LateTicket> {
 
       proof overtime_follows_the_miss(case, promise, period)
       miss = promise.miss else continue
-      has_ended = period.has(promise.span.to)
-      if not has_ended and not promise.is_overdue_at(last_minute) { continue }
-      ending = if has_ended { promise.ending } else { :still_waiting }
+      if not is_listed(promise, period) { continue }
+      ending = if period.has(promise.span.to) { promise.ending } else { :still_waiting }
       overtime = Span { from: miss.ran_out_at, to: min(promise.span.to, last_minute) }
       found.push(LateTicket {
         id: case.ticket.id,
