@@ -52,6 +52,12 @@ html, body { background: light-dark(#f5f2ec, #141312) }
 
 .footnote { color: var(--muted-foreground); font-size: 0.75rem }
 
+/* Parts that the tables share. */
+.panel tr { --row-background: var(--card) }
+.panel tbody tr:hover { --row-background: var(--muted) }
+.panel th { background: var(--card) }
+.panel .row-link { color: var(--primary-text); text-align: start }
+
 /* Parts that the charts share. */
 .chart { padding: 0 0.5rem 0 1.75rem }
 .plot { position: relative }

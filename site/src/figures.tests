@@ -5,6 +5,7 @@ import ./views/backlog { peaks_shown }
 import ./views/handoffs { kinds_shown, split_shown }
 import ./views/late_share { team_scores }
 import ./views/late_tickets { rows }
+import ./views/route_table { routes_shown }
 
 with test_tabs
 
@@ -192,4 +193,49 @@ test "a ticket's history gives the time left at each handoff" {
     "Transferred to Logistics with 14m left",
     "Transferred to Billing with no time left",
   ]
+}
+
+test "the opening screen has five routes, with the most misses first" {
+  set_time_limit(120s)
+  tab = open_tab("/")
+  expect routes_shown(tab) == [
+    "Front desk to Billing | 106 | 95 | 1 | 4h 53m | 64",
+    "Logistics to Billing | 22 | 3 | 8 | 10m | 12",
+    "Front desk to Logistics | 28 | 28 | 0 | 3h 34m | 6",
+    "Front desk to Engineering | 50 | 5 | 2 | 4h 2m | 3",
+    "Billing to Logistics | 23 | 17 | 6 | 1h 15m | 3",
+  ]
+  expect tab.is_visible("Handoffs made before this period led to 3 of its misses.")
+}
+
+test "a miss that comes after the period's end isn't counted yet" {
+  set_time_limit(120s)
+  expect routes_shown(open_day(date(2026, 11, 27)))
+    .has("Front desk to Billing | 21 | 21 | 0 | 5h 41m | 0")
+}
+
+fn add_up(tab: BrowserTab, selector: Str) -> Int {
+  tab.texts(css(selector)).sum(it => it.to_int() else panic("that isn't a count"))
+}
+
+fn kind_totals(tab: BrowserTab) -> List<Int> {
+  [1, 2, 3].map(place => add_up(tab, ".kinds span:nth-child({place}) b"))
+}
+
+test "29 November has late tickets, but no handoffs" {
+  set_time_limit(120s)
+  tab = open_day(date(2026, 11, 29))
+  expect tab.is_visible("There were no handoffs in this period.")
+  expect kind_totals(tab) == [2, 3, 0]
+  expect tab.is_visible("Handoffs made before this period led to 3 of its misses.")
+}
+
+test "the whole quarter's routes and kinds" {
+  set_time_limit(120s)
+  tab = open_tab("/")
+  tab.click("Whole quarter")
+  expect routes_shown(tab)[0] == "Front desk to Engineering | 518 | 126 | 4 | 4h 27m | 113"
+  expect routes_shown(tab).size == 5 and add_up(tab, ".routes td b") == 408
+  expect tab.is_visible("Handoffs made before this period led to 7 of its misses.")
+  expect kind_totals(tab) == [393, 338, 77]
 }

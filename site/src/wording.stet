@@ -1,5 +1,6 @@
 // How times and amounts are written. Times are in UTC unless a city is named.
 import zone
+import ./rules/handoffs { Route }
 import ./rules/teams { Team }
 import ./rules/timeline { day_length, day_of, hour, to_moment }
 
@@ -32,6 +33,8 @@ pub fn elapsed(minutes: Int) -> Text {
   if minutes < day_length { return hours(minutes) }
   "{minutes / day_length}d {minutes % day_length / hour}h"
 }
+
+pub fn route(taken: Route) -> Text { "{taken.sender.label} to {taken.receiver.label}" }
 
 pub fn share(part: Int, whole: Int) -> Text {
   if whole == 0 { "–" } else { "{(100.0 * F64(part) / F64(whole)).to_fixed(1)}%" }

@@ -1,4 +1,5 @@
 // A period's handoffs, and the figures for each route that they took.
+import fields
 import ./handoffs { Handoff, Route }
 import ./lateness
 import ./promises { Case, Promise }
@@ -47,6 +48,8 @@ pub data Figures {
   median_left: Int,
   misses: Int,
 }
+
+pub Figures is fields.Fields
 
 // The figures for each route that has a handoff, with the worst first.
 pub fn figures(moves: [Move]) -> List<Figures> {

@@ -1,8 +1,9 @@
-// Who used the time that each team's late tickets were allowed.
+// Who used the time that each team's late tickets were allowed, and which handoffs led to misses.
 import ../dashboard
 import ../rules/kinds { Kind }
 import ../rules/teams { Team }
 import ../wording
+import ./route_table { RouteTable }
 import ./time_split { TimeSplit }
 import ./topics { TopicBadge }
 
@@ -21,6 +22,7 @@ pub view Handoffs() {
       "A miss's allowed time is split among the teams whose clocks ran before it ran out."
       for kind in Kind.all { <span>" "<b>"{kind.label}:"</b>" {kind.meaning}"</span> }
     </p>
+    <RouteTable/>
   </section>
 }
 

@@ -1,8 +1,3 @@
-.late-tickets :global(tr) { --row-background: var(--card) }
-.late-tickets :global(tbody tr:hover) { --row-background: var(--muted) }
-.late-tickets :global(th) { background: var(--card) }
-.row-link { color: var(--primary-text); text-align: start }
-
 @media (width >= 48rem) {
   .row-link { white-space: nowrap }
   .late-tickets :global(:is(th, td):not(:first-child)) { padding-inline-start: 0.5rem }

@@ -1,0 +1,41 @@
+// The routes that the period's handoffs took.
+import extra/data_table { column }
+import ../dashboard
+import ../rules/routes
+import ../wording
+
+// The rows have an order of their own, so no column sorts them.
+pub view RouteTable() {
+  live moves = routes.moves_in(dashboard.cases, dashboard.period)
+  live earlier = routes.handed_over_before(dashboard.cases, dashboard.period)
+  live columns = [
+    column("route", "Route", has_data: false),
+    column("handoffs", "Handoffs", sortable: false),
+    column("receiver_away", "Receiver away", sortable: false),
+    column("no_time_left", "No time left", sortable: false),
+    column("median_left", "Median left", sortable: false),
+    column("misses", "Led to a miss", sortable: false),
+  ]
+  live table = data_table.table(routes.figures(@moves), row => wording.route(row.route), @columns)
+
+  <section class="routes" aria-labelledby="routes-title">
+    <h3 id="routes-title">"Routes"</h3>
+    <data_table.Table table={@table} label="Routes" empty="There were no handoffs in this period.">
+      view cell(row, field) {
+        match field {
+          "route" => "{wording.route(row.route)}"
+          "median_left" => "{wording.hours(row.median_left)}"
+          "misses" => <b class.danger={row.misses > 0}>"{row.misses}"</b>
+          else => "{@table.cell_text(row, field)}"
+        }
+      }
+    </data_table.Table>
+    if @earlier > 0 {
+      <p class="earlier">"Handoffs made before this period led to {@earlier} of its misses."</p>
+    }
+    <p class="footnote">
+      "A handoff is a transfer to another team while a reply is outstanding. It led to a miss if it "
+      "was the last before time ran out, on one of the period's late tickets."
+    </p>
+  </section>
+}
