@@ -39,6 +39,10 @@ test "the page and a ticket fit a phone" {
   tab.resize(360, 800)
   tab.click("Whole quarter")
   expect not tab.overflows_horizontally(css("html"))
+  tab.click("Front desk to Engineering")
+  expect not tab.overflows_horizontally(css("html"))
+  expect tab.bounding_boxes(css(".handoffs td")).all(cell => cell.x + cell.width <= 360.0)
+  expect 0.0 <= tab.bounding_box(css(".route-list tr:first-child .row-link")).y < 800.0
   tab.click(css(".late-tickets tr:first-child .row-link"))
   expect not tab.overflows_horizontally(css("dialog"))
 }
@@ -114,6 +118,6 @@ test "every column of the late tickets sorts by what it means" {
   for heading in headings {
     tab.click(css("th button", text: heading))
     first_page = sorted_by_column(late, heading)[..10].map(it => "#{it.id} {it.request.subject}")
-    expect (heading, tab.texts(css(".row-link"))) == (heading, first_page)
+    expect (heading, tab.texts(css(".late-tickets .row-link"))) == (heading, first_page)
   }
 }

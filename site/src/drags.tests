@@ -1,15 +1,16 @@
 // Every chart that can be dragged has to treat an interrupted drag in the same way.
 import test_tabs { BrowserTab, css, open_blank_tab, wait }
 import ./records { Export, Records, to_export }
-import ./rules/ticket { story }
+import ./rules/ticket { Event, story }
 
-// These fill two pages of the late tickets.
+// These fill two pages of the late tickets, and two of a route's handoffs.
 data LateRecords {}
 
 LateRecords is Records {
   fn exports(self) -> List<Export> {
     List.filled_by(12, id => {
-      to_export(story(:front_desk, "2026-11-25 09:00", [("2026-11-27 09:00", :replied)], id: id))
+      events = [("2026-11-27 09:00", Event.transferred(:billing)), ("2026-11-27 09:00", :replied)]
+      to_export(story(:front_desk, "2026-11-25 09:00", events, id: id))
     })
   }
 }
@@ -31,7 +32,11 @@ fn open_during(activity: Activity) -> BrowserTab {
   match activity {
     :nothing_yet => {}
     :looking_back => tab.type("Day", "Mon 30 Nov")
-    :paging => tab.click("Next page")
+    :paging => {
+      tab.click("Next page")
+      tab.click("Front desk to Billing")
+      tab.click(css(".route-list [aria-label='Next page']"))
+    }
     :replaying => tab.click("Replay")
   }
 
@@ -89,6 +94,7 @@ test "a period that's dragged and let go turns back the late tickets, and lets a
   tab.point_at(css(".bars"), width - 1.0, 90.0)
   tab.pointer_up()
   expect tab.has_text(css(".late-tickets"), "1–10 of 12")
+  expect tab.has_text(css(".route-list"), "1–10 of 12")
   expect tab.has_text(css("#ages-title"), "Wed 25 Nov")
   wait(300ms)
   expect tab.has_text(css("#ages-title"), "Thu 26 Nov")

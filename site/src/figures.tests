@@ -5,6 +5,7 @@ import ./views/backlog { peaks_shown }
 import ./views/handoffs { kinds_shown, split_shown }
 import ./views/late_share { team_scores }
 import ./views/late_tickets { rows }
+import ./views/route_list { handoffs_shown }
 import ./views/route_table { routes_shown }
 
 with test_tabs
@@ -238,4 +239,27 @@ test "the whole quarter's routes and kinds" {
   expect routes_shown(tab).size == 5 and add_up(tab, ".routes td b") == 408
   expect tab.is_visible("Handoffs made before this period led to 7 of its misses.")
   expect kind_totals(tab) == [393, 338, 77]
+}
+
+test "every one of a route's handoffs can be reached, with the least time left first" {
+  set_time_limit(120s)
+  tab = open_tab("/")
+  tab.click("Logistics to Billing")
+  var listed = handoffs_shown(tab)
+  for _ in 0..2 {
+    tab.click(css(".route-list [aria-label='Next page']"))
+    listed += handoffs_shown(tab)
+  }
+
+  expect listed.size == 22 and Set.of(listed).size == 22
+  expect listed[0].starts_with("#3298 ")
+  expect listed[0].ends_with("| Wed 25 Nov, 21:39 | No time left | No")
+  expect listed[2..4].all(row => row.starts_with("#3217 "))
+  expect listed[8].starts_with("#3440 ") and listed[8].ends_with("| Mon 30 Nov, 20:12 | 3m | Yes")
+  expect listed[..8].all(row => row.ends_with("| No"))
+  tab.type("Normal", "24h")
+  expect tab.is_visible("Handoffs from Logistics to Billing")
+  expect routes_shown(tab).has("Logistics to Billing | 22 | 3 | 6 | 1h 32m | 7")
+  tab.click("Front desk to Billing")
+  expect tab.has_text(css(".route-list"), "1–10 of 106")
 }

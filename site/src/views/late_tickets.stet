@@ -1,11 +1,12 @@
 // The table of the period's missed promises, each of which opens its ticket.
 import fields
-import extra/data_table { DataTable, FilterOption, Query, column }
+import extra/data_table { DataTable, FilterOption, column }
 import ../dashboard
 import ../rules/kinds { Kind }
 import ../rules/lateness { LateTicket }
 import ../rules/ticket { Priority }
 import ../wording
+import ./paging { period_paging }
 import ./topics { TopicBadge }
 
 // A column sorts by its field, so only names are kept as text.
@@ -52,7 +53,7 @@ fn outcome(late: LateTicket) -> Text {
 }
 
 pub view LateTickets() {
-  var query = Query { page_size: 10 }
+  live paging = period_paging()
   live columns = [
     column("ticket", "Ticket"),
     column("topic", "Topic"),
@@ -68,21 +69,10 @@ pub view LateTickets() {
     dashboard.late.map(to_row),
     row_key,
     @columns,
-    @query,
+    @paging.query,
     default_sort: "-late_by",
-    on.query: change_query(value),
+    on.query: @paging.change(value),
   )
-
-  // The table turns back when its page has no rows, but an abandoned drag would bring them back.
-  fn change_query(next: Query) {
-    @query = if dashboard.is_brushing { Query { ..next, page: @query.page } } else { next }
-  }
-
-  task show_worst_first {
-    restart on dashboard.settled_days, dashboard.topic
-
-    @query.page = 1
-  }
 
   <section class="panel full-width late-tickets" aria-labelledby="late-tickets-title">
     <header>

@@ -48,7 +48,8 @@ test "a topic with no misses says so" {
 test "sorting by priority puts the most urgent first" {
   tab = open_tab("/")
   tab.click(css("th button", text: "Priority"))
-  expect tab.texts(css(".row-link")) == ["#3 Question 3", "#5 Question 5", "#2 Question 2"]
+  expect tab.texts(css(".late-tickets .row-link"))
+    == ["#3 Question 3", "#5 Question 5", "#2 Question 2"]
 }
 
 test "a priority can be filtered by, or searched for" {
@@ -60,7 +61,7 @@ test "a priority can be filtered by, or searched for" {
     tab.type("Search", "Urgent")
   }
 
-  expect becomes_true(1s, () => tab.texts(css(".row-link")) == ["#3 Question 3"])
+  expect becomes_true(1s, () => tab.texts(css(".late-tickets .row-link")) == ["#3 Question 3"])
 }
 
 test "each miss has a key of its own, though misses share tickets and deadlines" {

@@ -1,11 +1,16 @@
-// The routes that the period's handoffs took.
+// The routes that the period's handoffs took. Choosing one lists its handoffs.
 import extra/data_table { column }
 import ../dashboard
+import ../rules/handoffs { Route }
 import ../rules/routes
 import ../wording
+import ./route_list { RouteList }
+
+fn button_id(route: Route) -> HtmlName { "route-{route.sender.name}-{route.receiver.name}" }
 
 // The rows have an order of their own, so no column sorts them.
 pub view RouteTable() {
+  var chosen: Route? = none
   live moves = routes.moves_in(dashboard.cases, dashboard.period)
   live earlier = routes.handed_over_before(dashboard.cases, dashboard.period)
   live columns = [
@@ -18,12 +23,26 @@ pub view RouteTable() {
   ]
   live table = data_table.table(routes.figures(@moves), row => wording.route(row.route), @columns)
 
+  // The focus goes back to the route, unless the period no longer has it.
+  fn close_list(route: Route) {
+    @chosen = none
+    is_shown = @moves.any(it => it.handoff.route == route)
+    Window.focus(if is_shown { button_id(route) } else { "routes-title" })
+  }
+
   <section class="routes" aria-labelledby="routes-title">
-    <h3 id="routes-title">"Routes"</h3>
+    <h3 id="routes-title" tabindex="-1">"Routes"</h3>
     <data_table.Table table={@table} label="Routes" empty="There were no handoffs in this period.">
       view cell(row, field) {
         match field {
-          "route" => "{wording.route(row.route)}"
+          "route" => <button
+            id={button_id(row.route)}
+            class="plain row-link"
+            aria-expanded={@chosen == row.route}
+            on.click={@chosen = if @chosen == row.route { none } else { row.route }}
+          >
+            {wording.route(row.route)}
+          </button>
           "median_left" => "{wording.hours(row.median_left)}"
           "misses" => <b class.danger={row.misses > 0}>"{row.misses}"</b>
           else => "{@table.cell_text(row, field)}"
@@ -35,7 +54,11 @@ pub view RouteTable() {
     }
     <p class="footnote">
       "A handoff is a transfer to another team while a reply is outstanding. It led to a miss if it "
-      "was the last before time ran out, on one of the period's late tickets."
+      "was the last before time ran out, on one of the period's late tickets. "
+      "Choose a route to list its handoffs."
     </p>
   </section>
+  if @chosen is some(route) {
+    <RouteList key={wording.route(route)} route={route} moves={@moves} on.close={close_list(route)}/>
+  }
 }
