@@ -1,7 +1,7 @@
 /* This is only for the keyboard, which would otherwise have to pass through every dot. */
 .skip:not(:focus) { position: absolute; clip-path: inset(50%) }
 
-.lane { display: grid; grid-template-columns: 17rem repeat(5, minmax(0, 1fr)) }
+.lane { display: grid; grid-template-columns: 17rem repeat(5, minmax(0, 1fr)); contain: content }
 .lane + .lane { border-top: 1px solid var(--border) }
 .lane.at-work { background: color-mix(in srgb, var(--running) 8%, transparent) }
 .lane.at-work .holder :global(svg) { color: var(--running) }

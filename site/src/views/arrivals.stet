@@ -8,7 +8,11 @@ import ./drag_area { DragArea }
 import ./scale { Gridlines, Tick, percent }
 
 pub view Arrivals() {
-  <section class="panel arrivals" aria-labelledby="arrivals-title">
+  <section
+    class="panel arrivals"
+    class.brushing={dashboard.is_brushing}
+    aria-labelledby="arrivals-title"
+  >
     <header>
       <h2 id="arrivals-title">"Arrivals"</h2>
       <p>"Tickets a day. Drag across the chart to choose a period."</p>

@@ -11,8 +11,11 @@ fn button_id(route: Route) -> HtmlName { "route-{route.sender.name}-{route.recei
 // The rows have an order of their own, so no column sorts them.
 pub view RouteTable() {
   var chosen: Route? = none
-  live moves = routes.moves_in(dashboard.cases, dashboard.period)
-  live earlier = routes.handed_over_before(dashboard.cases, dashboard.period)
+
+  // Most tickets never change hands, and a drag needn't go through those.
+  live cases = dashboard.cases.filter(case => case.promises.any(it => not it.handoffs.is_empty()))
+  live moves = routes.moves_in(@cases, dashboard.period)
+  live earlier = routes.handed_over_before(@cases, dashboard.period)
   live columns = [
     column("route", "Route", has_data: false),
     column("handoffs", "Handoffs", sortable: false),
@@ -59,6 +62,11 @@ pub view RouteTable() {
     </p>
   </section>
   if @chosen is some(route) {
-    <RouteList key={wording.route(route)} route={route} moves={@moves} on.close={close_list(route)}/>
+    <RouteList
+      key={wording.route(route)}
+      route={route}
+      moves={@moves}
+      on.close={close_list(route)}
+    />
   }
 }
