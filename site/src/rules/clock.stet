@@ -45,6 +45,21 @@ pub proof fn minutes_add_up(ticket: Ticket, from: Int, middle: Int, to: Int) {
   }
 }
 
+pub spec fn minutes_run_by(team: Team, ticket: Ticket, from: Int, to: Int) -> Int {
+  range_list(from, to)
+    .count(minute => is_running(ticket, minute) and ticket.holder_at(minute) == team)
+}
+
+// Each minute that a clock runs is one team's, and only one's.
+pub proof fn teams_share_the_minutes(ticket: Ticket, from: Int, to: Int) {
+  require from <= to
+  decreases to - from
+  claim Team.all.sum(team => minutes_run_by(team, ticket, from, to))
+    == minutes_run(ticket, from, to)
+
+  if from < to { teams_share_the_minutes(ticket, from, to - 1) }
+}
+
 // A time in which the ticket stayed with one team, and its clock stayed in one phase.
 pub data Stretch { span: Span, team: Team, phase: Phase }
 
@@ -105,9 +120,13 @@ pub fn time_used(ticket: Ticket, span: Span) -> Int {
 }
 
 // The part of `time_used` that ran while this team held the ticket.
-pub fn time_used_by(team: Team, ticket: Ticket, span: Span) -> Int {
+pub fn time_used_by(team: Team, ticket: Ticket, span: Span) -> Size {
+  claim result == minutes_run_by(team, ticket, span.from, span.to)
+
   var used = 0, at = span.from
   while at < span.to {
+    invariant span.from <= at <= span.to and used == minutes_run_by(team, ticket, span.from, at)
+
     stretch = stretch_from(ticket, at, span.to)
     if stretch.team == team { used += stretch.minutes_run() }
     at = stretch.span.to

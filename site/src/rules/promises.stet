@@ -35,7 +35,8 @@ pub fn Targets.set(edit self, priority: Priority, hours: Hours) {
 // Time ran out at `ran_out_at`, and a reply at `late_from` or after is late. They're a minute
 // apart, unless the clock stopped just as time ran out, as it does at the very end of a shift.
 // `parts` has the minutes that each team had used when time ran out, in the teams' usual order.
-pub data Miss { team: Team, ran_out_at: Int, late_from: Int, parts: List<Int> }
+pub data Miss { team: Team, ran_out_at: Int, late_from: Int, parts: List<Size> }
+  where parts.size == Team.all.size
 
 pub fn Miss.used_by(self, team: Team) -> Int { @parts[Int(team)] }
 
@@ -70,10 +71,23 @@ spec fn is_fair(miss: Miss, ticket: Ticket, span: Span, allowed: Int) -> Bool {
     and ticket.holder_at(miss.ran_out_at - 1) == miss.team
 }
 
+// Each team's part is the minutes that its clock ran, from the promise until time ran out.
+spec fn is_split(miss: Miss, ticket: Ticket, span: Span) -> Bool {
+  every team: Team {
+    miss.used_by(team) == clock.minutes_run_by(team, ticket, span.from, miss.ran_out_at)
+  }
+}
+
+// No time is lost or counted twice, and no team has a miss without having had some of the time.
+pub spec fn Miss.accounts_for(self, allowed: Int) -> Bool {
+  Team.all.sum(team => @used_by(team)) == allowed and @used_by(@team) >= 1
+}
+
 fn find_miss(ticket: Ticket, span: Span, allowed: Int) -> Miss? {
   require allowed > 0
   claim (result is not none) == (clock.minutes_run(ticket, span.from, span.to) > allowed)
   claim if result is some(miss) { is_fair(miss, ticket, span, allowed) }
+  claim if result is some(miss) { is_split(miss, ticket, span) and miss.accounts_for(allowed) }
 
   // Nobody is blamed for a deadline that passed while they were away.
   claim if result is some(miss) { miss.team.calendar.duty_at(miss.ran_out_at - 1) == :working }
@@ -85,6 +99,7 @@ fn find_miss(ticket: Ticket, span: Span, allowed: Int) -> Miss? {
   ran_out_at = clock.reaches(ticket, span, allowed) else panic("the clock has gone past this")
   team = ticket.holder_at(ran_out_at - 1) else panic("a clock only runs for a team")
   in_time = Span { from: span.from, to: ran_out_at }
+  proof clock.teams_share_the_minutes(ticket, span.from, ran_out_at)
   parts = Team.all.map(it => clock.time_used_by(it, ticket, in_time))
   Miss { team, ran_out_at, late_from, parts }
 }
@@ -145,6 +160,7 @@ spec fn terms_from(ticket: Ticket, from: Int, next: Int, now: Int) -> Terms {
 fn promises_of(ticket: Ticket, allowed: Int, now: Int) -> List<Promise> {
   claim result.map(promise => promise.terms()) == promised(ticket, ticket.history.size, now)
   claim every promise in result { is_measured(promise, ticket, allowed) }
+  claim every promise in result { has_its_parts(promise, ticket) }
 
   var found = List<Promise>(), first = 0
   for i in 1..ticket.history.size {
@@ -183,6 +199,11 @@ spec fn is_measured(promise: Promise, ticket: Ticket, allowed: Int) -> Bool {
     }
 }
 
+spec fn has_its_parts(promise: Promise, ticket: Ticket) -> Bool {
+  miss = promise.miss else return true
+  is_split(miss, ticket, promise.span) and miss.accounts_for(promise.allowed)
+}
+
 // A ticket with its promises, which are measured once so that the charts can be redrawn quickly.
 // `allowed` is the working minutes that each promise may use, and the records stop at `now`.
 pub type Case {
@@ -194,6 +215,7 @@ pub type Case {
   claim @allowed > 0
   claim @promises.map(promise => promise.terms()) == promised(@ticket, @ticket.history.size, @now)
   claim every promise in @promises { is_measured(promise, @ticket, @allowed) }
+  claim every promise in @promises { has_its_parts(promise, @ticket) }
 
 pub fn Case.new(take ticket: Ticket, targets: Targets, now: Int) -> Case {
   claim result.ticket == old ticket and result.now == now

@@ -56,7 +56,7 @@ data Outcome {
   ending: Ending = :still_waiting,
   used: Int = 0,
   holder_at_zero: Team? = none,
-  parts: List<Int> = [0, 0, 0, 0],
+  parts: List<Size> = [0, 0, 0, 0],
   handoffs: List<Handoff> = [],
   handoff_at_zero: Handoff? = none,
 }
