@@ -161,6 +161,8 @@ fn promises_of(ticket: Ticket, allowed: Int, now: Int) -> List<Promise> {
   claim result.map(promise => promise.terms()) == promised(ticket, ticket.history.size, now)
   claim every promise in result { is_measured(promise, ticket, allowed) }
   claim every promise in result { has_its_parts(promise, ticket) }
+  claim every promise in result { has_its_handoffs(promise, ticket) }
+  claim every i in 1..result.size { result[i - 1].steps.end < result[i].steps.first }
 
   var found = List<Promise>(), first = 0
   for i in 1..ticket.history.size {
@@ -171,6 +173,11 @@ fn promises_of(ticket: Ticket, allowed: Int, now: Int) -> List<Promise> {
         } else {
           []
         }
+
+    invariant every promise in found { has_its_handoffs(promise, ticket) and promise.steps.end < i }
+    invariant if ticket.history[i - 1].status.promised_at() is not none {
+      ticket.is_outstanding(Steps { first, end: i }) and found.all(it => it.steps.end < first)
+    }
 
     step = ticket.history[i]
     if step.event is :followed_up | :reopened { first = i }
@@ -204,6 +211,17 @@ spec fn has_its_parts(promise: Promise, ticket: Ticket) -> Bool {
   is_split(miss, ticket, promise.span) and miss.accounts_for(promise.allowed)
 }
 
+spec fn has_its_handoffs(promise: Promise, ticket: Ticket) -> Bool {
+  ticket.is_outstanding(promise.steps)
+    and ticket.history[promise.steps.first].at == promise.span.from
+    and handoffs.are_all(promise.handoffs, ticket, promise.steps, promise.allowed)
+    and if ticket.history.get(promise.steps.end) is some(last) {
+      ends_promise(last.event) and last.at == promise.span.to
+    } else {
+      true
+    }
+}
+
 // A ticket with its promises, which are measured once so that the charts can be redrawn quickly.
 // `allowed` is the working minutes that each promise may use, and the records stop at `now`.
 pub type Case {
@@ -216,6 +234,8 @@ pub type Case {
   claim @promises.map(promise => promise.terms()) == promised(@ticket, @ticket.history.size, @now)
   claim every promise in @promises { is_measured(promise, @ticket, @allowed) }
   claim every promise in @promises { has_its_parts(promise, @ticket) }
+  claim every promise in @promises { has_its_handoffs(promise, @ticket) }
+  claim every i in 1..@promises.size { @promises[i - 1].steps.end < @promises[i].steps.first }
 
 pub fn Case.new(take ticket: Ticket, targets: Targets, now: Int) -> Case {
   claim result.ticket == old ticket and result.now == now

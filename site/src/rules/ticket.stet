@@ -182,6 +182,15 @@ pub spec fn Ticket.promised_at(self, minute: Int) -> Int? {
   }
 }
 
+// A reply is promised at the first of these steps, and is still outstanding after each of them.
+pub spec fn Ticket.is_outstanding(self, steps: Steps) -> Bool {
+  0 <= steps.first < steps.end <= @history.size
+    and starts_promise(@history[steps.first].event)
+    and every i in steps.first..steps.end {
+      @history[i].status.promised_at() == @history[steps.first].at
+    }
+}
+
 pub fn Ticket.is_open_at(self, minute: Int) -> Bool {
   @step_at(minute) is some(step) and step.status != :closed
 }
