@@ -29,9 +29,21 @@ spec fn describes(handoff: Handoff, ticket: Ticket, promised_at: Int, allowed: I
 // These are all the handoffs among the steps, once each and in order.
 pub spec fn are_all(found: [Handoff], ticket: Ticket, steps: Steps, allowed: Int) -> Bool {
   promised_at = ticket.history.get(steps.first)?.at else return false
-  found.map(it => it.step)
-      == range_list(steps.first + 1, steps.end).filter(step => is_handoff(ticket, step))
-    and every handoff in found { describes(handoff, ticket, promised_at, allowed) }
+  are_real = every handoff in found {
+    steps.first < handoff.step < steps.end
+      and is_handoff(ticket, handoff.step)
+      and describes(handoff, ticket, promised_at, allowed)
+  }
+
+  are_in_order = every later in 0..found.size {
+    every earlier in 0..later { found[earlier].step < found[later].step }
+  }
+
+  are_real and are_in_order and every step in steps.first + 1..steps.end {
+    if is_handoff(ticket, step) {
+      any handoff in found { handoff.step == step }
+    }
+  }
 }
 
 // The handoffs of a promise that's made at the first of these steps, and outstanding in them all.

@@ -64,6 +64,12 @@ pub fn Promise.handoff_to_miss(self) -> Handoff? {
   @handoffs.last_where(handoff => handoff.at < miss.ran_out_at)
 }
 
+pub spec fn Promise.is_last_in_time(self, handoff: Handoff) -> Bool {
+  @miss is some(miss)
+    and handoff.at < miss.ran_out_at
+    and every other in @handoffs { other.step <= handoff.step or other.at >= miss.ran_out_at }
+}
+
 // The last minute that was allowed ran on this team's clock, and the next to run made it late.
 spec fn is_fair(miss: Miss, ticket: Ticket, span: Span, allowed: Int) -> Bool {
   clock.is_reached_at(ticket, span, allowed, miss.ran_out_at)
@@ -298,5 +304,24 @@ pub proof fn one_is_overdue(case: Case, minute: Int) {
   } by {
     overdue_when_over_time(case, minute)
     terms_are_apart(case.ticket, case.ticket.history.size, case.now)
+  }
+}
+
+// At most one handoff led to a miss. It had time left, and went to the team that missed.
+pub proof fn one_handoff_leads_to_a_miss(case: Case, promise: Promise) {
+  require case.promises.has(promise)
+  claim promise.handoffs.count(it => promise.is_last_in_time(it)) <= 1
+  claim every handoff in promise.handoffs {
+    promise.is_last_in_time(handoff) == (promise.handoff_to_miss()?.step == handoff.step)
+  }
+
+  claim every handoff in promise.handoffs {
+    if promise.is_last_in_time(handoff) {
+      handoff.route.receiver == promise.miss?.team and handoff.time_left > 0
+    }
+  } by {
+    if promise.is_last_in_time(handoff) and promise.miss is some(miss) {
+      receiver_takes_the_miss(case.ticket, promise, handoff, miss)
+    }
   }
 }

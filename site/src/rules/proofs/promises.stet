@@ -122,3 +122,33 @@ proof fn reached_once(ticket: Ticket, span: Span, minutes: Int, moment: Int, oth
     clock.stays_reached(ticket, span, minutes, other, moment)
   }
 }
+
+// With no later handoff in time, the receiver still has the ticket in the last allowed minute.
+proof fn receiver_takes_the_miss(ticket: Ticket, promise: Promise, handoff: Handoff, miss: Miss) {
+  require promise.miss == miss and is_fair(miss, ticket, promise.span, promise.allowed)
+  require has_its_handoffs(promise, ticket)
+  require promise.handoffs.has(handoff) and promise.is_last_in_time(handoff)
+  claim handoff.route.receiver == miss.team
+  claim handoff.time_left > 0
+
+  stays_with_its_team(ticket, handoff.step, promise.steps.end, miss.ran_out_at - 1)
+  clock.stays_reached(ticket, promise.span, promise.allowed, miss.ran_out_at, handoff.at)
+}
+
+proof fn stays_with_its_team(ticket: Ticket, step: Int, end: Int, minute: Int) {
+  spec history = ticket.history
+
+  require 0 <= step < end <= history.size and history[step].at <= minute
+  require end == history.size or minute < history[end].at
+  require every i in step + 1..end {
+    history[i].team == history[i - 1].team or minute < history[i].at
+  }
+
+  decreases end - step
+
+  claim ticket.holder_at(minute) == history[step].team
+
+  if step + 1 < end and history[step + 1].at <= minute {
+    stays_with_its_team(ticket, step + 1, end, minute)
+  }
+}
