@@ -96,7 +96,7 @@ spec fn minutes_over(case: Case, promise: Promise, period: Span) -> Int {
   clock.minutes_run(case.ticket, promise.span.from, until) - case.allowed
 }
 
-spec fn is_late_in(case: Case, promise: Promise, period: Span) -> Bool {
+pub spec fn is_late_in(case: Case, promise: Promise, period: Span) -> Bool {
   promise.span.to >= period.from and minutes_over(case, promise, period) > 0
 }
 
@@ -137,6 +137,13 @@ spec fn is_deserved(late: LateTicket) -> Bool {
 // its last minute.
 pub fn is_listed(promise: Promise, period: Span) -> Bool {
   promise.miss is not none and (period.has(promise.span.to) or promise.is_overdue_at(period.to - 1))
+}
+
+pub proof fn listed_when_late(case: Case, promise: Promise, period: Span) {
+  require case.promises.has(promise)
+  claim if is_listed(promise, period) returns answer { answer == is_late_in(case, promise, period) }
+
+  overtime_follows_the_miss(case, promise, period)
 }
 
 pub fn late_tickets(cases: [Case], period: Span) -> List<LateTicket> {
