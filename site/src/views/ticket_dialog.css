@@ -3,4 +3,4 @@
 
 .promise { margin-top: 0.75rem; display: grid; gap: 0.4rem; padding: 0.75rem; border: 1px solid var(--border); border-radius: 0.6rem }
 .promise h3 { margin: 0; font-size: 0.875rem }
-.verdict { font-size: 0.8125rem }
+.verdict, .kind { font-size: 0.8125rem }
