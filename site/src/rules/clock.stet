@@ -51,7 +51,7 @@ pub spec fn minutes_run_by(team: Team, ticket: Ticket, from: Int, to: Int) -> In
 }
 
 // Each minute that a clock runs is one team's, and only one's.
-pub proof fn teams_share_the_minutes(ticket: Ticket, from: Int, to: Int) {
+proof fn teams_share_the_minutes(ticket: Ticket, from: Int, to: Int) {
   require from <= to
   decreases to - from
   claim Team.all.sum(team => minutes_run_by(team, ticket, from, to))
@@ -119,8 +119,23 @@ pub fn time_used(ticket: Ticket, span: Span) -> Int {
   used
 }
 
-// The part of `time_used` that ran while this team held the ticket.
-pub fn time_used_by(team: Team, ticket: Ticket, span: Span) -> Size {
+// The part of `time_used` that ran while each team held the ticket, in the teams' usual order.
+pub fn time_used_by_each(ticket: Ticket, span: Span) -> List<Size> {
+  claim result.size == Team.all.size
+  claim every team: Team {
+    result[Int(team)] == minutes_run_by(team, ticket, span.from, span.to)
+  }
+
+  claim Team.all.sum(team => result[Int(team)]) == minutes_run(ticket, span.from, span.to)
+  claim if span.from < span.to and is_running(ticket, span.to - 1) {
+    ticket.holder_at(span.to - 1) is some(team) and result[Int(team)] >= 1
+  }
+
+  proof teams_share_the_minutes(ticket, span.from, span.to)
+  Team.all.map(team => time_used_by(team, ticket, span))
+}
+
+fn time_used_by(team: Team, ticket: Ticket, span: Span) -> Size {
   claim result == minutes_run_by(team, ticket, span.from, span.to)
 
   var used = 0, at = span.from

@@ -104,9 +104,7 @@ fn find_miss(ticket: Ticket, span: Span, allowed: Int) -> Miss? {
   late_from = try clock.reaches(ticket, span, allowed + 1)
   ran_out_at = clock.reaches(ticket, span, allowed) else panic("the clock has gone past this")
   team = ticket.holder_at(ran_out_at - 1) else panic("a clock only runs for a team")
-  in_time = Span { from: span.from, to: ran_out_at }
-  proof clock.teams_share_the_minutes(ticket, span.from, ran_out_at)
-  parts = Team.all.map(it => clock.time_used_by(it, ticket, in_time))
+  parts = clock.time_used_by_each(ticket, Span { from: span.from, to: ran_out_at })
   Miss { team, ran_out_at, late_from, parts }
 }
 
