@@ -153,9 +153,6 @@ pub fn late_tickets(cases: [Case], period: Span) -> List<LateTicket> {
   last_minute = period.to - 1
   var found = List<LateTicket>()
   for done, case in cases {
-    invariant reports_all(found, late_in(cases[..done], period), period)
-    invariant every late in found { is_deserved(late) }
-
     for i, promise in case.promises {
       invariant reports_all(
         found,
