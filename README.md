@@ -15,7 +15,9 @@ It runs in the browser, with no server, and saves nothing. It's written in Stet,
 - **Go back in time.** Drag the line on the backlog, enter a day and a time, or press Replay. The queue is rebuilt for that minute. A time is on the 24-hour clock, as 21:30 or 2130, and the up and down arrows step it by a minute.
 - **Choose a peak,** under the backlog, to see the queue when the most tickets were open or overdue. That stops a replay.
 - **Abandon a drag** on either chart with Escape. That leaves the page as it was, and so does a touch that turns into a scroll.
-- **Open a ticket** from its dot or from the late tickets. Each of its promises has a strip that shows whose clock was running. Point at a piece, or Tab to it, for its times.
+- **See who used the time,** in Handoffs. Each team's late tickets are counted by kind, and a bar splits their allowed time among the teams. The late tickets can be filtered by kind, and sorted by the time that others used. Their search doesn't read those two columns.
+- **Choose a route** to list its handoffs, ten to a page. The list stays open, even if it's emptied, until you close it or choose its route again. It turns back to its first page when the route, the period or the topic changes, and narrows no other panel.
+- **Open a ticket** from its dot, a route's list or the late tickets. Each of its promises has a strip that shows whose clock was running. Point at a piece, or Tab to it, for its times. A missed promise gives its kind and each team's part, and the history gives the time left at each handoff.
 - **Change the hours allowed,** at the top, to measure the same histories against another promise.
 
 ## The rules
@@ -58,6 +60,9 @@ These hold for any ticket history, in every call that returns. They stop at the 
 - **The share answered late.** It counts exactly the replies sent in the period. A late one counts against the team that held the ticket when time ran out, and any other for the team that sent it. The teams' figures add up to the overall ones.
 - **Late tickets.** The list has exactly the promises that were over their time by the period's last minute and hadn't ended before its first, each with the right team, outcome and time late. One is marked as paused just when it's still waiting and its ticket is paused in that last minute. No team is listed for a deadline that passed while it was away. Each miss is counted under its team's local weekday and hour.
 - **Unanswered misses.** They're the listed promises that had no reply in the period, and each counts against the team that held the ticket when time ran out. With the late replies they equal the list's rows, overall and for each team. The second share adds them to both sides of the first.
+- **Who used the time.** Each team's part of a miss equals a count of the minutes that its clock ran, from the promise until time ran out. The parts add up to exactly the time allowed, and the team that missed has at least a minute. The time used by others is the rest. A miss is Own just when no other team has a part, and Inherited just when the others have more than half. A team's three counts add up to its late tickets, and its split is the sum of their parts.
+- **Handoffs.** A promise has exactly the transfers to another team that were made while it was outstanding, once each, even if several events share a minute. Each has the right minute, sender, receiver and time left, and says whether its receiver was away. At most one is the last before time ran out. That one had time left, and its receiver is the team that missed.
+- **Routes.** A period has exactly the handoffs made in it. Each led to a miss just when it was the last before time ran out, and its promise is among the late tickets. The misses that earlier handoffs led to are counted by the same rule. There's one row for each route that has a handoff, with its five figures. A route's list has just its handoffs, and both the rows and the list are in the order given above.
 - **The queue.** It has exactly the tickets that were open in that minute, each with its holder and age. Each is overdue just when its outstanding reply has used more than the time allowed. Otherwise it's running or away, as its team is, if a reply is owed, and waiting on the customer if not. An overdue ticket is marked as paused just when it's the customer's turn in that minute. That all holds after the records end too, as if nothing more had happened.
 - **The backlog's curve.** Each point equals a full count of those standings. The curve is sampled, from every five minutes for one day to every six hours for the quarter, so it can miss a brief peak.
 - **The peaks.** No minute of the period has more open or overdue tickets than its peak says. The queue has exactly that many in the peak's minute, and fewer in each earlier one. There's no peak just when every minute has none.
@@ -67,10 +72,10 @@ These hold for any ticket history, in every call that returns. They stop at the 
 ## What's only tested
 
 - **The four teams' hours, holidays and time zones, and which date and weekday a day is.** The proofs take those as given. Every minute from 21 September to 3 January is compared with a roster that was worked out separately, from the IANA time zones. The calendars only know that stretch's holidays and clock changes.
-- **What the page passes to the rules:** the chosen topic's tickets, the period, the moment, the hours allowed and the records' end. So are each topic's arrivals, the day under the pointer, reading a typed time, moving the queue to a peak, and turning the invented tickets into exports.
+- **What the page passes to the rules:** the chosen topic's tickets, the period, the moment, the hours allowed and the records' end. So are leaving tickets with no handoff out of the routes, which of a team's three counts a miss goes in, each topic's arrivals, the day under the pointer, reading a typed time, moving the queue to a peak, and turning the invented tickets into exports.
 - **All drawing and wording,** including which lane a piece or a dot is put in, and the age bands' limits. Page tests read back the figures, ages, table, charts and strips for seven tickets that were worked out by hand, in `site/src/sample.tests`, and three more in `site/src/awkward.tests`. The owner's figures for the invented quarter are in `site/src/figures.tests`. Others try interrupted drags, each column's order, the keyboard, the replay, a phone's width and random use.
 
-As a check on the claims themselves, generated histories are compared with a slow stopwatch, and every invented strip with a replay of its events against the rosters.
+As a check on the claims themselves, generated histories are compared with a slow stopwatch, which also notes the parts and the handoffs, and every invented strip with a replay of its events against the rosters.
 
 ## What's checked as it runs
 
@@ -80,9 +85,9 @@ That the code never panics isn't proved. A ticket with an impossible history pan
 
 | In `site/src` | |
 |-|-|
-| `rules/` | Calendars, histories, clocks, promises, the ledger and the peaks, with their claims. It has no vars or views. The longer proofs are in `rules/proofs/`. |
+| `rules/` | Calendars, histories, clocks, promises, kinds of miss, handoffs, routes, the ledger and the peaks, with their claims. It has no vars or views. The longer proofs are in `rules/proofs/`. |
 | `invented/` | The tickets, made from a fixed seed. `records.stet` hands them to the page. |
 | `dashboard.stet`, `playhead.stet` | What the person has chosen. |
 | `views/` | The panels, each with its styles and page tests. |
 
-The page uses Stet's look, data table, dialog, tooltips, range slider and icons. Stet has no part for charts, so those are drawn here. That includes the grids of ages and of working hours, which aren't data tables because they have no rows to sort, search or page. The day and the hours allowed are plain selects rather than comboboxes, since their choices are in order and need no search. The time is a text field, since the browser's own time field may have a 12-hour clock. The range slider can't be told how to speak its values, so the page sets dates on its thumbs. Everything is on one screen and nothing is saved, so there are no tabs, toasts or shortcuts.
+The page uses Stet's look, data table, dialog, tooltips, range slider and icons. Stet has no part for charts, so those are drawn here. That includes the grids of ages and of working hours, and the teams' splits, which aren't data tables because they have no rows to sort, search or page. The routes and their lists are data tables with no toolbar, since their order is fixed. The day and the hours allowed are plain selects rather than comboboxes, since their choices are in order and need no search. The time is a text field, since the browser's own time field may have a 12-hour clock. The range slider can't be told how to speak its values, so the page sets dates on its thumbs. Everything is on one screen and nothing is saved, so there are no tabs, toasts or shortcuts.
