@@ -8,10 +8,15 @@ It runs in the browser, with no server, and saves nothing. It's written in Stet,
     stet prove --thorough             # proves the claims
     stet test --thorough --scripts    # runs the tests, some of them in Chromium
 
+## A question for the owner
+
+**Should a team's sum show its transfers?** Tickets also join and leave a team by transfer, so its five figures alone needn't add up, and rule 1 says that the sum is exact. So when a team had any transfers in the period, its sum has two more terms, Transferred in and Transferred out. The other way to balance it is to count those as Arrived and Closed, which would call a ticket closed while it's still open. Every move from one team to another counts, even with no reply outstanding, so there can be more transfers than handoffs.
+
 ## Using it
 
 - **Choose a period.** Drag across the arrivals, drag inside the period to slide it, or use the slider or an incident's name.
 - **Click a topic** to narrow the rest of the page to it.
+- **Choose a team,** in the Backlog panel, to narrow the backlog and the queue to the tickets that it held. The page opens on All teams. The choice stays as the period, the topic and the hours allowed change, and making it doesn't move the moment or stop a replay.
 - **Go back in time.** Drag the line on the backlog, enter a day and a time, or press Replay. The queue is rebuilt for that minute. A time is on the 24-hour clock, as 21:30 or 2130, and the up and down arrows step it by a minute.
 - **Choose a peak,** under the backlog, to see the queue when the most tickets were open or overdue. That stops a replay.
 - **Abandon a drag** on either chart with Escape. That leaves the page as it was, and so does a touch that turns into a scroll.
@@ -22,13 +27,15 @@ It runs in the browser, with no server, and saves nothing. It's written in Stet,
 
 ## The rules
 
-1. The opening backlog plus arrivals and reopenings, minus closures, is exactly the closing backlog.
+1. The opening backlog plus arrivals and reopenings, minus closures, is exactly the closing backlog. One team's backlog also gains the tickets transferred in, and loses those transferred out.
 2. The clock never runs outside the working hours of the team that holds the ticket, or while it's waiting on the customer.
 3. A miss belongs to the team that held the ticket when time ran out.
 4. For each team and overall, late replies plus unanswered misses equal the rows listed as late tickets.
 5. No minute of the period has more open or overdue tickets than its peak says, and the queue at the peak's minute has exactly that many.
 6. Each miss's parts add up to exactly its allowed time, and the team that missed it has at least a minute of them.
 7. At most one handoff led to any miss, and its receiver is the team that missed it.
+8. In any minute, the four teams' open tickets add up to those of All teams, and so do their overdue ones.
+9. Choosing a team changes nothing outside the backlog and the queue.
 
 The brief left these open, and the owner has settled them.
 
@@ -42,6 +49,7 @@ The brief left these open, and the owner has settled them.
 - The unanswered misses are the period's late tickets that were closed unanswered or are still waiting at its end, whether or not they're paused. Each counts against the team that missed it, whoever holds it now. They aren't in the share answered late. Where there are any, a second share counts them: late replies plus unanswered misses, out of replies plus unanswered misses.
 - The backlog includes tickets that are waiting on the customer. An overdue ticket stays overdue in every count while it's paused, but the queue marks it as waiting on the customer. So do the late tickets, if it's paused in the period's last minute.
 - The peaks are the most tickets open, and the most overdue, in any minute of the period, each with the earliest such minute. A peak of zero has no minute.
+- A team's Opening and Closing are the open tickets that it held at the period's start and end. An arrival, a reopening or a closure counts for the team that held the ticket when it happened. The team's chart, peaks and queue have the tickets that it held in each minute, so an overdue ticket counts for its holder, whoever missed it.
 - A ticket's age is all the time since it first arrived, and a reopening doesn't restart it. An opened ticket shows its whole history, including what came after the chosen moment.
 - A miss's allowed time is split among the teams whose clocks ran before it ran out. A team's part has all its spells, and nothing that ran afterward or on another promise. The miss is *Own* if no other team used any, *Inherited* if the others together used more than half, and otherwise *Shared*. Its kind never changes whose miss it is.
 - A handoff is a transfer to another team while a reply is outstanding, even if it's paused. Its time left is the time allowed less what the clock had used by then, and never below zero. Its receiver was away if that minute was outside its hours or on one of its holidays.
