@@ -93,6 +93,13 @@ fn Status.after(self, event: Event, at: Int) -> Status? {
 // An event, with the status and the team that it left the ticket with.
 pub data Step { at: Int, event: Event, status: Status, team: Team }
 
+// Where a team is optional, none stands for all teams.
+pub fn Step.is_with(self, team: Team?) -> Bool {
+  claim result == (team is none or team == @team)
+
+  if team is some(only) { @team == only } else { true }
+}
+
 // The positions in a history from `first` up to `end`, which is left out.
 pub data Steps { first: Int, end: Int }
 
@@ -193,6 +200,13 @@ pub spec fn Ticket.is_outstanding(self, steps: Steps) -> Bool {
 
 pub fn Ticket.is_open_at(self, minute: Int) -> Bool {
   @step_at(minute) is some(step) and step.status != :closed
+}
+
+// The ticket is in this team's backlog, or in anyone's if the team is none.
+pub fn Ticket.is_open_with(self, team: Team?, minute: Int) -> Bool {
+  claim result == (@is_open_at(minute) and (team is none or @holder_at(minute) == team))
+
+  @step_at(minute) is some(step) and step.status != :closed and step.is_with(team)
 }
 
 // A reply is outstanding, but the team can't send it until the customer has come back.
