@@ -1,6 +1,7 @@
 // The most tickets that were open, or overdue, in any minute of a period. The backlog's curve is
 // sampled, but these take in every minute.
 import ./promises { Case }
+import ./teams { Team }
 import ./ticket { Ticket }
 import ./timeline { Span }
 
@@ -17,33 +18,33 @@ spec fn is_peak(found: Peak?, period: Span, count_at: fn(Int) -> Int) -> Bool {
   }
 }
 
-pub fn most_open(cases: [Case], period: Span) -> Peak? {
-  claim is_peak(result, period, minute => cases.count(case => case.ticket.is_open_at(minute)))
+pub fn most_open(cases: [Case], period: Span, team: Team? = none) -> Peak? {
+  claim is_peak(result, period, minute => cases.count(it => it.ticket.is_open_with(team, minute)))
 
   var spans = List<Span>()
   for done, case in cases {
     invariant every minute in period.from..period.to {
-      covering(spans, minute) == cases[..done].count(it => it.ticket.is_open_at(minute))
+      covering(spans, minute) == cases[..done].count(it => it.ticket.is_open_with(team, minute))
     }
 
-    spans.append(open_spans(case.ticket, period))
+    spans.append(open_spans(case.ticket, period, team))
   }
 
   most_at_once(spans, period)
 }
 
-pub fn most_overdue(cases: [Case], period: Span) -> Peak? {
+pub fn most_overdue(cases: [Case], period: Span, team: Team? = none) -> Peak? {
   // The promises were only measured as far as the records go.
   require cases.all(case => period.to <= case.now)
-  claim is_peak(result, period, minute => cases.count(case => case.is_over_time(minute)))
+  claim is_peak(result, period, minute => cases.count(it => it.is_over_time_with(team, minute)))
 
   var spans = List<Span>()
   for done, case in cases {
     invariant every minute in period.from..period.to {
-      covering(spans, minute) == cases[..done].count(it => it.is_over_time(minute))
+      covering(spans, minute) == cases[..done].count(it => it.is_over_time_with(team, minute))
     }
 
-    spans.append(overdue_spans(case))
+    spans.append(overdue_spans(case, team))
   }
 
   most_at_once(spans, period)
@@ -53,30 +54,33 @@ spec fn covering(spans: [Span], minute: Int) -> Int {
   spans.count(span => span.from <= minute < span.to)
 }
 
-// The parts of the period in which a ticket was open.
-fn open_spans(ticket: Ticket, period: Span) -> List<Span> {
-  claim every minute in period.from..period.to {
-    covering(result, minute) == Int(ticket.is_open_at(minute))
+// The parts of the period in which a ticket was open with the team.
+fn open_spans(ticket: Ticket, period: Span, team: Team?) -> List<Span> {
+  claim every minute: Int {
+    covering(result, minute) == Int(period.has(minute) and ticket.is_open_with(team, minute))
   }
 
   var spans = List<Span>()
   for i, step in ticket.history {
-    invariant every minute in period.from..period.to {
+    invariant every minute: Int {
       is_done = i == ticket.history.size or minute < ticket.history[i].at
-      covering(spans, minute) == Int(is_done and ticket.is_open_at(minute))
+      covering(spans, minute)
+        == Int(is_done and period.has(minute) and ticket.is_open_with(team, minute))
     }
 
     from = max(step.at, period.from)
     to = min(ticket.history.get(i + 1)?.at else period.to, period.to)
-    if from < to and step.status != :closed { spans.push(Span { from, to }) }
+    if from < to and step.status != :closed and step.is_with(team) { spans.push(Span { from, to }) }
   }
 
   spans
 }
 
-fn overdue_spans(case: Case) -> List<Span> {
+fn overdue_spans(case: Case, team: Team?) -> List<Span> {
   claim every minute: Int {
-    if minute < case.now { covering(result, minute) == Int(case.is_over_time(minute)) }
+    if minute < case.now {
+      covering(result, minute) == Int(case.is_over_time_with(team, minute))
+    }
   } by {
     promises.one_is_overdue(case, minute)
   }
@@ -84,11 +88,13 @@ fn overdue_spans(case: Case) -> List<Span> {
   var spans = List<Span>()
   for i, promise in case.promises {
     invariant every minute: Int {
-      covering(spans, minute) == case.promises[..i].count(it => it.is_overdue_at(minute))
+      overdue = case.promises[..i].count(it => it.is_overdue_at(minute))
+      covering(spans, minute) == if case.ticket.is_open_with(team, minute) { overdue } else { 0 }
     }
 
     if promise.miss is some(miss) {
-      spans.push(Span { from: miss.late_from, to: promise.span.to })
+      late = Span { from: miss.late_from, to: promise.span.to }
+      spans.append(open_spans(case.ticket, late, team))
     }
   }
 

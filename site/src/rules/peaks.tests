@@ -38,6 +38,21 @@ test "a period takes in its first and last minutes, and neither of their neighbo
   expect most_overdue(cases, days(3, 3)) == Peak { count: 1, minute: utc("2026-10-08 00:00") }
 }
 
+test "an overdue ticket counts for each team just while that team holds it" {
+  cases = [
+    urgent("2026-10-05 09:00", [
+      ("2026-10-05 12:00", :transferred(:engineering)),
+      ("2026-10-05 12:00", :transferred(:billing)),
+      ("2026-10-05 13:00", :replied),
+      ("2026-10-05 13:00", :transferred(:logistics)),
+    ]),
+  ]
+  expect Team.all.map(team => most_overdue(cases, days(0, 0), team: team)?.minute)
+    == [some(utc("2026-10-05 11:01")), some(utc("2026-10-05 12:00")), none, none]
+  expect most_open(cases, days(0, 0), team: :engineering) is none
+  expect most_open(cases, days(0, 0), team: :logistics)?.minute == utc("2026-10-05 13:00")
+}
+
 // A slow model, which rebuilds the queue for every minute.
 fn slow_peak(cases: [Case], period: Span, is_counted: fn(Waiting) -> Bool) -> Peak? {
   counts =
@@ -54,6 +69,7 @@ test "the peaks are those of the queue, rebuilt for every minute" (
   histories: List<List<(Quarters, Event)>>,
   start: Quarters,
   length: Quarters,
+  team: Team,
 ) {
   from = utc("2026-10-05 13:30") + 30 * start
   period = Span { from, to: from + 30 * length }
@@ -69,4 +85,7 @@ test "the peaks are those of the queue, rebuilt for every minute" (
 
   expect most_open(cases, period) == slow_peak(cases, period, _ => true)
   expect most_overdue(cases, period) == slow_peak(cases, period, it => it.standing == :overdue)
+  expect most_open(cases, period, team: team) == slow_peak(cases, period, it => it.team == team)
+  expect most_overdue(cases, period, team: team)
+    == slow_peak(cases, period, it => it.team == team and it.standing == :overdue)
 }

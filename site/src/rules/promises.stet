@@ -261,6 +261,11 @@ pub spec fn Case.is_over_time(self, minute: Int) -> Bool {
     and clock.minutes_run(@ticket, since, minute) > @allowed
 }
 
+// An overdue ticket counts for the team that holds it, whoever missed it.
+pub spec fn Case.is_over_time_with(self, team: Team?, minute: Int) -> Bool {
+  @is_over_time(minute) and (team is none or @ticket.holder_at(minute) == team)
+}
+
 pub fn Case.is_overdue_at(self, minute: Int) -> Bool {
   claim result == @is_over_time(minute)
 

@@ -1,4 +1,4 @@
-// The queue, rebuilt as it stood in a past minute.
+// The queue, rebuilt as it stood in a past minute, for one team or for all of them.
 import ./clock
 import ./promises { Case }
 import ./teams { Team }
@@ -63,27 +63,39 @@ spec fn shows(waiting: Waiting, case: Case, minute: Int) -> Bool {
     and waiting.is_paused == (ticket.step_at(minute)?.status is some(:paused(_)))
 }
 
-pub fn queue_at(cases: [Case], minute: Int) -> List<Waiting> {
-  spec open = cases.filter(case => case.ticket.is_open_at(minute))
+pub fn queue_at(cases: [Case], minute: Int, team: Team? = none) -> List<Waiting> {
+  spec open = cases.filter(case => case.ticket.is_open_with(team, minute))
   claim result.size == open.size
   claim every i, waiting in result { shows(waiting, open[i], minute) }
   claim every waiting in result { waiting.age >= 0 }
 
+  // No team is shown another's ticket.
+  claim every waiting in result { team is none or waiting.team == team }
+
   // A pause hides no overdue ticket, and none is excused unless it's the customer's turn.
   claim result.count(it => it.standing == :overdue)
-    == cases.count(case => case.is_over_time(minute))
+    == cases.count(case => case.is_over_time_with(team, minute))
   claim result.count(it => it.is_overdue_and_paused()) == cases.count(
-    case => case.is_over_time(minute) and clock.phase_at(case.ticket, minute) == :with_customer
+    case => case.is_over_time_with(team, minute)
+      and clock.phase_at(case.ticket, minute) == :with_customer
   )
 
   var found = List<Waiting>()
   for case in cases {
     standing = standing_at(case, minute) else continue
     ticket = case.ticket
-    team = ticket.holder_at(minute) else panic("an open ticket is always held")
+    if not ticket.is_held_by(team, minute) { continue }
+    holder = ticket.holder_at(minute) else panic("an open ticket is always held")
     age = minute - ticket.arrived_at()
     is_paused = ticket.is_paused_at(minute)
-    found.push(Waiting { id: ticket.id, request: ticket.request, team, standing, is_paused, age })
+    found.push(Waiting {
+      id: ticket.id,
+      request: ticket.request,
+      team: holder,
+      standing,
+      is_paused,
+      age,
+    })
   }
 
   found
@@ -109,33 +121,34 @@ pub fn Waiting.band(self) -> AgeBand {
 // `counts` has the number of open tickets for each standing, in order.
 pub data Census { minute: Int, counts: [Int; 4] = [0; 4] }
 
-spec fn is_census(census: Census, cases: [Case], minute: Int) -> Bool {
+spec fn is_census(census: Census, cases: [Case], minute: Int, team: Team?) -> Bool {
   census.minute == minute and every standing: Standing {
-    census.counts[Int(standing)] == cases.count(case => fits(standing, case, census.minute))
+    census.counts[Int(standing)]
+      == cases.count(case => fits(standing, case, minute) and case.ticket.is_held_by(team, minute))
   }
 }
 
 // A census every `step` minutes, from the minute before the period up to its last.
-pub fn backlog_over(cases: [Case], period: Span, step: Int) -> List<Census> {
+pub fn backlog_over(cases: [Case], period: Span, step: Int, team: Team? = none) -> List<Census> {
   require step > 0
   claim result.size == (period.to - period.from) / step + 1
-  claim every i, census in result { is_census(census, cases, period.from - 1 + i * step) }
+  claim every i, census in result { is_census(census, cases, period.from - 1 + i * step, team) }
 
   start = period.from - 1
   var series = List.filled_by(period.length() / step + 1, i => Census { minute: start + i * step })
   for done, case in cases {
-    invariant every i, census in series { is_census(census, cases[..done], start + i * step) }
+    invariant every i, census in series { is_census(census, cases[..done], start + i * step, team) }
 
     // Looking only at each ticket's lifetime keeps this quick enough to follow a drag.
     first = max(0, (case.ticket.arrived_at() - start).ceil_div(step))
     for i in first..series.size {
       invariant every j, census in series {
-        is_census(census, cases[..done + Int(j < i)], start + j * step)
+        is_census(census, cases[..done + Int(j < i)], start + j * step, team)
       }
 
       edit census = series[i]
       if standing_at(case, census.minute) is some(standing) {
-        census.counts[Int(standing)] += 1
+        if case.ticket.is_held_by(team, census.minute) { census.counts[Int(standing)] += 1 }
       } else if census.minute >= case.ticket.latest().at {
         break
       }

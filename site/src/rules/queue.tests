@@ -23,6 +23,26 @@ test "the backlog's curve agrees with a full count at each point, and ends where
   }
 }
 
+test "a team's queue, curve and ledger are those of its lane in the whole queue" {
+  tickets = histories.invent(1)
+  cases = tickets.map(ticket => Case(ticket, Targets {}, quarter.end))
+  period = days(50, 58)
+  for team in Team.all {
+    series = backlog_over(cases, period, 360, team: team)
+    for census in series {
+      lane = queue_at(cases, census.minute).filter(it => it.team == team)
+      expect queue_at(cases, census.minute, team: team) == lane
+      for standing in Standing.all {
+        expect census.counts[Int(standing)] == lane.count(it => it.standing == standing)
+      }
+    }
+
+    ledger = Ledger(tickets, period, team: team)
+    expect series[0].counts.sum() == ledger.opening
+    expect series[series.size - 1].counts.sum() == ledger.closing
+  }
+}
+
 fn band_label(age: Int) -> Text {
   cases = [Case(story(:billing, "2026-10-05 00:00", []), Targets {}, quarter.end)]
   queue_at(cases, age)[0].band().label

@@ -181,6 +181,10 @@ pub fn Ticket.holder_at(self, minute: Int) -> Team? {
   @step_at(minute)?.team
 }
 
+pub fn Ticket.is_held_by(self, team: Team?, minute: Int) -> Bool {
+  team is none or @holder_at(minute) == team
+}
+
 // When the reply that's outstanding in a minute was promised.
 pub spec fn Ticket.promised_at(self, minute: Int) -> Int? {
   match @step_at(minute)?.status {
@@ -204,7 +208,7 @@ pub fn Ticket.is_open_at(self, minute: Int) -> Bool {
 
 // The ticket is in this team's backlog, or in anyone's if the team is none.
 pub fn Ticket.is_open_with(self, team: Team?, minute: Int) -> Bool {
-  claim result == (@is_open_at(minute) and (team is none or @holder_at(minute) == team))
+  claim result == (@is_open_at(minute) and @is_held_by(team, minute))
 
   @step_at(minute) is some(step) and step.status != :closed and step.is_with(team)
 }
