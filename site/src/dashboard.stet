@@ -5,6 +5,7 @@ import ./invented/quarter { Incident }
 import ./records
 import ./rules/lateness
 import ./rules/promises { Case, Hours, Targets }
+import ./rules/teams { Team }
 import ./rules/ticket { Priority, Topic }
 import ./rules/timeline
 import ./wording
@@ -19,6 +20,9 @@ var days_before_brushing: Range? = none
 pub var topic: Topic? = none
 pub var targets = Targets {}
 var opened_id: Int? = none
+
+// This narrows only the backlog and the queue, so `cases` doesn't follow it.
+pub var team: Team? = none
 
 // The panels follow a drag across the arrivals, but it may yet be abandoned. So whatever couldn't
 // be undone waits for the settled days.
@@ -37,6 +41,8 @@ pub fn cases_about(wanted: Topic) -> List<Case> {
 }
 
 pub fn choose_topic(chosen: Topic?) { @topic = chosen }
+
+pub fn choose_team(chosen: Team?) { @team = chosen }
 
 pub fn days_of(incident: Incident) -> Range { Range { low: incident.first, high: incident.last } }
 

@@ -5,19 +5,21 @@ import ../playhead
 import ../rules/queue { AgeBand, Standing, Waiting }
 import ../rules/teams { Team }
 import ../wording
+import ./team_choice { TeamBadge }
 import ./time_controls { TimeControls }
 import ./topics { TopicBadge }
 
 const overdue_and_paused = "Overdue, waiting on customer"
 
 pub view Ages() {
-  live waiting = queue.queue_at(dashboard.cases, playhead.minute)
+  live waiting = queue.queue_at(dashboard.cases, playhead.minute, team: dashboard.team)
   live overdue = @waiting.count(it => it.standing == :overdue)
   live paused = @waiting.count(it => it.is_overdue_and_paused())
 
   <section class="panel full-width ages" aria-labelledby="ages-title">
     <header>
       <h2 id="ages-title">"The queue on {wording.moment(playhead.minute)}"</h2>
+      <TeamBadge/>
       <TopicBadge/>
       <p>
         "{@waiting.size} open, {@overdue} overdue"
@@ -34,7 +36,7 @@ pub view Ages() {
           <div class="band">"{band.label} " <b>"{@waiting.count(it => it.band() == band)}"</b></div>
         }
       </div>
-      for team in Team.all {
+      for team in Team.all if dashboard.team is none or dashboard.team == team {
         <Lane team={team} minute={playhead.minute} held={@waiting.filter(it => it.team == team)}/>
       }
     </div>

@@ -8,6 +8,7 @@ import ../rules/queue { Census, Standing }
 import ../rules/timeline { Span, day_length }
 import ../wording
 import ./scale { Gridlines, TimeAxis }
+import ./team_choice { TeamBadge, TeamPicker }
 import ./time_controls { Scrubber }
 import ./topics { TopicBadge }
 
@@ -15,8 +16,10 @@ pub view Backlog() {
   <section class="panel backlog" aria-labelledby="backlog-title">
     <header>
       <h2 id="backlog-title">"Backlog"</h2>
+      <TeamBadge/>
       <TopicBadge/>
       <p>{wording.dates(dashboard.days.low, dashboard.days.high)}</p>
+      <TeamPicker/>
       <Legend/>
     </header>
     <Equation/>
@@ -34,12 +37,16 @@ view Legend() {
 }
 
 view Equation() {
-  live sums = Ledger(dashboard.tickets, dashboard.period)
+  live sums = Ledger(dashboard.tickets, dashboard.period, team: dashboard.team)
 
-  <dl class="equation">
+  <dl class="equation" class.with-transfers={@sums.has_transfers()}>
     <Term label="Opening" count={@sums.opening}/>
     <Term sign="+" label="Arrived" count={@sums.arrivals}/>
     <Term sign="+" label="Reopened" count={@sums.reopenings}/>
+    if @sums.has_transfers() {
+      <Term sign="+" label="Transferred in" count={@sums.transfers_in}/>
+      <Term sign="−" label="Transferred out" count={@sums.transfers_out}/>
+    }
     <Term sign="−" label="Closed" count={@sums.closures}/>
     <Term sign="=" label="Closing" count={@sums.closing}/>
   </dl>
@@ -56,7 +63,8 @@ view Term(label: Str, count: Int, sign: Str? = none) {
 }
 
 view Chart() {
-  live series = queue.backlog_over(dashboard.cases, dashboard.period, step_for(dashboard.period))
+  live step = step_for(dashboard.period)
+  live series = queue.backlog_over(dashboard.cases, dashboard.period, @step, team: dashboard.team)
   live top = scale.axis_top(@series.map(census => census.counts.sum()).max() else 0)
 
   <div class="chart">
@@ -97,8 +105,8 @@ fn outline(series: [Census], standing: Standing) -> Text {
 }
 
 view Peaks() {
-  live open = peaks.most_open(dashboard.cases, dashboard.period)
-  live overdue = peaks.most_overdue(dashboard.cases, dashboard.period)
+  live open = peaks.most_open(dashboard.cases, dashboard.period, team: dashboard.team)
+  live overdue = peaks.most_overdue(dashboard.cases, dashboard.period, team: dashboard.team)
 
   <ul class="peaks" aria-label="Peaks">
     <PeakItem state="open" found={@open}/>

@@ -9,7 +9,7 @@ pub fn equation(tab: BrowserTab) -> Text { tab.texts(css(".equation dd")).join("
 pub fn peaks_shown(tab: BrowserTab) -> List<Text> { tab.texts(css(".peaks li")) }
 
 // The height of each layer, from the bottom up, at a point of the chart.
-fn layers(tab: BrowserTab, index: Int) -> List<Text> {
+pub fn layers(tab: BrowserTab, index: Int) -> List<Text> {
   Standing.all.map(standing => {
     points = tab.attribute(css("polygon.is-{standing.name}"), "points") else panic("no layer")
     "{points.split(' ').list()[index + 1].split(',').list()[1]}"
