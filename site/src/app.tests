@@ -1,10 +1,12 @@
 // These tests use the whole invented quarter, as the page does.
 import test_tabs { css, open_tab }
+import ./figures { other_panels }
 import ./invented/histories
 import ./invented/quarter { Incident }
 import ./rules/kinds
 import ./rules/lateness { LateTicket }
 import ./rules/promises { Case, Targets }
+import ./rules/teams { Team }
 import ./rules/ticket { Event }
 import ./rules/timeline
 import ./views/backlog { equation }
@@ -45,6 +47,35 @@ test "the page and a ticket fit a phone" {
   expect 0.0 <= tab.bounding_box(css(".route-list tr:first-child .row-link")).y < 800.0
   tab.click(css(".late-tickets tr:first-child .row-link"))
   expect not tab.overflows_horizontally(css("dialog"))
+}
+
+test "a team's choice and its longest sum fit the panel, down to a phone" {
+  set_time_limit(120s)
+  tab = open_tab("/")
+  tab.click("Whole quarter")
+  tab.type("Team", "Front desk")
+  expect tab.count(css(".equation dt")) == 7
+  for width in [992, 640, 360] {
+    tab.resize(width, 800)
+    panel = tab.bounding_box(css(".backlog"))
+    parts = tab.bounding_boxes(css(".backlog :is(select, .badge, dt, .sign)"))
+    expect parts.all(it => panel.x <= it.x and it.x + it.width <= panel.x + panel.width)
+    expect not tab.overflows_horizontally(css("html"))
+  }
+}
+
+test "choosing a team changes no other panel, and turns back no list" {
+  set_time_limit(120s)
+  tab = open_tab("/")
+  tab.click("Next page")
+  tab.click("Front desk to Billing")
+  tab.click(css(".route-list [aria-label='Next page']"))
+  before = other_panels(tab)
+  expect before.size == 6
+  for team in Team.all {
+    tab.type("Team", team.label)
+    expect other_panels(tab) == before
+  }
 }
 
 test "all the late tickets' columns fit a laptop" {

@@ -1,7 +1,7 @@
 // The figures that the owner gave for the invented quarter, as the page shows them.
 import test_tabs { BrowserTab, becomes_true, css, open_tab }
 import ./rules/timeline { date }
-import ./views/backlog { peaks_shown }
+import ./views/backlog { equation, peaks_shown }
 import ./views/handoffs { kinds_shown, split_shown }
 import ./views/late_share { team_scores }
 import ./views/late_tickets { rows }
@@ -10,13 +10,15 @@ import ./views/route_table { routes_shown }
 
 with test_tabs
 
-fn open_day(day: Int) -> BrowserTab {
+fn open_day(day: Int) -> BrowserTab { open_days(day, day) }
+
+fn open_days(first: Int, last: Int) -> BrowserTab {
   tab = open_tab("/")
 
   // The thumbs can't pass each other, so the first is moved out of the way.
   tab.type("First day", "0")
-  tab.type("Last day", "{day}")
-  tab.type("First day", "{day}")
+  tab.type("Last day", "{last}")
+  tab.type("First day", "{first}")
   tab
 }
 
@@ -262,4 +264,91 @@ test "every one of a route's handoffs can be reached, with the least time left f
   expect routes_shown(tab).has("Logistics to Billing | 22 | 3 | 6 | 1h 32m | 7")
   tab.click("Front desk to Billing")
   expect tab.has_text(css(".route-list"), "1–10 of 106")
+}
+
+test "each team's backlog for 28 to 29 November" {
+  set_time_limit(120s)
+  tab = open_days(date(2026, 11, 28), date(2026, 11, 29))
+  expect equation(tab) == "148 + 80 + 7 − 18 = 217"
+  tab.type("Team", "Billing")
+  expect equation(tab) == "85 + 19 + 0 − 2 = 102"
+  expect peaks_shown(tab)
+    == ["Most open: 102 on Sun 29 Nov, 23:14", "Most overdue: 2 on Sat 28 Nov, 00:00"]
+  expect tab.texts(css(".holder > span")) == ["Billing 102"]
+  expect queue_summary(tab).starts_with("The queue on Sun 29 Nov, 23:59: 102 open, 2 overdue")
+  expect tab.texts(css(".band b")) == ["5", "8", "6", "60", "23"]
+  tab.type("Team", "Front desk")
+  expect equation(tab) == "29 + 55 + 4 − 4 = 84"
+  tab.type("Team", "Engineering")
+  expect equation(tab) == "23 + 4 + 2 − 7 = 22"
+  expect peaks_shown(tab)[0] == "Most open: 22 on Sat 28 Nov, 00:00"
+  tab.type("Team", "Logistics")
+  expect equation(tab) == "11 + 2 + 1 − 5 = 9"
+  expect peaks_shown(tab)[1] == "Most overdue: 1 on Sat 28 Nov, 03:18"
+}
+
+test "a team's backlog follows the hours allowed and the topic" {
+  set_time_limit(120s)
+  tab = open_days(date(2026, 11, 28), date(2026, 11, 29))
+  tab.type("Team", "Billing")
+  tab.type("Normal", "2h")
+  expect equation(tab) == "85 + 19 + 0 − 2 = 102"
+  expect peaks_shown(tab)[1] == "Most overdue: 13 on Sat 28 Nov, 00:00"
+  expect queue_summary(tab).ends_with(": 102 open, 13 overdue, 1 of them waiting on the customer.")
+  tab.type("Normal", "8h")
+  tab.click(css(".topic", showing: "Payments"))
+  expect tab.value("Team") == "billing" and equation(tab) == "67 + 17 + 0 − 1 = 83"
+}
+
+test "choosing a team's peak shows that many in its queue" {
+  set_time_limit(120s)
+  tab = open_days(date(2026, 12, 25), date(2026, 12, 27))
+  tab.type("Team", "Logistics")
+  expect equation(tab) == "51 + 7 + 0 − 2 = 56"
+  tab.click("Most open: 57 on Sun 27 Dec, 11:06")
+  expect queue_summary(tab).starts_with("The queue on Sun 27 Dec, 11:06: 57 open,")
+  expect tab.count(css(".dot")) == 57
+  tab.type("Team", "Front desk")
+  expect equation(tab) == "21 + 48 + 2 − 4 = 67" and peaks_shown(tab)[1] == "None were overdue"
+}
+
+test "an overdue ticket is in its holder's queue, and is still another team's miss" {
+  set_time_limit(120s)
+  tab = open_days(date(2026, 11, 14), date(2026, 11, 15))
+  tab.type("Team", "Engineering")
+  expect equation(tab) == "48 + 6 + 2 − 10 = 46"
+  expect queue_summary(tab).ends_with(": 46 open, 17 overdue, 4 of them waiting on the customer.")
+  expect tab.count(css(".dot.is-overdue[data-tip^='#2891 ']")) == 1
+  tab.type("Search", "#2891")
+  expect becomes_true(1s, () => rows(tab).size == 1)
+  expect rows(tab)[0].starts_with("#2891 ") and rows(tab)[0].contains("| Front desk |")
+}
+
+test "Front desk has the whole quarter's backlog for Account" {
+  set_time_limit(120s)
+  tab = open_tab("/")
+  tab.click(css(".topic", showing: "Account"))
+  tab.type("Team", "Front desk")
+  tab.click("Whole quarter")
+  expect tab.value("Team") == "front_desk" and equation(tab) == "15 + 624 + 51 − 662 = 28"
+  expect peaks_shown(tab)
+    == ["Most open: 37 on Tue 29 Dec, 05:02", "Most overdue: 4 on Tue 29 Dec, 12:01"]
+  tab.type("Team", "All teams")
+  expect equation(tab) == "15 + 624 + 51 − 662 = 28"
+}
+
+pub fn other_panels(tab: BrowserTab) -> List<Text> {
+  tab.texts(css(".panel:not(.backlog):not(.ages)"))
+}
+
+test "Billing has no backlog for Account, and the other panels stay as they are" {
+  set_time_limit(120s)
+  tab = open_tab("/")
+  tab.click(css(".topic", showing: "Account"))
+  before = other_panels(tab)
+  tab.type("Team", "Billing")
+  expect equation(tab) == "0 + 0 + 0 − 0 = 0"
+  expect peaks_shown(tab) == ["None were open", "None were overdue"]
+  expect tab.texts(css(".holder > span")) == ["Billing 0"] and tab.count(css(".dot")) == 0
+  expect other_panels(tab) == before
 }
