@@ -37,9 +37,10 @@ spec fn moves_out(steps: [Step], period: Span, team: Team?) -> Int {
 }
 
 // The transfers in, and those out. Unlike handoffs, they needn't have a reply outstanding.
-fn count_transfers(steps: [Step], period: Span, team: Team) -> (Int, Int) {
+fn count_transfers(steps: [Step], period: Span, team: Team?) -> (Int, Int) {
   claim result.0 == moves_in(steps, period, team) and result.1 == moves_out(steps, period, team)
 
+  if team is none { return (0, 0) }
   var received = 0, sent = 0
   for i in 1..steps.size {
     (sender, receiver) = (steps[i - 1].team, steps[i].team)
@@ -78,12 +79,9 @@ pub fn Ledger.new(tickets: [Ticket], period: Span, team: Team? = none) -> Ledger
     reopenings += count_events(ticket.history, :reopened, period, team)
     closures += count_events(ticket.history, :closed, period, team)
     closing += Int(ticket.is_open_with(team, period.to - 1))
-    if team is some(only) {
-      (received, sent) = count_transfers(ticket.history, period, only)
-      transfers_in += received
-      transfers_out += sent
-    }
-
+    (received, sent) = count_transfers(ticket.history, period, team)
+    transfers_in += received
+    transfers_out += sent
     proof history_balances(ticket, ticket.history.size, period, team)
     proof arrives_once(ticket, period, team)
   }

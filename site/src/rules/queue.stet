@@ -101,6 +101,34 @@ pub fn queue_at(cases: [Case], minute: Int, team: Team? = none) -> List<Waiting>
   found
 }
 
+// No open or overdue ticket is lost between the teams, or counted for two of them.
+pub proof fn teams_add_up(cases: [Case], minute: Int) {
+  require queue_at(cases, minute) returns _
+  require every team: Team { queue_at(cases, minute, team: team) returns _ }
+
+  spec whole = queue_at(cases, minute)
+  claim Team.all.sum(team => queue_at(cases, minute, team: team).size) == whole.size
+  claim Team.all.sum(team => overdue_in(queue_at(cases, minute, team: team))) == overdue_in(whole)
+
+  each_has_one_holder(cases, minute)
+  prove overdue_in(whole) == cases.count(case => case.is_over_time(minute))
+  prove every team: Team {
+    overdue_in(queue_at(cases, minute, team: team))
+      == cases.count(case => case.is_over_time_with(team, minute))
+  }
+}
+
+proof fn each_has_one_holder(cases: [Case], minute: Int) {
+  claim Team.all.sum(team => cases.count(case => case.ticket.is_open_with(team, minute)))
+    == cases.count(case => case.ticket.is_open_at(minute))
+  claim Team.all.sum(team => cases.count(case => case.is_over_time_with(team, minute)))
+    == cases.count(case => case.is_over_time(minute))
+
+  if cases.size > 0 { each_has_one_holder(cases[..cases.size - 1], minute) }
+}
+
+spec fn overdue_in(queue: [Waiting]) -> Int { queue.count(it => it.standing == :overdue) }
+
 pub table AgeBand | label: Str       | least_hours: Int {
   fresh           | "Under 6 hours"  | 0
   hours           | "6 to 24 hours"  | 6
