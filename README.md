@@ -61,7 +61,7 @@ The brief left these open, and the owner has settled them.
 These hold for any ticket history, in every call that returns. They stop at the values that the views are given.
 
 - **Histories.** An event is accepted just when it's in order and possible, and is then added as it was given. Loading a ticket keeps all its events. After a reply or a pause, only the customer can make a reply owed again.
-- **The ledger.** Its five figures balance for every period. Each is counted separately, and a ticket's arrival counts once. The count for each day's bar is the tickets that arrived on that day.
+- **The ledger.** For all teams, its five figures balance for every period. One team's balance with its transfers in and out, and by themselves if it had none. Each figure is counted separately, each event counts for the team that held the ticket then, and a ticket's arrival counts once. The count for each day's bar is the tickets that arrived on that day.
 - **The clock.** It runs in a minute just when a reply is owed and the holder is within its local hours, on one of its weekdays and not on a holiday.
 - **Promises.** There's exactly one for each arrival, follow-up and reopening. It lasts until the next reply or closure, or else until the records end, whatever pauses and transfers come between. It says how it ended, and who held the ticket then.
 - **Misses.** The time that a promise used equals a count of its running minutes, one by one. It's missed just when that's more than its priority allows, and the miss names the team whose clock ran in the last allowed minute.
@@ -71,16 +71,17 @@ These hold for any ticket history, in every call that returns. They stop at the 
 - **Who used the time.** Each team's part of a miss equals a count of the minutes that its clock ran, from the promise until time ran out. The parts add up to exactly the time allowed, and the team that missed has at least a minute. The time used by others is the rest. A miss is Own just when no other team has a part, and Inherited just when the others have more than half. A team's three counts add up to its late tickets, and its split is the sum of their parts.
 - **Handoffs.** A promise has exactly the transfers to another team that were made while it was outstanding, once each, even if several events share a minute. Each has the right minute, sender, receiver and time left, and says whether its receiver was away. At most one is the last before time ran out. That one had time left, and its receiver is the team that missed.
 - **Routes.** A period has exactly the handoffs made in it. Each led to a miss just when it was the last before time ran out, and its promise is among the late tickets. The misses that earlier handoffs led to are counted by the same rule. There's one row for each route that has a handoff, with its five figures. A route's list has just its handoffs, and both the rows and the list are in the order given above.
-- **The queue.** It has exactly the tickets that were open in that minute, each with its holder and age. Each is overdue just when its outstanding reply has used more than the time allowed. Otherwise it's running or away, as its team is, if a reply is owed, and waiting on the customer if not. An overdue ticket is marked as paused just when it's the customer's turn in that minute. That all holds after the records end too, as if nothing more had happened.
-- **The backlog's curve.** Each point equals a full count of those standings. The curve is sampled, from every five minutes for one day to every six hours for the quarter, so it can miss a brief peak.
-- **The peaks.** No minute of the period has more open or overdue tickets than its peak says. The queue has exactly that many in the peak's minute, and fewer in each earlier one. There's no peak just when every minute has none.
+- **The queue.** It has exactly the tickets that were open in that minute, or those of them that the given team held, each with its holder and age. Each is overdue just when its outstanding reply has used more than the time allowed. Otherwise it's running or away, as its team is, if a reply is owed, and waiting on the customer if not. An overdue ticket is marked as paused just when it's the customer's turn in that minute. That all holds after the records end too, as if nothing more had happened. In any minute, the four teams' queues add up to that of all teams, and so do their overdue tickets.
+- **The backlog's curve.** Each point equals a full count of those standings, for all teams or for one. The curve is sampled, from every five minutes for one day to every six hours for the quarter, so it can miss a brief peak.
+- **The peaks.** For all teams or for one, no minute of the period has more open or overdue tickets than its peak says. The queue has exactly that many in the peak's minute, and fewer in each earlier one. There's no peak just when every minute has none.
 - **Strips.** A promise's pieces cover it with no gap or overlap. In every minute, the piece has the ticket's holder and what its clock was doing, and is marked late just when the clock ran after time had run out. The shifts and holidays behind a lane are exactly those in its team's calendar.
 - **Dragging a period.** Given the days under the pointer, a drag chooses just the days that it spans. One that starts inside a period shorter than the quarter slides it instead, and keeps its length.
 
 ## What's only tested
 
 - **The four teams' hours, holidays and time zones, and which date and weekday a day is.** The proofs take those as given. Every minute from 21 September to 3 January is compared with a roster that was worked out separately, from the IANA time zones. The calendars only know that stretch's holidays and clock changes.
-- **What the page passes to the rules:** the chosen topic's tickets, the period, the moment, the hours allowed and the records' end. So are leaving tickets with no handoff out of the routes, which of a team's three counts a miss goes in, each topic's arrivals, the day under the pointer, reading a typed time, moving the queue to a peak, and turning the invented tickets into exports.
+- **What the page passes to the rules:** the chosen topic's tickets, the team, the period, the moment, the hours allowed and the records' end. So are leaving tickets with no handoff out of the routes, which of a team's three counts a miss goes in, each topic's arrivals, the day under the pointer, reading a typed time, moving the queue to a peak, and turning the invented tickets into exports.
+- **That choosing a team changes no other panel,** and leaves the moment and a replay alone.
 - **All drawing and wording,** including which lane a piece or a dot is put in, and the age bands' limits. Page tests read back the figures, ages, table, charts and strips for seven tickets that were worked out by hand, in `site/src/sample.tests`, and three more in `site/src/awkward.tests`. The owner's figures for the invented quarter are in `site/src/figures.tests`. Others try interrupted drags, each column's order, the keyboard, the replay, a phone's width and random use.
 
 As a check on the claims themselves, generated histories are compared with a slow stopwatch, which also notes the parts and the handoffs, and every invented strip with a replay of its events against the rosters.
@@ -98,4 +99,4 @@ That the code never panics isn't proved. A ticket with an impossible history pan
 | `dashboard.stet`, `playhead.stet` | What the person has chosen. |
 | `views/` | The panels, each with its styles and page tests. |
 
-The page uses Stet's look, data table, dialog, tooltips, range slider and icons. Stet has no part for charts, so those are drawn here. That includes the grids of ages and of working hours, and the teams' splits, which aren't data tables because they have no rows to sort, search or page. The routes and their lists are data tables with no toolbar, since their order is fixed. The day and the hours allowed are plain selects rather than comboboxes, since their choices are in order and need no search. The time is a text field, since the browser's own time field may have a 12-hour clock. The range slider can't be told how to speak its values, so the page sets dates on its thumbs. Everything is on one screen and nothing is saved, so there are no tabs, toasts or shortcuts.
+The page uses Stet's look, data table, dialog, tooltips, range slider and icons. Stet has no part for charts, so those are drawn here. That includes the grids of ages and of working hours, and the teams' splits, which aren't data tables because they have no rows to sort, search or page. The routes and their lists are data tables with no toolbar, since their order is fixed. The day, the team and the hours allowed are plain selects rather than comboboxes or menus, since their choices are in order and need no search. The time is a text field, since the browser's own time field may have a 12-hour clock. The range slider can't be told how to speak its values, so the page sets dates on its thumbs. Everything is on one screen and nothing is saved, so there are no tabs, toasts or shortcuts.
