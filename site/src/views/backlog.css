@@ -7,6 +7,7 @@
 .equation dd { margin: 0; font-size: clamp(1rem, 4vw, 1.6rem); font-weight: 650; line-height: 1.15 }
 .sign { position: absolute; left: 0; translate: -50%; color: var(--muted-foreground); font-weight: 300 }
 .equation.with-transfers { grid-template-columns: repeat(7, 1fr); white-space: nowrap }
+.equation.with-transfers dt { padding-inline: 0.25rem }
 .equation.with-transfers dd { font-size: clamp(1rem, 2vw, 1.6rem) }
 
 .backlog .chart { flex: 1; display: flex; flex-direction: column }
