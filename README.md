@@ -49,7 +49,7 @@ The brief left these open, and the owner has settled them.
 - The unanswered misses are the period's late tickets that were closed unanswered or are still waiting at its end, whether or not they're paused. Each counts against the team that missed it, whoever holds it now. They aren't in the share answered late. Where there are any, a second share counts them: late replies plus unanswered misses, out of replies plus unanswered misses.
 - The backlog includes tickets that are waiting on the customer. An overdue ticket stays overdue in every count while it's paused, but the queue marks it as waiting on the customer. So do the late tickets, if it's paused in the period's last minute.
 - The peaks are the most tickets open, and the most overdue, in any minute of the period, each with the earliest such minute. A peak of zero has no minute.
-- A team's Opening and Closing are the open tickets that it held at the period's start and end. An arrival, a reopening or a closure counts for the team that held the ticket when it happened. The team's chart, peaks and queue have the tickets that it held in each minute, so an overdue ticket counts for its holder, whoever missed it.
+- A team's Opening and Closing are the open tickets that it held at the period's start and end. An arrival, a reopening or a closure counts for the team that held the ticket when it happened. The team's chart, peaks and queue have the tickets that it held in each minute, so an overdue ticket counts for its holder, whoever missed it. The chart's scale fits the team's peak.
 - A ticket's age is all the time since it first arrived, and a reopening doesn't restart it. An opened ticket shows its whole history, including what came after the chosen moment.
 - A miss's allowed time is split among the teams whose clocks ran before it ran out. A team's part has all its spells, and nothing that ran afterward or on another promise. The miss is *Own* if no other team used any, *Inherited* if the others together used more than half, and otherwise *Shared*. Its kind never changes whose miss it is.
 - A handoff is a transfer to another team while a reply is outstanding, even if it's paused. Its time left is the time allowed less what the clock had used by then, and never below zero. Its receiver was away if that minute was outside its hours or on one of its holidays.

@@ -352,3 +352,13 @@ test "Billing has no backlog for Account, and the other panels stay as they are"
   expect tab.texts(css(".holder > span")) == ["Billing 0"] and tab.count(css(".dot")) == 0
   expect other_panels(tab) == before
 }
+
+test "a team's scale fits a peak that the curve's points miss" {
+  set_time_limit(120s)
+  tab = open_tab("/")
+  tab.click(css(".topic", showing: "App and firmware"))
+  tab.type("Team", "Engineering")
+  tab.click("Whole quarter")
+  expect peaks_shown(tab)[0] == "Most open: 124 on Wed 11 Nov, 09:37"
+  expect tab.texts(css(".curve .gridline")) == ["0", "70", "140"]
+}

@@ -13,6 +13,8 @@ import ./time_controls { Scrubber }
 import ./topics { TopicBadge }
 
 pub view Backlog() {
+  live most_open = peaks.most_open(dashboard.cases, dashboard.period, team: dashboard.team)
+
   <section class="panel backlog" aria-labelledby="backlog-title">
     <header>
       <h2 id="backlog-title">"Backlog"</h2>
@@ -23,8 +25,8 @@ pub view Backlog() {
       <Legend/>
     </header>
     <Equation/>
-    <Chart/>
-    <Peaks/>
+    <Chart most_open={@most_open}/>
+    <Peaks most_open={@most_open}/>
   </section>
 }
 
@@ -62,10 +64,14 @@ view Term(label: Str, count: Int, sign: Str? = none) {
   </div>
 }
 
-view Chart() {
+view Chart(most_open: Peak?) {
   live step = step_for(dashboard.period)
   live series = queue.backlog_over(dashboard.cases, dashboard.period, @step, team: dashboard.team)
-  live top = scale.axis_top(@series.map(census => census.counts.sum()).max() else 0)
+  live tallest = @series.map(census => census.counts.sum()).max() else 0
+
+  // A team's scale also fits a peak that falls between the curve's points.
+  live team_peak = if dashboard.team is none { 0 } else { most_open?.count else 0 }
+  live top = scale.axis_top(max(@tallest, @team_peak))
 
   <div class="chart">
     <div class="plot curve">
@@ -104,12 +110,11 @@ fn outline(series: [Census], standing: Standing) -> Text {
   "{points} {series.size - 1},0"
 }
 
-view Peaks() {
-  live open = peaks.most_open(dashboard.cases, dashboard.period, team: dashboard.team)
+view Peaks(most_open: Peak?) {
   live overdue = peaks.most_overdue(dashboard.cases, dashboard.period, team: dashboard.team)
 
   <ul class="peaks" aria-label="Peaks">
-    <PeakItem state="open" found={@open}/>
+    <PeakItem state="open" found={most_open}/>
     <PeakItem state="overdue" found={@overdue}/>
   </ul>
 }
