@@ -58,29 +58,31 @@ The brief left these open, and the owner has settled them.
 
 ## What's proved
 
-These hold for any ticket history, in every call that returns. They stop at the values that the views are given.
+These hold for any ticket history, unless the code panics or never finishes. They cover the calculations. What the page feeds into those, and how it shows their answers, is only tested.
 
-- **Histories.** An event is accepted just when it's in order and possible, and is then added as it was given. Loading a ticket keeps all its events. After a reply or a pause, only the customer can make a reply owed again.
-- **The ledger.** For all teams, its five figures balance for every period. One team's balance with its transfers in and out, and by themselves if it had none. Each figure is counted separately, each event counts for the team that held the ticket then, and a ticket's arrival counts once. The count for each day's bar is the tickets that arrived on that day.
-- **The clock.** It runs in a minute just when a reply is owed and the holder is within its local hours, on one of its weekdays and not on a holiday.
-- **Promises.** There's exactly one for each arrival, follow-up and reopening. It lasts until the next reply or closure, or else until the records end, whatever pauses and transfers come between. It says how it ended, and who held the ticket then.
-- **Misses.** The time that a promise used equals a count of its running minutes, one by one. It's missed just when that's more than its priority allows, and the miss names the team whose clock ran in the last allowed minute.
+- **Histories.** An event is accepted if it's in order and possible, and refused otherwise. Loading a ticket keeps all its events as they were given. After a reply or a pause, only the customer can make a reply owed again.
+- **The backlog's sum.** For all teams, its five figures balance in every period. One team's figures balance once its transfers in and out are counted. Each figure is its own count of tickets or events, and an event counts for the team that held the ticket then. A ticket's arrival counts once, and each day's bar has the tickets that arrived on that day.
+- **The clock.** It runs while a reply is owed and the team that holds the ticket is at work, and at no other time. At work means within the team's local hours, on one of its working days, and not on a holiday.
+- **Promises.** There's exactly one for each arrival, follow-up and reopening. It lasts until the next reply or closure, or else until the records end, whatever pauses and transfers come between. It records how it ended, and who held the ticket then.
+- **Misses.** The time that a promise used is the number of minutes in which its clock ran. It's missed if that's more than its priority allows, and not otherwise. The miss belongs to the team whose clock ran in the last allowed minute.
 - **The share answered late.** It counts exactly the replies sent in the period. A late one counts against the team that held the ticket when time ran out, and any other for the team that sent it. The teams' figures add up to the overall ones.
-- **Late tickets.** The list has exactly the promises that were over their time by the period's last minute and hadn't ended before its first, each with the right team, outcome and time late. One is marked as paused just when it's still waiting and its ticket is paused in that last minute. No team is listed for a deadline that passed while it was away. Each miss is counted under its team's local weekday and hour.
-- **Unanswered misses.** They're the listed promises that had no reply in the period, and each counts against the team that held the ticket when time ran out. With the late replies they equal the list's rows, overall and for each team. The second share adds them to both sides of the first.
-- **Who used the time.** Each team's part of a miss equals a count of the minutes that its clock ran, from the promise until time ran out. The parts add up to exactly the time allowed, and the team that missed has at least a minute. The time used by others is the rest. A miss is Own just when no other team has a part, and Inherited just when the others have more than half. A team's three counts add up to its late tickets, and its split is the sum of their parts.
-- **Handoffs.** A promise has exactly the transfers to another team that were made while it was outstanding, once each, even if several events share a minute. Each has the right minute, sender, receiver and time left, and says whether its receiver was away. At most one is the last before time ran out. That one had time left, and its receiver is the team that missed.
-- **Routes.** A period has exactly the handoffs made in it. Each led to a miss just when it was the last before time ran out, and its promise is among the late tickets. The misses that earlier handoffs led to are counted by the same rule. There's one row for each route that has a handoff, with its five figures. A route's list has just its handoffs, and both the rows and the list are in the order given above.
-- **The queue.** It has exactly the tickets that were open in that minute, or those of them that the given team held, each with its holder and age. Each is overdue just when its outstanding reply has used more than the time allowed. Otherwise it's running or away, as its team is, if a reply is owed, and waiting on the customer if not. An overdue ticket is marked as paused just when it's the customer's turn in that minute. That all holds after the records end too, as if nothing more had happened. In any minute, the four teams' queues add up to that of all teams, and so do their overdue tickets.
-- **The backlog's curve.** Each point equals a full count of those standings, for all teams or for one. The curve is sampled, from every five minutes for one day to every six hours for the quarter, so it can miss a brief peak.
-- **The peaks.** For all teams or for one, no minute of the period has more open or overdue tickets than its peak says. The queue has exactly that many in the peak's minute, and fewer in each earlier one. There's no peak just when every minute has none.
-- **Strips.** A promise's pieces cover it with no gap or overlap. In every minute, the piece has the ticket's holder and what its clock was doing, and is marked late just when the clock ran after time had run out. The shifts and holidays behind a lane are exactly those in its team's calendar.
-- **Dragging a period.** Given the days under the pointer, a drag chooses just the days that it spans. One that starts inside a period shorter than the quarter slides it instead, and keeps its length.
+- **Late tickets.** The list has exactly the promises that were over their time by the period's last minute, apart from those that ended before the period began. Each has the right team, outcome and time late. One that's still waiting is marked as paused if, and only if, its ticket is paused in that last minute. No team is listed for a deadline that passed while it was away. Hours and holidays counts each miss under its last allowed minute, in its team's own time.
+- **Unanswered misses.** They're the late tickets that had no reply in the period, and each counts against the team that held the ticket when time ran out. Late replies plus unanswered misses equal the late tickets, overall and for each team. The second share counts each unanswered miss as one more late reply.
+- **Who used the time.** A team's part of a miss is the number of minutes in which its clock ran, from the promise until time ran out. The parts add up to exactly the time allowed, and the team that missed has at least a minute. The time used by others is the rest. A miss is Own if the others used none, Inherited if they used more than half, and otherwise Shared. A team's Own, Shared and Inherited counts add up to its late tickets, and its bar's figures are the sums of those tickets' parts.
+- **Handoffs.** Every transfer to another team while a promise is outstanding is one of its handoffs, and nothing else is. Each counts once, even if several share a minute. Each has the right minute, sender, receiver and time left, and says whether its receiver was away. A miss has at most one last handoff before time ran out. That one had time left, and its receiver is the team that missed.
+- **Routes.** They count exactly the handoffs made in the period. Each of the period's late tickets is put down to its last handoff before time ran out, if it had one, and to no other. Where that handoff came before the period, the miss is counted separately. Each route that has a handoff has one row, with the right five figures, and its list has just its own handoffs. The rows and the lists are in the order given above.
+- **The queue.** It has exactly the tickets that were open in that minute, each with the right team and age. One team's queue has exactly those that it held. A ticket is overdue if its outstanding reply has used more than the time allowed, and is then also marked if it's paused. Any other ticket is waiting on the customer if no reply is owed. If one is, it shows "Clock running" while its team is at work, and "Team away" otherwise. In any minute, the four teams' open tickets add up to those of all teams, and so do their overdue ones.
+- **The backlog's curve.** Each point has the queue's counts for its minute, for all teams or for one. Nothing is proved about the minutes between points, and the curve can miss a peak there.
+- **The peaks.** For all teams or for one, no minute of the period has more open or overdue tickets than its peak says. The queue has exactly that many in the peak's minute, and fewer in each earlier one. A peak is left out only if every minute has none.
+- **Strips.** A strip's pieces cover its promise with no gap or overlap. In every minute, the piece says who held the ticket and what its clock was doing. The pieces marked late are exactly those in which the clock ran after time had run out. The shifts and holidays behind a lane are exactly those in its team's calendar.
+- **Dragging a period.** A drag across the arrivals chooses exactly the days that it spans. One that starts inside the period slides it instead and keeps its length, unless the period is the whole quarter.
 
 ## What's only tested
 
 - **The four teams' hours, holidays and time zones, and which date and weekday a day is.** The proofs take those as given. Every minute from 21 September to 3 January is compared with a roster that was worked out separately, from the IANA time zones. The calendars only know that stretch's holidays and clock changes.
-- **What the page passes to the rules:** the chosen topic's tickets, the team, the period, the moment, the hours allowed and the records' end. So are leaving tickets with no handoff out of the routes, which of a team's three counts a miss goes in, each topic's arrivals, the day under the pointer, reading a typed time, moving the queue to a peak, and turning the invented tickets into exports.
+- **What the page feeds into the calculations.** That's the invented tickets, the chosen topic, team, period, moment and hours allowed, and when the records end. It includes finding the day under the pointer, reading a typed time, moving the queue to a peak, and picking out the tickets with handoffs for the routes.
+- **The counting that the panels do themselves.** That's the totals in the queue's heading, lanes and age bands, the summary above the late tickets, each topic's arrivals, the time beside each lane of a strip, and turning counts into percentages. Whether a miss goes in its team's Own, Shared or Inherited count is only tested too.
+- **How far apart the curve's points are,** which is from five minutes for one day to six hours for the quarter.
 - **That choosing a team changes no other panel,** and leaves the moment and a replay alone.
 - **All drawing and wording,** including which lane a piece or a dot is put in, and the age bands' limits. Page tests read back the figures, ages, table, charts and strips for seven tickets that were worked out by hand, in `site/src/sample.tests`, and three more in `site/src/awkward.tests`. The owner's figures for the invented quarter are in `site/src/figures.tests`. Others try interrupted drags, each column's order, the keyboard, the replay, a phone's width and random use.
 
