@@ -1,5 +1,5 @@
 // The figures that the owner gave for the invented quarter, as the page shows them.
-import test_tabs { BrowserTab, becomes_true, css, open_tab }
+import test_tabs { BrowserTab, becomes_true, css, open_blank_tab, open_tab }
 import ./rules/timeline { date }
 import ./views/backlog { equation, peaks_shown }
 import ./views/handoffs { kinds_shown, split_shown }
@@ -361,4 +361,54 @@ test "a team's scale fits a peak that the curve's points miss" {
   tab.click("Whole quarter")
   expect peaks_shown(tab)[0] == "Most open: 124 on Wed 11 Nov, 09:37"
   expect tab.texts(css(".curve .gridline")) == ["0", "70", "140"]
+}
+
+fn open_on_phone() -> BrowserTab {
+  tab = open_blank_tab()
+  tab.add_touch_screen()
+  tab.resize(390, 800)
+  tab.visit("/")
+  tab
+}
+
+fn period_and_share(tab: BrowserTab) -> List<Text> {
+  tab.texts(css(".backlog header p, .headline strong"))
+}
+
+test "a scroll that starts on the slider keeps the period, the moment and the late tickets' page" {
+  set_time_limit(120s)
+  tab = open_on_phone()
+  tab.type("Day", "Mon 30 Nov")
+  tab.click("Next page")
+  slider = css(".days-slider")
+
+  // The last two are on the thumbs.
+  for part in [0.1, 0.9, 0.535, 0.66] {
+    tab.tap(css("h1"))
+    (x, top) = (part * tab.bounding_box(slider).width, tab.bounding_box(slider).y)
+    tab.finger_down(slider, x, 12.0)
+    tab.finger_move(slider, x, -100.0)
+    tab.finger_up()
+    expect tab.bounding_box(slider).y < top
+    expect period_and_share(tab) == ["25 Nov to 2 Dec", "28.5%"]
+    expect tab.value("First day") == "51" and tab.value("Last day") == "58"
+    expect tab.is_visible("The queue on Mon 30 Nov, 23:59") and tab.is_visible("11–20 of 173")
+  }
+}
+
+test "a tap on the slider chooses a period, and so does a sideways drag" {
+  set_time_limit(120s)
+  tab = open_on_phone()
+  tab.click("Next page")
+  slider = css(".days-slider")
+  width = tab.bounding_box(slider).width
+  tab.finger_down(slider, 0.1 * width, 12.0)
+  tab.finger_up()
+  expect period_and_share(tab) == ["13 Oct to 2 Dec", "17.5%"]
+  expect tab.has_text(css(".late-tickets"), "1–10 of")
+  tab.finger_down(slider, 0.9 * width, 12.0)
+  tab.finger_move(slider, width, 12.0)
+  expect period_and_share(tab)[0] == "13 Oct to 3 Jan"
+  tab.finger_up()
+  expect period_and_share(tab)[0] == "13 Oct to 3 Jan"
 }
