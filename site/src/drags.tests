@@ -1,4 +1,5 @@
-// Every chart that can be dragged has to treat an interrupted drag in the same way.
+// Every chart that can be dragged has to treat an interrupted drag in the same way, and a scroll
+// has to be harmless wherever it starts.
 import test_tabs { BrowserTab, css, open_blank_tab, wait }
 import ./records { Export, Records, to_export }
 import ./rules/ticket { Event, story }
@@ -81,6 +82,57 @@ test "a drag that's abandoned leaves the whole page as it was" {
       abandon_drag(tab, css(chart.selector), interruption)
       expect panels(tab) == before
     }
+  }
+}
+
+// A control's own value isn't in its panel's text.
+fn choices(tab: BrowserTab) -> List<Text> {
+  panels(tab) + ["First day", "Last day", "Day", "Time in UTC", "Team"].map(it => tab.value(it))
+}
+
+// Swipes up from a point of the window, and `slant` pixels to the right. Returns whether that
+// scrolled the page.
+fn swipe_up(tab: BrowserTab, x: F64, y: F64, slant: F64) -> Bool {
+  main = tab.bounding_box(css("main"))
+  tab.finger_down(css("main"), x - main.x, y - main.y)
+  tab.finger_move(css("main"), x - main.x + slant, y - main.y - 96.0)
+  tab.finger_up()
+  tab.bounding_box(css("main")).y < main.y
+}
+
+test "a touch that turns into a scroll changes nothing, whatever it starts on" {
+  set_time_limit(300s)
+  tab = open_during(each(Activity.all))
+  tab.resize(390, 800)
+
+  // A swipe at 45 degrees may be taken for a scroll or for a drag, but never for both.
+  for (part, slant) in [(0.1, 0.0), (0.65, 0.0), (0.9, 24.0), (0.3, 96.0), (0.95, -96.0)] {
+    for kind in [".bars", ".days-slider", ".scrubber", ".topic", ".time-controls", ".lanes"] {
+      tab.scroll_by(css("main"), 0.0, tab.bounding_boxes(css(kind))[0].y - 300.0)
+      (box, before) = (tab.bounding_boxes(css(kind))[0], choices(tab))
+      if swipe_up(tab, (box.x + part * box.width).round(), (box.y + 12.0).round(), slant) {
+        expect (kind, part, choices(tab)) == (kind, part, before)
+      } else {
+        expect kind == ".days-slider" and slant.abs() == 96.0
+      }
+    }
+  }
+}
+
+test "a scroll puts the period back, even if another finger has come and gone" {
+  set_time_limit(120s)
+  tab = open_during(:paging)
+  before = choices(tab)
+  for (staying, leaving) in [
+    (".bars", ".days-slider"), (".days-slider", ".bars"), (".days-slider", ".days-slider"),
+  ] {
+    tab.scroll_by(css("main"), 0.0, -2000.0)
+    tab.finger_down(css(staying), 100.0, 12.0)
+    tab.finger_down(css(leaving), 700.0, 12.0, finger: 2)
+    tab.finger_up(finger: 2)
+    tab.finger_move(css(staying), 100.0, -60.0)
+    tab.finger_up()
+    expect (staying, leaving, choices(tab)) == (staying, leaving, before)
   }
 }
 
