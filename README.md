@@ -19,7 +19,7 @@ It runs in the browser, with no server, and saves nothing. It's written in Stet,
 - **Choose a team,** in the Backlog panel, to narrow the backlog and the queue to the tickets that it held. The page opens on All teams. The choice stays as the period, the topic and the hours allowed change, and making it doesn't move the moment or stop a replay.
 - **Go back in time.** Drag the line on the backlog, enter a day and a time, or press Replay. The queue is rebuilt for that minute. A time is on the 24-hour clock, as 21:30 or 2130, and the up and down arrows step it by a minute.
 - **Choose a peak,** under the backlog, to see the queue when the most tickets were open or overdue. That stops a replay.
-- **Abandon a drag** on either chart with Escape. That leaves the page as it was, and so does a touch that turns into a scroll.
+- **Abandon a drag** on either chart with Escape. That leaves the page as it was, and so does a touch that turns into a scroll, on a chart or on the slider. A replay waits while a finger is on the slider.
 - **See who used the time,** in Handoffs. Each team's late tickets are counted by kind, and a bar splits their allowed time among the teams. The late tickets can be filtered by kind, and sorted by the time that others used. Their search doesn't read those two columns.
 - **Choose a route** to list its handoffs, ten to a page. The list stays open, even if it's emptied, until you close it or choose its route again. It turns back to its first page when the route, the period or the topic changes, and narrows no other panel.
 - **Open a ticket** from its dot, a route's list or the late tickets. Each of its promises has a strip that shows whose clock was running. Point at a piece, or Tab to it, for its times. A missed promise gives its kind and each team's part, and the history gives the time left at each handoff.
@@ -36,6 +36,7 @@ It runs in the browser, with no server, and saves nothing. It's written in Stet,
 7. At most one handoff led to any miss, and its receiver is the team that missed it.
 8. In any minute, the four teams' open tickets add up to those of All teams, and so do their overdue ones.
 9. Choosing a team changes nothing outside the backlog and the queue.
+10. A touch that turns into a scroll changes nothing that's been chosen.
 
 The brief left these open, and the owner has settled them.
 
@@ -84,7 +85,7 @@ These hold for any ticket history, unless the code panics or never finishes. The
 - **The counting that the panels do themselves.** That's the totals in the queue's heading, lanes and age bands, the summary above the late tickets, each topic's arrivals, the time beside each lane of a strip, and turning counts into percentages. Whether a miss goes in its team's Own, Shared or Inherited count is only tested too.
 - **How far apart the curve's points are,** which is from five minutes for one day to six hours for the quarter.
 - **That choosing a team changes no other panel,** and leaves the moment and a replay alone.
-- **All drawing and wording,** including which lane a piece or a dot is put in, and the age bands' limits. Page tests read back the figures, ages, table, charts and strips for seven tickets that were worked out by hand, in `site/src/sample.tests`, and three more in `site/src/awkward.tests`. The owner's figures for the invented quarter are in `site/src/figures.tests`. Others try interrupted drags, each column's order, the keyboard, the replay, a phone's width and random use.
+- **All drawing and wording,** including which lane a piece or a dot is put in, and the age bands' limits. Page tests read back the figures, ages, table, charts and strips for seven tickets that were worked out by hand, in `site/src/sample.tests`, and three more in `site/src/awkward.tests`. The owner's figures for the invented quarter are in `site/src/figures.tests`. Others try interrupted drags, scrolls that start on a chart or a control, each column's order, the keyboard, the replay, a phone's width and random use.
 
 As a check on the claims themselves, generated histories are compared with a slow stopwatch, which also notes the parts and the handoffs, and every invented strip with a replay of its events against the rosters.
 

@@ -17,6 +17,7 @@ var all_tickets = records.load()
 // The first and last day of the period. The page opens on one that has something to see.
 pub var days = days_of(:sale)
 var days_before_brushing: Range? = none
+var brushing_pointers = 0
 pub var topic: Topic? = none
 pub var targets = Targets {}
 var opened_id: Int? = none
@@ -24,8 +25,8 @@ var opened_id: Int? = none
 // This narrows only the backlog and the queue, so `cases` doesn't follow it.
 pub var team: Team? = none
 
-// The panels follow a drag across the arrivals, but it may yet be abandoned. So whatever couldn't
-// be undone waits for the settled days.
+// The panels follow a drag across the arrivals, or a finger on the slider, but either may yet be
+// abandoned. So whatever couldn't be undone waits for the settled days.
 pub live is_brushing = @days_before_brushing is not none
 pub live settled_days = @days_before_brushing else @days
 
@@ -48,9 +49,16 @@ pub fn days_of(incident: Incident) -> Range { Range { low: incident.first, high:
 
 pub fn choose_days(chosen: Range) { @days = chosen }
 
-pub fn begin_brushing() { @days_before_brushing = @days }
+pub fn begin_brushing() {
+  @days_before_brushing = @settled_days
+  @brushing_pointers += 1
+}
 
-pub fn finish_brushing() { @days_before_brushing = none }
+// The days are only settled once the last finger has lifted.
+pub fn finish_brushing() {
+  @brushing_pointers -= 1
+  if @brushing_pointers == 0 { @days_before_brushing = none }
+}
 
 pub fn abandon_brushing() {
   @days = @settled_days
@@ -66,6 +74,12 @@ pub fn close_ticket() { @opened_id = none }
 // This view is here because only a var's own file can tie a control to it.
 pub view DaysSlider() {
   var group: HTMLElement? = none
+  var fingers = Set<Int>()
+
+  // A thumb jumps to a finger as it lands, before the browser knows whether that's a scroll.
+  fn press(event: PointerEvent) {
+    if (event.touch or event.pen) and @fingers.add(event.id) { begin_brushing() }
+  }
 
   // The slider has no parameter for how its values are spoken, so that's set on its thumbs.
   task speak_dates {
@@ -86,5 +100,10 @@ pub view DaysSlider() {
     max={quarter.last_day}
     value={edit @days}
     on.mount={@group = element}
+    on.pointerdown={press(event)}
+    on.pointerup={if @fingers.swap_remove(event.id) { finish_brushing() }}
+    on.pointercancel={if @fingers.swap_remove(event.id) { abandon_brushing() }}
+    // With no handler for this, a swipe at 45 degrees would both scroll and go on dragging a thumb.
+    on.touchstart={}
   />
 }
