@@ -412,3 +412,29 @@ test "a tap on the slider chooses a period, and so does a sideways drag" {
   tab.finger_up()
   expect period_and_share(tab)[0] == "13 Oct to 3 Jan"
 }
+
+// Types a time, presses an arrow, and gives the queue's moment, which the field has to agree with.
+fn step_from(tab: BrowserTab, typed: Str, key: Str) -> Text {
+  tab.type("Time in UTC", typed)
+  tab.press(key)
+  moment = tab.texts(css("#ages-title"))[0].replace("The queue on ", "")
+  expect moment.ends_with(", {tab.value("Time in UTC")}")
+  moment
+}
+
+test "an arrow steps from a time that has just been typed" {
+  set_time_limit(120s)
+  tab = open_tab("/")
+  expect step_from(tab, "21:30", "down") == "Wed 2 Dec, 21:29"
+  tab.click("Most open: 239 on Mon 30 Nov, 14:37")
+  expect step_from(tab, "2130", "up") == "Mon 30 Nov, 21:31"
+  expect step_from(tab, "23:59", "up") == "Tue 1 Dec, 00:00"
+}
+
+test "an arrow steps from the moment if what's typed isn't a time, and stays within the period" {
+  set_time_limit(120s)
+  tab = open_tab("/")
+  expect step_from(tab, "12:75", "down") == "Wed 2 Dec, 23:58"
+  tab.type("Day", "Wed 25 Nov")
+  expect step_from(tab, "00:00", "down") == "Wed 25 Nov, 00:00"
+}
