@@ -17,7 +17,7 @@ It runs in the browser, with no server, and saves nothing. It's written in Stet,
 - **Choose a period.** Drag across the arrivals, drag inside the period to slide it, or use the slider or an incident's name.
 - **Click a topic** to narrow the rest of the page to it.
 - **Choose a team,** in the Backlog panel, to narrow the backlog and the queue to the tickets that it held. The page opens on All teams. The choice stays as the period, the topic and the hours allowed change, and making it doesn't move the moment or stop a replay.
-- **Go back in time.** Drag the line on the backlog, enter a day and a time, or press Replay. The queue is rebuilt for that minute. A time is on the 24-hour clock, as 21:30 or 2130, and the up and down arrows step it by a minute.
+- **Go back in time.** Drag the line on the backlog, enter a day and a time, or press Replay. The queue is rebuilt for that minute. A time is on the 24-hour clock, as 21:30 or 2130, and the up and down arrows step it by a minute, within the period. They start from the time that the field shows, or from the queue's moment if what's typed isn't a time.
 - **Choose a peak,** under the backlog, to see the queue when the most tickets were open or overdue. That stops a replay.
 - **Abandon a drag** on either chart with Escape. That leaves the page as it was, and so does a touch that turns into a scroll, on a chart or on the slider. A replay waits while a finger is on the slider.
 - **See who used the time,** in Handoffs. Each team's late tickets are counted by kind, and a bar splits their allowed time among the teams. The late tickets can be filtered by kind, and sorted by the time that others used. Their search doesn't read those two columns.

@@ -1,4 +1,5 @@
 // The ways to choose the moment at which the queue is shown.
+import browser
 import icons { Icon }
 import ../dashboard
 import ../playhead
@@ -9,12 +10,27 @@ import ./drag_area { DragArea }
 import ./scale
 
 pub view TimeControls() {
+  var time_field: HTMLInputElement? = none
   live day = day_of(playhead.minute)
   live typed_time: ClockTime = wording.time(playhead.minute)
 
   fn choose_time(text: ClockTime) {
     minutes = clock_time.to_minutes(text) else panic("the field only gives a time that reads")
     playhead.choose(@day * day_length + minutes)
+  }
+
+  fn step_time(step: Int) {
+    field = @time_field else panic("only the field has these keys")
+    minutes = clock_time.to_minutes(field.value) else time_of_day(playhead.minute)
+    playhead.choose(@day * day_length + minutes + step)
+
+    // A step can end where the queue already was, and then nothing would redraw the field.
+    field.value = @typed_time
+  }
+
+  // After an arrow, the browser reports no change if the time from before it is typed again.
+  fn choose_if_retyped(text: Str) {
+    if text != @typed_time and ClockTime.of(text) is some(time) { choose_time(time) }
   }
 
   <div class="time-controls">
@@ -43,10 +59,13 @@ pub view TimeControls() {
       placeholder="HH:MM"
       aria-label="Time in UTC"
       value={@typed_time}
+      on.mount={@time_field = element}
       on.focus={playhead.pause()}
       on.change={choose_time(value)}
-      on.keydown.up={playhead.choose(playhead.minute + 1)}
-      on.keydown.down={playhead.choose(playhead.minute - 1)}
+      on.blur={choose_if_retyped(value)}
+      on.keydown.enter={choose_if_retyped(value)}
+      on.keydown.up={step_time(1)}
+      on.keydown.down={step_time(-1)}
     />
     <button
       class="small icon"
