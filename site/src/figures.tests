@@ -1,7 +1,7 @@
 // The figures that the owner gave for the invented quarter, as the page shows them.
 import test_tabs { BrowserTab, becomes_true, css, open_blank_tab, open_tab }
 import ./rules/timeline { date }
-import ./views/backlog { equation, peaks_shown }
+import ./views/backlog { equation, peaks_shown, top_of }
 import ./views/handoffs { kinds_shown, split_shown }
 import ./views/late_share { team_scores }
 import ./views/late_tickets { rows }
@@ -437,4 +437,35 @@ test "an arrow steps from the moment if what's typed isn't a time, and stays wit
   expect step_from(tab, "12:75", "down") == "Wed 2 Dec, 23:58"
   tab.type("Day", "Wed 25 Nov")
   expect step_from(tab, "00:00", "down") == "Wed 25 Nov, 00:00"
+}
+
+// The layers are stacked, so the last one's edge is all the open tickets.
+fn tops(tab: BrowserTab) -> List<Text> { [top_of(tab, :customer), top_of(tab, :overdue)] }
+
+test "the quarter's chart passes through both peaks, for all teams and for one" {
+  set_time_limit(120s)
+  tab = open_tab("/")
+  tab.click("Whole quarter")
+  expect tops(tab) == ["239 on Mon 30 Nov, 14:37", "79 on Tue 1 Dec, 15:28"]
+  expect tab.texts(css(".curve .gridline")) == ["0", "120", "240"]
+  tab.type("Team", "Billing")
+  expect tops(tab) == ["147 on Mon 30 Nov, 13:53", "74 on Tue 1 Dec, 15:28"]
+  expect tab.texts(css(".curve .gridline")) == ["0", "80", "160"]
+}
+
+test "a topic's chart passes through its peaks, and is flat if none were open" {
+  set_time_limit(120s)
+  tab = open_tab("/")
+  tab.click("Whole quarter")
+  tab.click(css(".topic", showing: "Account"))
+  expect tops(tab) == ["37 on Tue 29 Dec, 05:02", "4 on Tue 29 Dec, 12:01"]
+  tab.type("Team", "Billing")
+  expect tops(tab) == ["0", "0"]
+}
+
+test "the chart doesn't pass its peak, even if more were open just before the period" {
+  set_time_limit(120s)
+  tab = open_days(date(2026, 11, 28), date(2026, 11, 29))
+  tab.type("Team", "Engineering")
+  expect equation(tab).starts_with("23 + ") and tops(tab)[0] == "22 on Sat 28 Nov, 00:00"
 }

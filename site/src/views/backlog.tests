@@ -1,5 +1,6 @@
 import test_tabs { BrowserTab, css, open_tab, wait }
 import ../records { Records }
+import ../rules/timeline
 import ../sample { SampleRecords }
 
 with test_tabs, Records = SampleRecords {}
@@ -15,6 +16,19 @@ pub fn layers(tab: BrowserTab, index: Int) -> List<Text> {
     "{points.split(' ').list()[index + 1].split(',').list()[1]}"
   })
 }
+
+// The greatest height of a layer, and the first moment at which the time axis has it that high.
+pub fn top_of(tab: BrowserTab, standing: Standing) -> Text {
+  points = tab.attribute(css("polygon.is-{standing.name}"), "points") else panic("no layer")
+  view_box = tab.attribute(css(".curve > svg"), "viewBox") else panic("no chart")
+  pairs = points.split(' ').list().map(pair => pair.split(',').list().map(number))
+  top = pairs.min_by(pair => -pair[1]) else panic("no points")
+  period = timeline.days(number(tab.value("First day")), number(tab.value("Last day")))
+  minute = period.from + top[0] * period.length() / number(view_box.words().list()[2])
+  if top[1] == 0 { "0" } else { "{top[1]} on {wording.moment(minute)}" }
+}
+
+fn number(text: Str) -> Int { text.to_int() else panic("that isn't a whole number") }
 
 test "the ledger follows the period" {
   tab = open_tab("/")
