@@ -149,7 +149,11 @@ pub fn Waiting.band(self) -> AgeBand {
 // `counts` has the number of open tickets for each standing, in order.
 pub data Census { minute: Int, counts: [Int; 4] = [0; 4] }
 
-spec fn is_census(census: Census, cases: [Case], minute: Int, team: Team?) -> Bool {
+pub fn Census.open(self) -> Int { @counts[0] + @counts[1] + @counts[2] + @counts[3] }
+
+pub fn Census.overdue(self) -> Int { @counts[Int(Standing.overdue)] }
+
+pub spec fn is_census(census: Census, cases: [Case], minute: Int, team: Team?) -> Bool {
   census.minute == minute and every standing: Standing {
     census.counts[Int(standing)]
       == cases.count(case => fits(standing, case, minute) and case.ticket.is_held_by(team, minute))

@@ -2,10 +2,10 @@
 // its peaks.
 import ../dashboard
 import ../playhead
+import ../rules/curve { Curve }
 import ../rules/ledger { Ledger }
 import ../rules/peaks { Peak }
 import ../rules/queue { Census, Standing }
-import ../rules/timeline { Span, day_length }
 import ../wording
 import ./scale { Gridlines, TimeAxis }
 import ./team_choice { TeamBadge, TeamPicker }
@@ -13,7 +13,7 @@ import ./time_controls { Scrubber }
 import ./topics { TopicBadge }
 
 pub view Backlog() {
-  live most_open = peaks.most_open(dashboard.cases, dashboard.period, team: dashboard.team)
+  live curve = Curve(dashboard.cases, dashboard.period, team: dashboard.team)
 
   <section class="panel backlog" aria-labelledby="backlog-title">
     <header>
@@ -25,8 +25,11 @@ pub view Backlog() {
       <Legend/>
     </header>
     <Equation/>
-    <Chart most_open={@most_open}/>
-    <Peaks most_open={@most_open}/>
+    <Chart curve={@curve}/>
+    <ul class="peaks" aria-label="Peaks">
+      <PeakItem state="open" found={@curve.most_open}/>
+      <PeakItem state="overdue" found={@curve.most_overdue}/>
+    </ul>
   </section>
 }
 
@@ -64,13 +67,12 @@ view Term(label: Str, count: Int, sign: Str? = none) {
   </div>
 }
 
-view Chart(most_open: Peak?) {
-  live step = step_for(dashboard.period)
-  live series = queue.backlog_over(dashboard.cases, dashboard.period, @step, team: dashboard.team)
+view Chart(curve: Curve) {
+  live series = curve.points
   live tallest = @series.map(census => census.counts.sum()).max() else 0
 
   // A team's scale also fits a peak that falls between the curve's points.
-  live team_peak = if dashboard.team is none { 0 } else { most_open?.count else 0 }
+  live team_peak = if dashboard.team is none { 0 } else { curve.most_open?.count else 0 }
   live top = scale.axis_top(max(@tallest, @team_peak))
 
   <div class="chart">
@@ -93,13 +95,6 @@ view Chart(most_open: Peak?) {
   </div>
 }
 
-// The minutes between points. Each choice divides a day, so the last point ends the period.
-fn step_for(period: Span) -> Int {
-  claim result > 0 and day_length % result == 0
-
-  [5, 15, 30, 60, 120, 180].first_where(step => period.length() <= 400 * step) else 360
-}
-
 // The edge of a standing's layer, stacked on those before it. The style sheet turns it upright.
 fn outline(series: [Census], standing: Standing) -> Text {
   var points = "0,0"
@@ -108,15 +103,6 @@ fn outline(series: [Census], standing: Standing) -> Text {
   }
 
   "{points} {series.size - 1},0"
-}
-
-view Peaks(most_open: Peak?) {
-  live overdue = peaks.most_overdue(dashboard.cases, dashboard.period, team: dashboard.team)
-
-  <ul class="peaks" aria-label="Peaks">
-    <PeakItem state="open" found={most_open}/>
-    <PeakItem state="overdue" found={@overdue}/>
-  </ul>
 }
 
 view PeakItem(state: Str, found: Peak?) {
