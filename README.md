@@ -37,6 +37,7 @@ It runs in the browser, with no server, and saves nothing. It's written in Stet,
 8. In any minute, the four teams' open tickets add up to those of All teams, and so do their overdue ones.
 9. Choosing a team changes nothing outside the backlog and the queue.
 10. A touch that turns into a scroll changes nothing that's been chosen.
+11. The backlog's chart reaches each peak at its own minute and never passes it, and each of its points has the queue's counts for that minute.
 
 The brief left these open, and the owner has settled them.
 
@@ -50,7 +51,8 @@ The brief left these open, and the owner has settled them.
 - The unanswered misses are the period's late tickets that were closed unanswered or are still waiting at its end, whether or not they're paused. Each counts against the team that missed it, whoever holds it now. They aren't in the share answered late. Where there are any, a second share counts them: late replies plus unanswered misses, out of replies plus unanswered misses.
 - The backlog includes tickets that are waiting on the customer. An overdue ticket stays overdue in every count while it's paused, but the queue marks it as waiting on the customer. So do the late tickets, if it's paused in the period's last minute.
 - The peaks are the most tickets open, and the most overdue, in any minute of the period, each with the earliest such minute. A peak of zero has no minute.
-- A team's Opening and Closing are the open tickets that it held at the period's start and end. An arrival, a reopening or a closure counts for the team that held the ticket when it happened. The team's chart, peaks and queue have the tickets that it held in each minute, so an overdue ticket counts for its holder, whoever missed it. The chart's scale fits the team's peak.
+- A team's Opening and Closing are the open tickets that it held at the period's start and end. An arrival, a reopening or a closure counts for the team that held the ticket when it happened. The team's chart, peaks and queue have the tickets that it held in each minute, so an overdue ticket counts for its holder, whoever missed it.
+- The backlog's chart runs from the period's first minute to its last, and its scale fits the peak. So it can start above or below Opening, which is from just before the period.
 - A ticket's age is all the time since it first arrived, and a reopening doesn't restart it. An opened ticket shows its whole history, including what came after the chosen moment.
 - A miss's allowed time is split among the teams whose clocks ran before it ran out. A team's part has all its spells, and nothing that ran afterward or on another promise. The miss is *Own* if no other team used any, *Inherited* if the others together used more than half, and otherwise *Shared*. Its kind never changes whose miss it is.
 - A handoff is a transfer to another team while a reply is outstanding, even if it's paused. Its time left is the time allowed less what the clock had used by then, and never below zero. Its receiver was away if that minute was outside its hours or on one of its holidays.
@@ -73,7 +75,7 @@ These hold for any ticket history, unless the code panics or never finishes. The
 - **Handoffs.** Every transfer to another team while a promise is outstanding is one of its handoffs, and nothing else is. Each counts once, even if several share a minute. Each has the right minute, sender, receiver and time left, and says whether its receiver was away. A miss has at most one last handoff before time ran out. That one had time left, and its receiver is the team that missed.
 - **Routes.** They count exactly the handoffs made in the period. Each of the period's late tickets is put down to its last handoff before time ran out, if it had one, and to no other. Where that handoff came before the period, the miss is counted separately. Each route that has a handoff has one row, with the right five figures, and its list has just its own handoffs. The rows and the lists are in the order given above.
 - **The queue.** It has exactly the tickets that were open in that minute, each with the right team and age. One team's queue has exactly those that it held. A ticket is overdue if its outstanding reply has used more than the time allowed, and is then also marked if it's paused. Any other ticket is waiting on the customer if no reply is owed. If one is, it shows "Clock running" while its team is at work, and "Team away" otherwise. In any minute, the four teams' open tickets add up to those of all teams, and so do their overdue ones.
-- **The backlog's curve.** Each point has the queue's counts for its minute, for all teams or for one. Nothing is proved about the minutes between points, and the curve can miss a peak there.
+- **The backlog's curve.** Its points are in order and within the period, and each has the queue's counts for its minute, for all teams or for one. There's a point at each peak's minute, with exactly the peak's count, and no point has more. Where there's no peak, every point has none. The curve skips the minutes between its points.
 - **The peaks.** For all teams or for one, no minute of the period has more open or overdue tickets than its peak says. The queue has exactly that many in the peak's minute, and fewer in each earlier one. A peak is left out only if every minute has none.
 - **Strips.** A strip's pieces cover its promise with no gap or overlap. In every minute, the piece says who held the ticket and what its clock was doing. The pieces marked late are exactly those in which the clock ran after time had run out. The shifts and holidays behind a lane are exactly those in its team's calendar.
 - **Dragging a period.** A drag across the arrivals chooses exactly the days that it spans. One that starts inside the period slides it instead and keeps its length, unless the period is the whole quarter.
@@ -83,7 +85,7 @@ These hold for any ticket history, unless the code panics or never finishes. The
 - **The four teams' hours, holidays and time zones, and which date and weekday a day is.** The proofs take those as given. Every minute from 21 September to 3 January is compared with a roster that was worked out separately, from the IANA time zones. The calendars only know that stretch's holidays and clock changes.
 - **What the page feeds into the calculations.** That's the invented tickets, the chosen topic, team, period, moment and hours allowed, and when the records end. It includes finding the day under the pointer, reading a typed time, moving the queue to a peak, and picking out the tickets with handoffs for the routes.
 - **The counting that the panels do themselves.** That's the totals in the queue's heading, lanes and age bands, the summary above the late tickets, each topic's arrivals, the time beside each lane of a strip, and turning counts into percentages. Whether a miss goes in its team's Own, Shared or Inherited count is only tested too.
-- **How far apart the curve's points are,** which is from five minutes for one day to six hours for the quarter.
+- **How far apart the curve's points are,** which is at most five minutes for one day and six hours for the quarter, that they reach both ends of the period, and that the scale fits them.
 - **That choosing a team changes no other panel,** and leaves the moment and a replay alone.
 - **All drawing and wording,** including which lane a piece or a dot is put in, and the age bands' limits. Page tests read back the figures, ages, table, charts and strips for seven tickets that were worked out by hand, in `site/src/sample.tests`, and three more in `site/src/awkward.tests`. The owner's figures for the invented quarter are in `site/src/figures.tests`. Others try interrupted drags, scrolls that start on a chart or a control, each column's order, the keyboard, the replay, a phone's width and random use.
 
@@ -91,13 +93,13 @@ As a check on the claims themselves, generated histories are compared with a slo
 
 ## What's checked as it runs
 
-That the code never panics isn't proved. A ticket with an impossible history panics as it's loaded, and so does measuring an unanswered promise that starts after the records end. The invented tickets are tested to have neither. Asking for the most overdue in a period that outlasts the records panics too, but no control can choose such a period.
+That the code never panics isn't proved. A ticket with an impossible history panics as it's loaded, and so does measuring an unanswered promise that starts after the records end. The invented tickets are tested to have neither. Asking for the most overdue in a period that outlasts the records panics too, as does asking for an empty period's curve, but no control can choose such a period.
 
 ## The code
 
 | In `site/src` | |
 |-|-|
-| `rules/` | Calendars, histories, clocks, promises, kinds of miss, handoffs, routes, the ledger and the peaks, with their claims. It has no vars or views. The longer proofs are in `rules/proofs/`. |
+| `rules/` | Calendars, histories, clocks, promises, kinds of miss, handoffs, routes, the ledger, the peaks and the curve, with their claims. It has no vars or views. The longer proofs are in `rules/proofs/`. |
 | `invented/` | The tickets, made from a fixed seed. `records.stet` hands them to the page. |
 | `dashboard.stet`, `playhead.stet` | What the person has chosen. |
 | `views/` | The panels, each with its styles and page tests. |

@@ -94,7 +94,7 @@ test "the late tickets can be filtered to those that are waiting on the customer
   expect becomes_true(1s, () => tab.has_text(css(".late-tickets"), "1–10 of 26"))
 }
 
-test "the quarter's peaks lie between the curve's samples, and follow the hours allowed" {
+test "the quarter's peaks are found to the minute, and follow the hours allowed" {
   set_time_limit(120s)
   tab = open_tab("/")
   tab.click("Whole quarter")
@@ -353,7 +353,7 @@ test "Billing has no backlog for Account, and the other panels stay as they are"
   expect other_panels(tab) == before
 }
 
-test "a team's scale fits a peak that the curve's points miss" {
+test "a team's scale fits a peak that's between the curve's regular points" {
   set_time_limit(120s)
   tab = open_tab("/")
   tab.click(css(".topic", showing: "App and firmware"))

@@ -1,5 +1,5 @@
-// The most tickets that were open, or overdue, in any minute of a period. The backlog's curve is
-// sampled, but these take in every minute.
+// The most tickets that were open, or overdue, in any minute of a period. The backlog's curve skips
+// minutes, but these take in every one.
 import ./promises { Case }
 import ./teams { Team }
 import ./ticket { Ticket }

@@ -160,22 +160,37 @@ pub spec fn is_census(census: Census, cases: [Case], minute: Int, team: Team?) -
   }
 }
 
-// A census every `step` minutes, from the minute before the period up to its last.
-pub fn backlog_over(cases: [Case], period: Span, step: Int, team: Team? = none) -> List<Census> {
-  require step > 0
-  claim result.size == (period.to - period.from) / step + 1
-  claim every i, census in result { is_census(census, cases, period.from - 1 + i * step, team) }
+// A census has the very counts that the peaks are the greatest of.
+pub proof fn census_adds_up(cases: [Case], minute: Int, team: Team?) {
+  claim Standing.all.sum(standing => {
+    cases.count(case => fits(standing, case, minute) and case.ticket.is_held_by(team, minute))
+  }) == cases.count(case => case.ticket.is_open_with(team, minute))
 
-  start = period.from - 1
-  var series = List.filled_by(period.length() / step + 1, i => Census { minute: start + i * step })
+  claim cases.count(case => fits(:overdue, case, minute) and case.ticket.is_held_by(team, minute))
+    == cases.count(case => case.is_over_time_with(team, minute))
+
+  if cases.size > 0 { census_adds_up(cases[..cases.size - 1], minute, team) }
+}
+
+// A census for each of the minutes, which are in order.
+pub fn backlog_over(cases: [Case], minutes: [Int], team: Team? = none) -> List<Census> {
+  proved require every later in 0..minutes.size {
+    every earlier in 0..later { minutes[earlier] <= minutes[later] }
+  }
+
+  claim result.size == minutes.size
+  claim every i, census in result { is_census(census, cases, minutes[i], team) }
+
+  var series = minutes.map(minute => Census { minute })
   for done, case in cases {
-    invariant every i, census in series { is_census(census, cases[..done], start + i * step, team) }
+    invariant every i, census in series { is_census(census, cases[..done], minutes[i], team) }
 
     // Looking only at each ticket's lifetime keeps this quick enough to follow a drag.
-    first = max(0, (case.ticket.arrived_at() - start).ceil_div(step))
+    arrived_at = case.ticket.arrived_at()
+    first = minutes.partition_point(minute => minute < arrived_at)
     for i in first..series.size {
       invariant every j, census in series {
-        is_census(census, cases[..done + Int(j < i)], start + j * step, team)
+        is_census(census, cases[..done + Int(j < i)], minutes[j], team)
       }
 
       edit census = series[i]

@@ -5,11 +5,16 @@ import ./promises { Targets }
 import ./ticket { story }
 import ./timeline { days }
 
+// These begin in the minute before the period, which has the ledger's opening backlog.
+fn every_six_hours(period: Span) -> List<Int> {
+  List.filled_by(period.length() / 360 + 1, i => period.from - 1 + i * 360)
+}
+
 test "the backlog's curve agrees with a full count at each point, and ends where the ledger does" {
   tickets = histories.invent(1)
   cases = tickets.map(ticket => Case(ticket, Targets {}, quarter.end))
   for period in [days(0, 0), days(50, 58), days(88, 90)] {
-    series = backlog_over(cases, period, 360)
+    series = backlog_over(cases, every_six_hours(period))
     for census in series {
       for standing in Standing.all {
         expected = cases.count(case => standing_at(case, census.minute) == standing)
@@ -28,7 +33,7 @@ test "a team's queue, curve and ledger are those of its lane in the whole queue"
   cases = tickets.map(ticket => Case(ticket, Targets {}, quarter.end))
   period = days(50, 58)
   for team in Team.all {
-    series = backlog_over(cases, period, 360, team: team)
+    series = backlog_over(cases, every_six_hours(period), team: team)
     for census in series {
       lane = queue_at(cases, census.minute).filter(it => it.team == team)
       expect queue_at(cases, census.minute, team: team) == lane

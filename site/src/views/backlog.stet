@@ -6,6 +6,7 @@ import ../rules/curve { Curve }
 import ../rules/ledger { Ledger }
 import ../rules/peaks { Peak }
 import ../rules/queue { Census, Standing }
+import ../rules/timeline { Span }
 import ../wording
 import ./scale { Gridlines, TimeAxis }
 import ./team_choice { TeamBadge, TeamPicker }
@@ -25,7 +26,7 @@ pub view Backlog() {
       <Legend/>
     </header>
     <Equation/>
-    <Chart curve={@curve}/>
+    <Chart curve={@curve} period={dashboard.period}/>
     <ul class="peaks" aria-label="Peaks">
       <PeakItem state="open" found={@curve.most_open}/>
       <PeakItem state="overdue" found={@curve.most_overdue}/>
@@ -67,42 +68,37 @@ view Term(label: Str, count: Int, sign: Str? = none) {
   </div>
 }
 
-view Chart(curve: Curve) {
-  live series = curve.points
-  live tallest = @series.map(census => census.counts.sum()).max() else 0
-
-  // A team's scale also fits a peak that falls between the curve's points.
-  live team_peak = if dashboard.team is none { 0 } else { curve.most_open?.count else 0 }
-  live top = scale.axis_top(max(@tallest, @team_peak))
+view Chart(curve: Curve, period: Span) {
+  top = scale.axis_top(curve.most_open?.count else 0)
 
   <div class="chart">
     <div class="plot curve">
-      <Gridlines top={@top}/>
+      <Gridlines top={top}/>
       <svg
-        viewBox="0 0 {@series.size - 1} {@top}"
+        viewBox="0 0 {period.length()} {top}"
         preserveAspectRatio="none"
         role="img"
         aria-label="Open tickets over the period"
       >
         // Each layer reaches down to zero, so the tallest is drawn first.
         for standing in Standing.all.reversed() {
-          <polygon class="is-{standing.name}" points={outline(@series, standing)}/>
+          <polygon class="is-{standing.name}" points={outline(curve.points, period, standing)}/>
         }
       </svg>
       <Scrubber/>
     </div>
-    <TimeAxis span={dashboard.period}/>
+    <TimeAxis span={period}/>
   </div>
 }
 
 // The edge of a standing's layer, stacked on those before it. The style sheet turns it upright.
-fn outline(series: [Census], standing: Standing) -> Text {
+fn outline(series: [Census], period: Span, standing: Standing) -> Text {
   var points = "0,0"
-  for i, census in series {
-    points.add(" {i},{census.counts[..Int(standing) + 1].sum()}")
+  for census in series {
+    points.add(" {census.minute - period.from},{census.counts[..Int(standing) + 1].sum()}")
   }
 
-  "{points} {series.size - 1},0"
+  "{points} {period.length() - 1},0"
 }
 
 view PeakItem(state: Str, found: Peak?) {

@@ -1,6 +1,6 @@
 import test_tabs { BrowserTab, css, open_tab, wait }
 import ../records { Records }
-import ../rules/timeline
+import ../rules/timeline { utc }
 import ../sample { SampleRecords }
 
 with test_tabs, Records = SampleRecords {}
@@ -9,23 +9,27 @@ pub fn equation(tab: BrowserTab) -> Text { tab.texts(css(".equation dd")).join("
 
 pub fn peaks_shown(tab: BrowserTab) -> List<Text> { tab.texts(css(".peaks li")) }
 
-// The height of each layer, from the bottom up, at a point of the chart.
-pub fn layers(tab: BrowserTab, index: Int) -> List<Text> {
+// Each corner of a layer's upper edge, as its minute on the time axis and its height.
+fn edge(tab: BrowserTab, standing: Standing) -> List<(Int, Int)> {
+  points = tab.attribute(css("polygon.is-{standing.name}"), "points") else panic("no layer")
+  view_box = tab.attribute(css(".curve > svg"), "viewBox") else panic("no chart")
+  width = number(view_box.words().list()[2])
+  period = timeline.days(number(tab.value("First day")), number(tab.value("Last day")))
+  pairs = points.split(' ').list().map(pair => pair.split(',').list().map(number))
+  pairs[1..pairs.size - 1].map(pair => (period.from + pair[0] * period.length() / width, pair[1]))
+}
+
+// The height of each layer, from the bottom up, at the chart's point for a minute.
+pub fn layers(tab: BrowserTab, moment: Str) -> List<Int> {
   Standing.all.map(standing => {
-    points = tab.attribute(css("polygon.is-{standing.name}"), "points") else panic("no layer")
-    "{points.split(' ').list()[index + 1].split(',').list()[1]}"
+    edge(tab, standing).first_where(it => it.0 == utc(moment))?.1 else panic("no such point")
   })
 }
 
-// The greatest height of a layer, and the first moment at which the time axis has it that high.
+// The greatest height of a layer, and the first moment at which it's that high.
 pub fn top_of(tab: BrowserTab, standing: Standing) -> Text {
-  points = tab.attribute(css("polygon.is-{standing.name}"), "points") else panic("no layer")
-  view_box = tab.attribute(css(".curve > svg"), "viewBox") else panic("no chart")
-  pairs = points.split(' ').list().map(pair => pair.split(',').list().map(number))
-  top = pairs.min_by(pair => -pair[1]) else panic("no points")
-  period = timeline.days(number(tab.value("First day")), number(tab.value("Last day")))
-  minute = period.from + top[0] * period.length() / number(view_box.words().list()[2])
-  if top[1] == 0 { "0" } else { "{top[1]} on {wording.moment(minute)}" }
+  (minute, height) = edge(tab, standing).min_by(it => -it.1) else panic("no points")
+  if height == 0 { "0" } else { "{height} on {wording.moment(minute)}" }
 }
 
 fn number(text: Str) -> Int { text.to_int() else panic("that isn't a whole number") }
@@ -44,12 +48,12 @@ test "the ledger follows the period" {
 
 test "the chart stacks the open tickets by what they were waiting for" {
   tab = open_tab("/")
-  expect tab.attribute(css(".curve > svg"), "viewBox") == "0 0 384 6"
-  expect layers(tab, 0) == ["0", "0", "0", "1"]
+  expect tab.attribute(css(".curve > svg"), "viewBox") == "0 0 11520 6"
+  expect layers(tab, "2026-11-25 00:00") == [0, 0, 0, 1]
 
   // At 12:59 on Thanksgiving, ticket 3 is overdue and ticket 2 is waiting for Chicago to come back.
-  expect layers(tab, 74) == ["1", "1", "2", "2"]
-  expect layers(tab, 384) == ["1", "2", "3", "5"]
+  expect layers(tab, "2026-11-26 12:59") == [1, 1, 2, 2]
+  expect layers(tab, "2026-12-02 23:59") == [1, 2, 3, 5]
 }
 
 test "the axis and the moment's line are placed by the period" {

@@ -41,15 +41,16 @@ test "an overdue ticket goes to its new team's chart and peaks as it's transferr
   tab = open_tab("/")
 
   // Ticket 3 is overdue from 12:01 on Thanksgiving, and moves at 12:30, between these two points.
+  (before, after) = ("2026-11-26 12:29", "2026-11-26 12:59")
   tab.type("Team", "Front desk")
-  expect layers(tab, 73) == ["1", "1", "1", "1"] and layers(tab, 74) == ["0", "0", "0", "0"]
+  expect layers(tab, before) == [1, 1, 1, 1] and layers(tab, after) == [0, 0, 0, 0]
   expect peaks_shown(tab)
     == ["Most open: 2 on Thu 26 Nov, 10:00", "Most overdue: 1 on Thu 26 Nov, 12:01"]
   tab.type("Team", "Engineering")
-  expect layers(tab, 73) == ["0", "0", "0", "0"] and layers(tab, 74) == ["1", "1", "1", "1"]
+  expect layers(tab, before) == [0, 0, 0, 0] and layers(tab, after) == [1, 1, 1, 1]
   expect peaks_shown(tab)
     == ["Most open: 1 on Thu 26 Nov, 12:30", "Most overdue: 1 on Thu 26 Nov, 12:30"]
-  expect tab.attribute(css(".curve > svg"), "viewBox") == "0 0 384 2"
+  expect tab.attribute(css(".curve > svg"), "viewBox") == "0 0 11520 2"
 }
 
 test "the queue has only the team's lane, and counts only its tickets" {
