@@ -7,6 +7,7 @@ import ./views/late_share { team_scores }
 import ./views/late_tickets { rows }
 import ./views/route_list { handoffs_shown }
 import ./views/route_table { routes_shown }
+import ./views/scale { legible_labels }
 
 with test_tabs
 
@@ -468,4 +469,29 @@ test "the chart doesn't pass its peak, even if more were open just before the pe
   tab = open_days(date(2026, 11, 28), date(2026, 11, 29))
   tab.type("Team", "Engineering")
   expect equation(tab).starts_with("23 + ") and tops(tab)[0] == "22 on Sat 28 Nov, 00:00"
+}
+
+test "each strip has a label on a phone, and none touches another or is cut off" {
+  set_time_limit(120s)
+  tab = open_tab("/")
+  tab.click("Whole quarter")
+  for id in [2770, 3578, 3587] {
+    open_late_ticket(tab, id)
+    for width in [320, 360, 390] {
+      tab.resize(width, 800)
+      expect legible_labels(tab, ".strip").all(labels => not labels.is_empty())
+    }
+
+    tab.click("Close")
+  }
+}
+
+test "a long strip keeps all its dates on a laptop" {
+  set_time_limit(120s)
+  tab = open_tab("/")
+  open_late_ticket(tab, 2770)
+  expect legible_labels(tab, ".strip").map(labels => labels.join(", ")) == [
+    "Tue 10 Nov, Thu 12 Nov, Sat 14 Nov, Mon 16 Nov, "
+      + "Wed 18 Nov, Fri 20 Nov, Sun 22 Nov, Tue 24 Nov",
+  ]
 }

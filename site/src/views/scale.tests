@@ -1,4 +1,4 @@
-import test_tabs { css, open_tab }
+import test_tabs { BrowserTab, css, open_tab }
 import ../records { Export, Records, to_export }
 import ../rules/ticket { story }
 import ../rules/timeline { utc }
@@ -25,6 +25,24 @@ VariedRecords is Records {
 }
 
 with test_tabs, Records = VariedRecords {}
+
+// The labels that can be seen on each axis in `scope`. None may touch the next, or be cut off.
+pub fn legible_labels(tab: BrowserTab, scope: Str) -> List<List<Text>> {
+  texts = tab.texts(css("{scope} .axis small"))
+  boxes = tab.bounding_boxes(css("{scope} .axis small"))
+  tab.bounding_boxes(css("{scope} .axis")).map(axis => {
+    var labels = List<Text>(), edge = axis.x - 2.0
+    for i, box in boxes {
+      if (box.y - axis.y).abs() > 1.0 { continue }
+      labels.push(texts[i])
+      expect (labels, box.x > edge + 1.0) == (labels, true)
+      edge = box.x + box.width
+    }
+
+    expect edge <= axis.x + axis.width
+    labels
+  })
+}
 
 test "a narrow axis drops times of day, and never a date that's between them" {
   set_time_limit(120s)
