@@ -35,7 +35,7 @@ pub fn legible_labels(tab: BrowserTab, scope: Str) -> List<List<Text>> {
     for i, box in boxes {
       if (box.y - axis.y).abs() > 1.0 { continue }
       labels.push(texts[i])
-      expect (labels, box.x > edge + 1.0) == (labels, true)
+      expect box.x > edge + 1.0
       edge = box.x + box.width
     }
 
@@ -55,4 +55,51 @@ test "a narrow axis drops times of day, and never a date that's between them" {
   dates = wide.filter(label => not label.has(':'))
   expect dates.size >= 15 and narrow.size < wide.size
   expect narrow.filter(label => not label.has(':')) == dates
+}
+
+// One ticket, with promises from under an hour to eight weeks long, at several times of day.
+data CrowdedRecords {}
+
+CrowdedRecords is Records {
+  fn exports(self) -> List<Export> {
+    var ticket = to_export(story(:billing, "2025-01-06 09:00", [("2025-01-06 09:01", :replied)]))
+    var from = utc("2025-01-07 00:00")
+    for step in [10, 30, 60, 180, 360, 720, 1440, 2880, 10_080] {
+      for steps in [5, 6, 7, 8, 8, 8, 8] {
+        from += step * 2 / 3
+        ticket.events += [(from, :followed_up), (from + steps * step, :replied)]
+        from += steps * step
+      }
+    }
+
+    [ticket]
+  }
+}
+
+// A label is closest to the next just above a width at which more of them are shown.
+const widths = [320, 339, 340, 360, 385, 386, 390, 491, 492, 640, 705, 795, 796, 992, 1100, 1280]
+
+test "at any width, a strip of any length has labels that can be read"
+    with Records = CrowdedRecords {} {
+  set_time_limit(240s)
+  tab = open_tab("/")
+  tab.click(css(".dot"))
+  for width in widths {
+    tab.resize(width, 800)
+    strips = legible_labels(tab, ".strip")
+    expect strips.size == 64 and strips.all(labels => not labels.is_empty())
+  }
+}
+
+test "at any width, the charts of any period have labels that can be read" {
+  set_time_limit(240s)
+  tab = open_tab("/")
+  tab.type("Last day", "90")
+  for length in [91, 56, 35, 16, 15, 8, 7, 4, 3, 2, 1] {
+    tab.type("First day", "{91 - length}")
+    for width in widths {
+      tab.resize(width, 800)
+      expect legible_labels(tab, ".chart").map(labels => labels.is_empty()) == [false, false]
+    }
+  }
 }
