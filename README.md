@@ -53,6 +53,7 @@ The brief left these open, and the owner has settled them.
 - The peaks are the most tickets open, and the most overdue, in any minute of the period, each with the earliest such minute. A peak of zero has no minute.
 - A team's Opening and Closing are the open tickets that it held at the period's start and end. An arrival, a reopening or a closure counts for the team that held the ticket when it happened. The team's chart, peaks and queue have the tickets that it held in each minute, so an overdue ticket counts for its holder, whoever missed it.
 - The backlog's chart runs from the period's first minute to its last, and its scale fits the peak. So it can start above or below Opening, which is from just before the period.
+- From 320 px up, no label on an axis of time touches another or is cut off. A narrow axis has fewer labels, and keeps a date where one fits near its start.
 - A ticket's age is all the time since it first arrived, and a reopening doesn't restart it. An opened ticket shows its whole history, including what came after the chosen moment.
 - A miss's allowed time is split among the teams whose clocks ran before it ran out. A team's part has all its spells, and nothing that ran afterward or on another promise. The miss is *Own* if no other team used any, *Inherited* if the others together used more than half, and otherwise *Shared*. Its kind never changes whose miss it is.
 - A handoff is a transfer to another team while a reply is outstanding, even if it's paused. Its time left is the time allowed less what the clock had used by then, and never below zero. Its receiver was away if that minute was outside its hours or on one of its holidays.
@@ -87,7 +88,7 @@ These hold for any ticket history, unless the code panics or never finishes. The
 - **The counting that the panels do themselves.** That's the totals in the queue's heading, lanes and age bands, the summary above the late tickets, each topic's arrivals, the time beside each lane of a strip, and turning counts into percentages. Whether a miss goes in its team's Own, Shared or Inherited count is only tested too.
 - **How far apart the curve's points are,** which is at most five minutes for one day and six hours for the quarter, that they reach both ends of the period, and that the scale fits them.
 - **That choosing a team changes no other panel,** and leaves the moment and a replay alone.
-- **All drawing and wording,** including which lane a piece or a dot is put in, and the age bands' limits. Page tests read back the figures, ages, table, charts and strips for seven tickets that were worked out by hand, in `site/src/sample.tests`, and three more in `site/src/awkward.tests`. The owner's figures for the invented quarter are in `site/src/figures.tests`. Others try interrupted drags, scrolls that start on a chart or a control, each column's order, the keyboard, the replay, a phone's width and random use.
+- **All drawing and wording,** including which lane a piece or a dot is put in, and the age bands' limits. Page tests read back the figures, ages, table, charts and strips for seven tickets that were worked out by hand, in `site/src/sample.tests`, and three more in `site/src/awkward.tests`. The owner's figures for the invented quarter are in `site/src/figures.tests`. Others try interrupted drags, scrolls that start on a chart or a control, each column's order, the keyboard, the replay, a phone's width, the axes' labels at many widths, and random use.
 
 As a check on the claims themselves, generated histories are compared with a slow stopwatch, which also notes the parts and the handoffs, and every invented strip with a replay of its events against the rosters.
 

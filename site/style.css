@@ -76,8 +76,17 @@ html, body { background: light-dark(#f5f2ec, #141312) }
 .axis span::before { content: ""; height: 1.25rem }
 .axis small { padding-left: 0.25rem; border-left: 1px solid var(--idle); font: inherit }
 
+/* A label needs up to 4.75rem, and an axis has up to eight. The arrivals have 13 shorter ones. */
 @container (width < 38rem) {
-  .axis span.minor { display: none }
+  .axis span:not(.second) { display: none }
+}
+
+@container (width < 19rem) {
+  .axis span:not(.fourth) { display: none }
+}
+
+@container (width < 9.5rem) {
+  .axis span:not(.main) { display: none }
 }
 
 .legend { display: flex; flex-wrap: wrap; gap: 0.25rem 0.875rem; margin: 0; padding: 0; font-size: 0.75rem }

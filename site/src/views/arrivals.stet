@@ -29,7 +29,7 @@ pub view Arrivals() {
       <Bars/>
       <div class="axis" aria-hidden="true">
         for monday in 0..day_count by 7 {
-          <Tick class.minor={monday % 14 != 0} style.left="{percent(monday, day_count)}%">
+          <Tick steps={monday / 7} style.left="{percent(monday, day_count)}%">
             {wording.date(monday)}
           </Tick>
         }

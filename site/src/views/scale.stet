@@ -37,27 +37,40 @@ pub view Gridlines(top: Int) {
   }
 }
 
-// A narrow axis leaves out the minor ticks, so it keeps the rounder times, such as midnight.
-pub view TimeAxis(span: Span) {
-  major_step = 2 * tick_step(span)
+// The tick that even the narrowest axis keeps. It's a date if there's one far enough left to fit,
+// and otherwise the first of the rounder times.
+fn main_tick(span: Span) -> Int? {
+  rounder = ticks(span).filter(tick => tick % (2 * tick_step(span)) == 0)
+  date = rounder.first_where(tick => time_of_day(tick) == 0 and place(tick, span) <= 40.0)
+  date else rounder.first() else ticks(span).first()
+}
 
+pub view TimeAxis(span: Span) {
   <div class="axis" aria-hidden="true">
-    for tick in ticks(span) if place(tick, span) < 94.0 {
-      <Tick class.minor={tick % major_step != 0} style.left="{place(tick, span)}%">
-        {
-          if time_of_day(tick) == 0 {
-            wording.weekday_and_date(day_of(tick))
-          } else {
-            wording.time(tick)
+    if main_tick(span) is some(main) {
+      for tick in ticks(span) if place(tick, span) < 94.0 {
+        <Tick steps={(tick - main) / tick_step(span)} style.left="{place(tick, span)}%">
+          {
+            if time_of_day(tick) == 0 {
+              wording.weekday_and_date(day_of(tick))
+            } else {
+              wording.time(tick)
+            }
           }
-        }
-      </Tick>
+        </Tick>
+      }
     }
   </div>
 }
 
+// `steps` is how many ticks this is from its axis's main one. As the axis narrows, the style sheet
+// keeps every second tick, then every fourth, and then only that one.
 // The mark is the label's own edge, so one never shows without the other.
-pub view Tick(children: view(), ...span) {<span ...><small>children()</small></span>}
+pub view Tick(steps: Int, children: view(), ...span) {
+  <span class.second={steps % 2 == 0} class.fourth={steps % 4 == 0} class.main={steps == 0} ...>
+    <small>children()</small>
+  </span>
+}
 
 pub view Meter(part: Int, whole: Int) {
   <span class="share-meter"><span style.width="{percent(part, whole)}%"></span></span>
