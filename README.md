@@ -54,6 +54,7 @@ The brief left these open, and the owner has settled them.
 - A team's Opening and Closing are the open tickets that it held at the period's start and end. An arrival, a reopening or a closure counts for the team that held the ticket when it happened. The team's chart, peaks and queue have the tickets that it held in each minute, so an overdue ticket counts for its holder, whoever missed it.
 - The backlog's chart runs from the period's first minute to its last, and its scale fits the peak. So it can start above or below Opening, which is from just before the period.
 - From 320 px up, no label on an axis of time touches another or is cut off. A narrow axis has fewer labels, and keeps a date where one fits near its start.
+- In a light or a dark contrast theme, every mark shows, matches its key and differs from the other kinds. The marks then have stronger colors of the page's own, working hours are outlined, and a strip's holidays are hatched.
 - A ticket's age is all the time since it first arrived, and a reopening doesn't restart it. An opened ticket shows its whole history, including what came after the chosen moment.
 - A miss's allowed time is split among the teams whose clocks ran before it ran out. A team's part has all its spells, and nothing that ran afterward or on another promise. The miss is *Own* if no other team used any, *Inherited* if the others together used more than half, and otherwise *Shared*. Its kind never changes whose miss it is.
 - A handoff is a transfer to another team while a reply is outstanding, even if it's paused. Its time left is the time allowed less what the clock had used by then, and never below zero. Its receiver was away if that minute was outside its hours or on one of its holidays.
@@ -89,6 +90,7 @@ These hold for any ticket history, unless the code panics or never finishes. The
 - **How far apart the curve's points are,** which is at most five minutes for one day and six hours for the quarter, that they reach both ends of the period, and that the scale fits them.
 - **That choosing a team changes no other panel,** and leaves the moment and a replay alone.
 - **All drawing and wording,** including which lane a piece or a dot is put in, and the age bands' limits. Page tests read back the figures, ages, table, charts and strips for seven tickets that were worked out by hand, in `site/src/sample.tests`, and three more in `site/src/awkward.tests`. The owner's figures for the invented quarter are in `site/src/figures.tests`. Others try interrupted drags, scrolls that start on a chart or a control, each column's order, the keyboard, the replay, a phone's width, the axes' labels at many widths, and random use.
+- **High contrast.** The scripts in `test/` force colors in Chromium, light and dark, and read the marks' pixels. Each needs a contrast of 3 to 1 with the page. The slider, the shading of missed hours, the outline of a team at work, and how marks look over each other were only checked by eye. Windows' own themes haven't been tried.
 
 As a check on the claims themselves, generated histories are compared with a slow stopwatch, which also notes the parts and the handoffs, and every invented strip with a replay of its events against the rosters.
 

@@ -109,3 +109,22 @@ html, body { background: light-dark(#f5f2ec, #141312) }
   .panel { padding-inline: 0.75rem }
   :is(.arrivals, .full-width) > header p { flex-basis: 100%; order: 1 }
 }
+
+/* A contrast theme would paint every background like the page's. So marks keep their own colors,
+   with the faint ones made strong enough to stand out from a light or a dark theme. */
+@media (forced-colors: active) {
+  :root {
+    --overdue: light-dark(#d00000, #ff6a55);
+    --running: light-dark(#002d72, #a8e8ff);
+    --stopped: light-dark(#2b93b8, #3a8cad);
+    --customer: light-dark(#ad8500, #ffd500);
+    --holiday: light-dark(#7a2fd0, #c9a0ff);
+    --idle: light-dark(#8a8a8a, #808080);
+  }
+
+  .swatch, .share-meter { forced-color-adjust: none }
+  .share-meter { border: 1px solid CanvasText; background: Canvas }
+
+  /* The browser's own sliders would each be filled from the left, and not between the thumbs. */
+  .days-slider input { --ring: var(--running); --input: var(--idle); forced-color-adjust: none; appearance: none }
+}

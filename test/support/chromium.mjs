@@ -1,7 +1,8 @@
 // Opens the built page in Chromium, for what a page test can't do: force colors, and read pixels.
 import { spawn } from "node:child_process";
 import { once } from "node:events";
-import { mkdtempSync, readFile, rmSync } from "node:fs";
+import { mkdtempSync, readFile } from "node:fs";
+import { rm } from "node:fs/promises";
 import { createServer } from "node:http";
 import { tmpdir } from "node:os";
 import { join } from "node:path";
@@ -82,9 +83,9 @@ export async function withPage(use) {
   try {
     await Promise.race([run(), exited.then(() => { throw new Error("Chromium stopped"); })]);
   } finally {
-    browser.kill();
+    if (browser.exitCode === null && !browser.killed) call("Browser.close");
     await exited;
     server.close();
-    rmSync(profile, { recursive: true, force: true, maxRetries: 10 });
+    await rm(profile, { recursive: true, force: true, maxRetries: 10 });
   }
 }

@@ -1,13 +1,16 @@
 // How marks look on the screen. A look is { ink, isSolid }. Its ink is the mark's commonest color
 // that has a contrast of 3 to 1 with the page, or null if the mark can't be seen.
 
-export function setTheme(page, scheme, isForced) {
-  return page.send("Emulation.setEmulatedMedia", {
+export async function setTheme(page, scheme, isForced) {
+  await page.send("Emulation.setEmulatedMedia", {
     features: [
       { name: "forced-colors", value: isForced ? "active" : "none" },
       { name: "prefers-color-scheme", value: scheme },
     ],
   });
+
+  // Buttons fade from one color to the next.
+  await page.evaluate(() => document.getAnimations().forEach((it) => it.finish()));
 }
 
 // A mark that's too thin to have an inside is neither solid nor hollow.

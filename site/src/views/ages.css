@@ -40,3 +40,8 @@
   .band b { margin: 0 }
   .dots { min-height: 1.5rem; padding-inline: 0.25rem; align-content: start }
 }
+
+@media (forced-colors: active) {
+  .dot { forced-color-adjust: none; border: none }
+  .lane.at-work { outline: 2px solid Highlight; outline-offset: -2px }
+}

@@ -37,3 +37,7 @@
   .incidents { display: flex; justify-content: center; gap: 0.25rem; margin-left: -1.25rem }
   .incidents button { position: static; translate: none }
 }
+
+@media (forced-colors: active) {
+  .bar, .brush { forced-color-adjust: none }
+}

@@ -25,3 +25,11 @@
 .deadline { position: absolute; inset-block: 0; width: 2px; margin-left: -1px; background: var(--overdue) }
 .deadline span { position: absolute; padding: 0 0.4rem; color: var(--destructive); font-size: 0.75rem; font-weight: 600; white-space: nowrap }
 .deadline.on-right span { right: 0 }
+
+/* What's behind the pieces is outlined or hatched, since a strong fill would hide them. */
+@media (forced-colors: active) {
+  .track > div, .deadline { forced-color-adjust: none }
+  .deadline span { color: CanvasText }
+  .shift { border: 1px solid var(--idle); background: color-mix(in srgb, CanvasText 22%, Canvas) }
+  .day-off { background: repeating-linear-gradient(135deg, var(--holiday) 0 1.5px, Canvas 0 4.5px) }
+}

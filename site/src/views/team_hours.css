@@ -18,3 +18,8 @@
 @media (40rem <= width < 70rem) {
   .weeks { grid-template-columns: 1fr 1fr }
 }
+
+@media (forced-colors: active) {
+  .hour, .holidays li { border: 1px solid var(--idle) }
+  .hour.missed { forced-color-adjust: none; color: CanvasText }
+}

@@ -21,3 +21,7 @@
 }
 
 .playhead.on-right span { right: 0; border-radius: 0.3rem 0 0 0.3rem }
+
+@media (forced-colors: active) {
+  .playhead, .playhead span { forced-color-adjust: none; background: CanvasText; color: Canvas }
+}

@@ -6,3 +6,8 @@
 
 .split-bar { display: flex; gap: 2px; height: 0.75rem; border-radius: 0.25rem; overflow: hidden }
 .split-bar span { min-width: 2px; background: var(--mark) }
+
+@media (forced-colors: active) {
+  .split-bar { forced-color-adjust: none }
+  .by-billing { --mark: light-dark(#8a6bd1, #9a7be1) }
+}

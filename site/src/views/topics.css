@@ -15,3 +15,14 @@
 .topic[aria-pressed="true"] { background: var(--selected); box-shadow: inset 0 0 0 1px var(--running) }
 .topic small { color: var(--muted-foreground); font-size: 0.75rem }
 .topic small, .late { text-align: end }
+
+/* The look would give the chosen topic's words the color that goes on a highlight. */
+@media (forced-colors: active) {
+  .topic[aria-pressed="true"] {
+    forced-color-adjust: auto;
+    border-color: Highlight;
+    outline: 3px solid Highlight;
+    outline-offset: -3px;
+    color: ButtonText;
+  }
+}
