@@ -8,10 +8,6 @@ It runs in the browser, with no server, and saves nothing. It's written in Stet,
     stet prove --thorough             # proves the claims
     stet test --thorough --scripts    # runs the tests, some of them in Chromium
 
-## A question for the owner
-
-**Should a team's sum show its transfers?** Tickets also join and leave a team by transfer, so its five figures alone needn't add up, and rule 1 says that the sum is exact. So when a team had any transfers in the period, its sum has two more terms, Transferred in and Transferred out. The other way to balance it is to count those as Arrived and Closed, which would call a ticket closed while it's still open. Every move from one team to another counts, even with no reply outstanding, so there can be more transfers than handoffs.
-
 ## Using it
 
 - **Choose a period.** Drag across the arrivals, drag inside the period to slide it, or use the slider or an incident's name.
@@ -24,6 +20,14 @@ It runs in the browser, with no server, and saves nothing. It's written in Stet,
 - **Choose a route** to list its handoffs, ten to a page. The list stays open, even if it's emptied, until you close it or choose its route again. It turns back to its first page when the route, the period or the topic changes, and narrows no other panel.
 - **Open a ticket** from its dot, a route's list or the late tickets. Each of its promises has a strip that shows whose clock was running. Point at a piece, or Tab to it, for its times. A missed promise gives its kind and each team's part, and the history gives the time left at each handoff.
 - **Change the hours allowed,** at the top, to measure the same histories against another promise.
+
+## Limits
+
+- Printing needs background graphics turned on.
+- A piece's times need a mouse or a keyboard.
+- A pinch on the arrivals drags a period, and doesn't zoom.
+- Escape doesn't abandon a drag of the slider.
+- At a few widths, the time controls can move as the day changes.
 
 ## The rules
 
@@ -52,6 +56,7 @@ The brief left these open, and the owner has settled them.
 - The backlog includes tickets that are waiting on the customer. An overdue ticket stays overdue in every count while it's paused, but the queue marks it as waiting on the customer. So do the late tickets, if it's paused in the period's last minute.
 - The peaks are the most tickets open, and the most overdue, in any minute of the period, each with the earliest such minute. A peak of zero has no minute.
 - A team's Opening and Closing are the open tickets that it held at the period's start and end. An arrival, a reopening or a closure counts for the team that held the ticket when it happened. The team's chart, peaks and queue have the tickets that it held in each minute, so an overdue ticket counts for its holder, whoever missed it.
+- When a team had any transfers in the period, its sum has two more terms, Transferred in and Transferred out. They count every move between teams, even with no reply outstanding, so there can be more transfers than handoffs.
 - The backlog's chart runs from the period's first minute to its last, and its scale fits the peak. So it can start above or below Opening, which is from just before the period.
 - From 320 px up, no label on an axis of time touches another or is cut off. A narrow axis has fewer labels, and keeps a date where one fits near its start.
 - In a light or a dark contrast theme, every mark shows, matches its key and differs from the other kinds. The marks then have stronger colors of the page's own, working hours are outlined, and a strip's holidays are hatched.
