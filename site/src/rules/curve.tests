@@ -3,13 +3,14 @@ import ../invented/quarter
 import ./promises { Targets }
 import ./timeline { days }
 
-test "a curve of any length spans its period, with no gap over six hours and few enough points" {
+test "a curve of any length spans its period, with short gaps and few enough points" {
   for last in 0..=quarter.last_day {
     period = days(0, last)
     minutes = Curve([], period).points.map(point => point.minute)
     expect minutes.first() == period.from and minutes.last() == period.to - 1
     expect minutes.size <= 401
-    for i in 1..minutes.size { expect minutes[i] - minutes[i - 1] <= 360 }
+    longest_gap = if last == 0 { 5 } else { 360 }
+    for i in 1..minutes.size { expect minutes[i] - minutes[i - 1] <= longest_gap }
   }
 }
 
