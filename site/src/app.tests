@@ -1,11 +1,11 @@
 // These tests use the whole invented quarter, as the page does.
 import test_tabs { css, open_tab }
 import ./figures { other_panels }
-import ./invented/histories
 import ./invented/quarter { Incident }
+import ./records { invented_cases, invented_tickets }
 import ./rules/kinds
 import ./rules/lateness { LateTicket }
-import ./rules/promises { Case, Targets }
+import ./rules/promises { Targets }
 import ./rules/teams { Team }
 import ./rules/ticket { Event }
 import ./rules/timeline
@@ -15,7 +15,7 @@ with test_tabs
 
 test "each incident's ledger matches a count of the bare events" {
   set_time_limit(120s)
-  steps = histories.invent(1).flat_map(ticket => ticket.history)
+  steps = invented_tickets().flat_map(ticket => ticket.history)
   tab = open_tab("/")
   for incident in Incident.all {
     period = timeline.days(incident.first, incident.last)
@@ -141,7 +141,7 @@ fn sorted_by_column(late: [LateTicket], heading: Str) -> List<LateTicket> {
 
 test "every column of the late tickets sorts by what it means" {
   set_time_limit(120s)
-  cases = histories.invent(1).map(ticket => Case(ticket, Targets {}, quarter.end))
+  cases = invented_cases()
   late = lateness.late_tickets(cases, timeline.days(Incident.sale.first, Incident.sale.last))
   tab = open_tab("/")
   headings = tab.texts(css("th button"))

@@ -1,9 +1,10 @@
+import ../records { invented_tickets }
 import ../rules/promises { Case, Targets }
 import ../rules/timeline
 
 test "a seed always invents the same tickets, with every kind of event and none in the future" {
-  tickets = invent(1)
-  expect tickets == invent(1)
+  tickets = invented_tickets()
+  expect tickets == invented_tickets()
   expect tickets.all(ticket => ticket.latest().at < quarter.end)
   for event in [Event.replied, :followed_up, :paused, :resumed, :transferred(:billing), :reopened] {
     expect tickets.count(ticket => ticket.history.any(step => step.event == event)) > 100
@@ -11,7 +12,7 @@ test "a seed always invents the same tickets, with every kind of event and none 
 }
 
 test "an incident makes its topic late far more often than usual" {
-  tickets = invent(1)
+  tickets = invented_tickets()
   for incident in Incident.all {
     span = timeline.days(incident.first, incident.last)
     of_topic = tickets.filter(it => it.request.topic == incident.topic)

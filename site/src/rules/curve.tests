@@ -1,6 +1,5 @@
-import ../invented/histories
 import ../invented/quarter
-import ./promises { Targets }
+import ../records { invented_cases }
 import ./timeline { days }
 
 test "a curve of any length spans its period, with short gaps and few enough points" {
@@ -15,7 +14,7 @@ test "a curve of any length spans its period, with short gaps and few enough poi
 }
 
 test "each point of the invented quarter's curve has the queue's counts" {
-  cases = histories.invent(1).map(ticket => Case(ticket, Targets {}, quarter.end))
+  cases = invented_cases()
   team: Team? = each(none, some(:billing))
   for point in Curve(cases, days(0, quarter.last_day), team: team).points {
     waiting = queue.queue_at(cases, point.minute, team: team)

@@ -1,16 +1,12 @@
-import ./promises { Case, Promise, Targets }
-import ./ticket { Event, story }
+import ./promises { urgent_case }
+import ./ticket { Event }
 import ./timeline { utc }
 
-// The promises of a ticket that's allowed two hours, and arrives in Dublin on 2 November at 15:00.
 // Dublin is then at work until 18:00 and Chicago until 23:00, and Bengaluru has gone home.
-fn promises_after(events: [(Str, Event)]) -> List<Promise> {
-  ticket = story(:front_desk, "2026-11-02 15:00", events, priority: :urgent)
-  Case(ticket, Targets {}, utc("2026-11-09 00:00")).promises
-}
+const arrived = "2026-11-02 15:00"
 
 test "moving a paused ticket is a handoff, but not an answered one, or one to its own team" {
-  found = promises_after([
+  case = urgent_case(arrived, [
     ("2026-11-02 15:10", :transferred(:front_desk)),
     ("2026-11-02 15:30", :paused),
     ("2026-11-02 16:00", :transferred(:engineering)),
@@ -18,7 +14,7 @@ test "moving a paused ticket is a handoff, but not an answered one, or one to it
     ("2026-11-02 16:20", :replied),
     ("2026-11-02 16:30", :transferred(:billing)),
   ])
-  expect found.flat_map(it => it.handoffs) == [
+  expect case.promises.flat_map(it => it.handoffs) == [
     Handoff {
       step: 3,
       at: utc("2026-11-02 16:00"),
@@ -30,11 +26,12 @@ test "moving a paused ticket is a handoff, but not an answered one, or one to it
 }
 
 test "a handoff as time runs out, or after, has no time left and doesn't lead to the miss" {
-  promise = promises_after([
+  case = urgent_case(arrived, [
     ("2026-11-02 16:59", :transferred(:billing)),
     ("2026-11-02 17:00", :transferred(:front_desk)),
     ("2026-11-02 17:30", :transferred(:billing)),
-  ])[0]
+  ])
+  promise = case.promises[0]
   expect promise.handoffs.map(it => it.time_left) == [1, 0, 0]
   expect promise.handoff_to_miss()?.step == 1
 }
@@ -47,7 +44,7 @@ test "handoffs in one minute stay with their own promises, and only the last lea
     :transferred(:front_desk),
     :transferred(:billing),
   ]
-  found = promises_after(events.map(event => ("2026-11-02 15:00", event)))
+  found = urgent_case(arrived, events.map(event => (arrived, event))).promises
   expect found.map(promise => promise.handoffs.map(it => it.step)) == [[1], [4, 5]]
   expect found.map(promise => promise.handoff_to_miss()?.step) == [none, 5]
 }

@@ -1,19 +1,14 @@
-import ./promises { Targets }
+import ./promises { Targets, urgent_case }
 import ./queue { Waiting }
 import ./ticket { Event, story }
 import ./timeline { days, utc }
-
-// An urgent ticket in Dublin, which is allowed two hours.
-fn urgent(arrived: Str, events: [(Str, Event)]) -> Case {
-  Case(story(:front_desk, arrived, events, priority: :urgent), Targets {}, utc("2026-10-12 00:00"))
-}
 
 expect most_open([], days(0, 0)) is none and most_overdue([], days(0, 0)) is none
 
 test "a peak that lasts one minute is found" {
   cases = [
-    urgent("2026-10-05 09:00", [("2026-10-05 11:02", :closed)]),
-    urgent("2026-10-05 11:01", [("2026-10-05 12:00", :replied)]),
+    urgent_case("2026-10-05 09:00", [("2026-10-05 11:02", :closed)]),
+    urgent_case("2026-10-05 11:01", [("2026-10-05 12:00", :replied)]),
   ]
   expect most_open(cases, days(0, 6)) == Peak { count: 2, minute: utc("2026-10-05 11:01") }
   expect most_overdue(cases, days(0, 6)) == Peak { count: 1, minute: utc("2026-10-05 11:01") }
@@ -21,8 +16,10 @@ test "a peak that lasts one minute is found" {
 
 test "an arrival in the minute of a closure makes no peak, and a tie goes to the earliest" {
   cases = [
-    urgent("2026-10-05 10:00", [("2026-10-05 11:00", :closed), ("2026-10-05 16:00", :reopened)]),
-    urgent("2026-10-05 09:00", [("2026-10-05 10:00", :closed)]),
+    urgent_case("2026-10-05 10:00", [
+      ("2026-10-05 11:00", :closed), ("2026-10-05 16:00", :reopened),
+    ]),
+    urgent_case("2026-10-05 09:00", [("2026-10-05 10:00", :closed)]),
   ]
   expect most_open(cases, days(0, 0)) == Peak { count: 1, minute: utc("2026-10-05 09:00") }
   expect most_overdue(cases, days(0, 0)) is none
@@ -30,7 +27,9 @@ test "an arrival in the minute of a closure makes no peak, and a tie goes to the
 
 test "a period takes in its first and last minutes, and neither of their neighbors" {
   cases = [
-    urgent("2026-10-05 23:59", [("2026-10-06 00:00", :closed), ("2026-10-07 00:00", :reopened)]),
+    urgent_case("2026-10-05 23:59", [
+      ("2026-10-06 00:00", :closed), ("2026-10-07 00:00", :reopened),
+    ]),
   ]
   expect most_open(cases, days(0, 0)) == Peak { count: 1, minute: utc("2026-10-05 23:59") }
   expect most_open(cases, days(1, 1)) is none
@@ -40,7 +39,7 @@ test "a period takes in its first and last minutes, and neither of their neighbo
 
 test "an overdue ticket counts for each team just while that team holds it" {
   cases = [
-    urgent("2026-10-05 09:00", [
+    urgent_case("2026-10-05 09:00", [
       ("2026-10-05 12:00", :transferred(:engineering)),
       ("2026-10-05 12:00", :transferred(:billing)),
       ("2026-10-05 13:00", :replied),

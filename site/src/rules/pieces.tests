@@ -1,14 +1,13 @@
-import ../invented/histories
 import ../invented/quarter
-import ./promises { Case, Targets }
+import ../records { invented_cases }
 import ./teams { roster, roster_start }
 
 fn length(pieces: [Piece]) -> Int { pieces.sum(piece => piece.span.length()) }
 
 test "every invented promise's pieces add up to its span, its time used and its lateness" {
-  for ticket in histories.invent(1) {
-    for promise in Case(ticket, Targets {}, quarter.end).promises {
-      pieces = of_promise(ticket, promise)
+  for case in invented_cases() {
+    for promise in case.promises {
+      pieces = of_promise(case.ticket, promise)
       expect length(pieces) == promise.span.length()
       expect length(pieces.filter(piece => piece.phase == :running)) == promise.used
       expect length(pieces.filter(piece => piece.is_late)) == max(0, promise.used - promise.allowed)
@@ -60,9 +59,9 @@ fn paint(ticket: Ticket, allowed: Int, rosters: [List<Duty>]) -> List<List<Piece
 
 test "every invented strip has each piece with the right team, at the right time" {
   rosters = Team.all.map(roster)
-  for ticket in histories.invent(1) {
-    allowed = [120, 240, 480][Int(ticket.request.priority)]
-    strips = Case(ticket, Targets {}, quarter.end).promises.map(it => of_promise(ticket, it))
-    expect strips == paint(ticket, allowed, rosters)
+  for case in invented_cases() {
+    allowed = [120, 240, 480][Int(case.ticket.request.priority)]
+    strips = case.promises.map(it => of_promise(case.ticket, it))
+    expect strips == paint(case.ticket, allowed, rosters)
   }
 }

@@ -1,34 +1,36 @@
 import ./handoffs { Route }
 import ./ticket { Event, story }
-import ./timeline { utc }
+import ./timeline { day_length, day_of, utc }
 
-// The promises of an urgent ticket, which is allowed two hours, that arrives in Dublin.
-fn urgent(arrived: Str, events: [(Str, Event)]) -> List<Promise> {
-  ticket = story(:front_desk, arrived, events, priority: :urgent)
-  Case(ticket, Targets {}, utc("2026-11-09 00:00")).promises
+// An urgent ticket, which is allowed two hours. Its records end a week after its first day begins.
+pub fn urgent_case(arrived: Str, events: [(Str, Event)], team: Team = :front_desk) -> Case {
+  records_end = (day_of(utc(arrived)) + 7) * day_length
+  Case(story(team, arrived, events, priority: :urgent), Targets {}, records_end)
 }
 
 test "a reply in the last minute is on time, and one a minute later is late" {
-  expect urgent("2026-11-02 09:00", [("2026-11-02 11:00", :replied)])[0].miss is none
-  expect urgent("2026-11-02 09:00", [("2026-11-02 11:01", :replied)])[0].miss?.team == :front_desk
+  on_time = urgent_case("2026-11-02 09:00", [("2026-11-02 11:00", :replied)])
+  late = urgent_case("2026-11-02 09:00", [("2026-11-02 11:01", :replied)])
+  expect on_time.promises[0].miss is none
+  expect late.promises[0].miss?.team == :front_desk
 }
 
 test "passing on an overdue ticket doesn't pass on the miss" {
   events = [("2026-11-02 15:30", Event.transferred(:billing)), ("2026-11-02 19:00", :replied)]
-  promise = urgent("2026-11-02 13:00", events)[0]
+  promise = urgent_case("2026-11-02 13:00", events).promises[0]
   expect promise.miss?.team == :front_desk and promise.last_team == :billing
   expect promise.used == 360
 }
 
 test "a team that takes a ticket with one minute left takes the miss" {
   events = [("2026-11-02 10:59", Event.transferred(:billing)), ("2026-11-02 16:00", :replied)]
-  miss = urgent("2026-11-02 09:00", events)[0].miss
+  miss = urgent_case("2026-11-02 09:00", events).promises[0].miss
   expect miss?.team == :billing and miss?.ran_out_at == utc("2026-11-02 15:01")
 }
 
 test "time that runs out as a shift ends isn't blamed on the team that takes over" {
   events = [("2026-11-02 18:00", Event.transferred(:engineering)), ("2026-11-03 05:00", :replied)]
-  expect urgent("2026-11-02 16:00", events)[0].miss == Miss {
+  expect urgent_case("2026-11-02 16:00", events).promises[0].miss == Miss {
     team: :front_desk,
     ran_out_at: utc("2026-11-02 18:00"),
     late_from: utc("2026-11-03 04:31"),
@@ -37,7 +39,7 @@ test "time that runs out as a shift ends isn't blamed on the team that takes ove
 }
 
 test "a pause keeps the time that's used, but a follow-up or a reopening starts afresh" {
-  found = urgent("2026-11-02 09:00", [
+  case = urgent_case("2026-11-02 09:00", [
     ("2026-11-02 10:30", :paused),
     ("2026-11-03 09:00", :resumed),
     ("2026-11-03 09:45", :replied),
@@ -45,7 +47,7 @@ test "a pause keeps the time that's used, but a follow-up or a reopening starts 
     ("2026-11-03 12:10", :closed),
     ("2026-11-06 17:00", :reopened),
   ])
-  expect found.map(it => (it.ending, it.used, it.miss is not none)) == [
+  expect case.promises.map(it => (it.ending, it.used, it.miss is not none)) == [
     (:replied, 135, true),
     (:closed_unanswered, 10, false),
     (:still_waiting, 60, false),

@@ -1,5 +1,5 @@
-import ../invented/histories
 import ../invented/quarter
+import ../records { invented_cases, invented_tickets }
 import ./ledger { Ledger }
 import ./promises { Targets }
 import ./ticket { story }
@@ -11,8 +11,8 @@ fn every_six_hours(period: Span) -> List<Int> {
 }
 
 test "the backlog's curve agrees with a full count at each point, and ends where the ledger does" {
-  tickets = histories.invent(1)
-  cases = tickets.map(ticket => Case(ticket, Targets {}, quarter.end))
+  tickets = invented_tickets()
+  cases = invented_cases()
   for period in [days(0, 0), days(50, 58), days(88, 90)] {
     series = backlog_over(cases, every_six_hours(period))
     for census in series {
@@ -29,8 +29,8 @@ test "the backlog's curve agrees with a full count at each point, and ends where
 }
 
 test "a team's queue, curve and ledger are those of its lane in the whole queue" {
-  tickets = histories.invent(1)
-  cases = tickets.map(ticket => Case(ticket, Targets {}, quarter.end))
+  tickets = invented_tickets()
+  cases = invented_cases()
   period = days(50, 58)
   for team in Team.all {
     series = backlog_over(cases, every_six_hours(period), team: team)

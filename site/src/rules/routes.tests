@@ -1,6 +1,6 @@
-import ../invented/histories
 import ../invented/quarter
-import ./promises { Targets }
+import ../records { invented_cases }
+import ./promises { Targets, urgent_case }
 import ./ticket { story }
 import ./timeline { days, utc }
 
@@ -9,18 +9,14 @@ expect lower_median([9, 0]) == 0 and lower_median([100, 20, 0, 3]) == 3
 
 test "a handoff has led to a miss only in a period that lists the miss" {
   // This is handed over on Monday, missed on Wednesday and answered on Thursday.
-  ticket = story(
-    :front_desk,
-    "2026-10-05 09:00",
-    [
+  cases = [
+    urgent_case("2026-10-05 09:00", [
       ("2026-10-05 10:00", :transferred(:billing)),
       ("2026-10-05 14:30", :paused),
       ("2026-10-07 14:00", :resumed),
       ("2026-10-08 15:00", :replied),
-    ],
-    priority: :urgent,
-  )
-  cases = [Case(ticket, Targets {}, utc("2026-10-12 00:00"))]
+    ]),
+  ]
   expect moves_in(cases, days(0, 1)).map(it => it.led_to_miss) == [false]
   expect moves_in(cases, days(0, 2)).map(it => it.led_to_miss) == [true]
   expect moves_in(cases, days(1, 6)).is_empty()
@@ -78,7 +74,7 @@ test "a route's handoffs go by time left, then by when, and then by ticket" {
 }
 
 test "the owner's tickets were led to their misses by the handoffs that the owner named" {
-  cases = histories.invent(1).map(ticket => Case(ticket, Targets {}, quarter.end))
+  cases = invented_cases()
   moves = moves_in(cases, days(0, quarter.last_day))
   expect moves.filter(it => it.id == 3587).map(it => (it.handoff.time_left, it.led_to_miss))
     == [(51, false), (14, true), (0, false)]

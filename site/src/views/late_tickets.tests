@@ -1,8 +1,6 @@
 import test_tabs { BrowserTab, becomes_true, css, open_tab }
-import ../invented/histories
 import ../invented/quarter
-import ../records { Records }
-import ../rules/promises { Case, Targets }
+import ../records { Records, invented_cases }
 import ../rules/timeline
 import ../sample { SampleRecords }
 
@@ -65,7 +63,7 @@ test "a priority can be filtered by, or searched for" {
 }
 
 test "each miss has a key of its own, though misses share tickets and deadlines" {
-  cases = histories.invent(1).map(it => Case(it, Targets {}, quarter.end))
+  cases = invented_cases()
   late = lateness.late_tickets(cases, timeline.days(0, quarter.last_day)).map(to_row)
   expect Set.of(late.map(row => row.id)).size < late.size
   expect Set.of(late.map(row => row.ran_out_at)).size < late.size
