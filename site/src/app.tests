@@ -9,6 +9,7 @@ import ./rules/promises { Targets }
 import ./rules/teams { Team }
 import ./rules/ticket { Event }
 import ./rules/timeline
+import ./testing/helpers { click_topic }
 import ./views/backlog { equation }
 
 with test_tabs
@@ -119,7 +120,7 @@ test "the late tickets go back to their first page when the period or the topic 
   tab.click("Whole quarter")
   expect tab.has_text(css(".late-tickets"), "1–10 of")
   tab.click("Next page")
-  tab.click(css(".topic:nth-child(3)"))
+  click_topic(tab, "Payments")
   expect tab.has_text(css(".late-tickets"), "1–10 of")
 }
 

@@ -2,7 +2,7 @@
 import test_tabs { css, open_tab }
 import ./records { Export, Records, to_export }
 import ./rules/ticket { story }
-import ./views/late_tickets { rows }
+import ./testing/helpers { click_dot, rows }
 
 data AwkwardRecords {}
 
@@ -37,7 +37,7 @@ with test_tabs, Records = AwkwardRecords {}
 test "every miss is listed, but only those that were answered are in the share" {
   tab = open_tab("/")
   tab.click("Whole quarter")
-  expect rows(tab) == [
+  expect rows(tab, :late_tickets) == [
     "#1 Question 1 | Account | Urgent | Engineering | Own | 0m | Fri 1 Jan, 06:30 | 7h | Still waiting",
     "#2 Question 2 | Account | Urgent | Front desk | Own | 0m | Wed 25 Nov, 11:00 | 1h | Closed unanswered",
     "#3 Question 3 | Account | Urgent | Front desk | Own | 0m | Wed 25 Nov, 11:00 | 30m | Answered by Front desk",
@@ -72,7 +72,7 @@ test "a ticket that's closed in time without a reply is neither kept nor missed"
   tab.type("Day", "Wed 25 Nov")
   tab.type("Time in UTC", "10:00")
   tab.press("enter")
-  tab.click(css(".dot[data-tip^='#2 ']"))
+  click_dot(tab, 2)
   expect tab.texts(css(".verdict"))
     == ["It was closed without a reply after 3h on the clock, and 3h in all."]
   expect tab.count(css(".promise .badge")) == 0

@@ -1,8 +1,9 @@
 // Every chart that can be dragged has to treat an interrupted drag in the same way, and a scroll
 // has to be harmless wherever it starts.
-import test_tabs { BrowserTab, css, open_blank_tab, wait }
+import test_tabs { BrowserTab, css, wait }
 import ./records { Export, Records, to_export }
 import ./rules/ticket { Event, story }
+import ./testing/helpers { open_on_touch_screen, queue_moment }
 
 // These fill two pages of the late tickets, and two of a route's handoffs.
 data LateRecords {}
@@ -27,9 +28,7 @@ type Activity = nothing_yet | looking_back | paging | replaying
 type Interruption = escape | scroll | phone_call
 
 fn open_during(activity: Activity) -> BrowserTab {
-  tab = open_blank_tab()
-  tab.add_touch_screen()
-  tab.visit("/")
+  tab = open_on_touch_screen()
   match activity {
     :nothing_yet => {}
     :looking_back => tab.type("Day", "Mon 30 Nov")
@@ -147,9 +146,9 @@ test "a period that's dragged and let go turns back the late tickets, and lets a
   tab.pointer_up()
   expect tab.has_text(css(".late-tickets"), "1–10 of 12")
   expect tab.has_text(css(".route-list"), "1–10 of 12")
-  expect tab.has_text(css("#ages-title"), "Wed 25 Nov")
+  expect queue_moment(tab).starts_with("Wed 25 Nov")
   wait(300ms)
-  expect tab.has_text(css("#ages-title"), "Thu 26 Nov")
+  expect queue_moment(tab).starts_with("Thu 26 Nov")
 }
 
 test "a second finger neither moves a drag nor ends it" {

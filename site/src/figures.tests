@@ -1,27 +1,16 @@
 // The figures that the owner gave for the invented quarter, as the page shows them.
-import test_tabs { BrowserTab, becomes_true, css, open_blank_tab, open_tab }
+import test_tabs { BrowserTab, becomes_true, css, open_tab }
 import ./rules/timeline { date }
+import ./testing/helpers {
+  click_topic, open_day, open_days, open_late_ticket, open_on_touch_screen, queue_moment,
+  queue_summary, rows,
+}
 import ./views/backlog { equation, peaks_shown, top_of }
 import ./views/handoffs { kinds_shown, split_shown }
 import ./views/late_share { team_scores }
-import ./views/late_tickets { rows }
-import ./views/route_list { handoffs_shown }
-import ./views/route_table { routes_shown }
 import ./views/scale { legible_labels }
 
 with test_tabs
-
-fn open_day(day: Int) -> BrowserTab { open_days(day, day) }
-
-fn open_days(first: Int, last: Int) -> BrowserTab {
-  tab = open_tab("/")
-
-  // The thumbs can't pass each other, so the first is moved out of the way.
-  tab.type("First day", "0")
-  tab.type("Last day", "{last}")
-  tab.type("First day", "{first}")
-  tab
-}
 
 test "the opening screen keeps its share, and has the unanswered misses beside it" {
   set_time_limit(120s)
@@ -46,13 +35,11 @@ test "misses that were answered later are unanswered on 30 November" {
 test "an unanswered miss counts against the team that missed it, and not its holder" {
   set_time_limit(120s)
   tab = open_day(date(2026, 11, 26))
-  tab.click(css(".topic", showing: "App and firmware"))
+  click_topic(tab, "App and firmware")
   expect tab.count(css(".team-engineering .dot[data-tip^='#3418 ']")) == 1
   expect team_scores(tab)[0] == "Front desk 0 of 0 – 1 unanswered miss, 100.0% with it"
   expect team_scores(tab)[2] == "Engineering 0 of 6 0.0% 0 unanswered misses"
 }
-
-fn queue_summary(tab: BrowserTab) -> Text { tab.texts(css(".ages header :is(h2, p)")).join(": ") }
 
 test "the queue says which of the overdue are waiting on the customer, and has a key to them" {
   set_time_limit(120s)
@@ -87,9 +74,9 @@ test "the late tickets can be filtered to those that are waiting on the customer
   tab.click("Filter by Outcome")
   paused = css(".late-tickets label", showing: "Waiting on customer")
   tab.click(paused)
-  expect becomes_true(1s, () => rows(tab).size == 9)
-  expect rows(tab).all(row => row.ends_with("| Waiting on customer"))
-  expect ["#3515 ", "#3455 "].all(id => rows(tab).any(row => row.starts_with(id)))
+  expect becomes_true(1s, () => rows(tab, :late_tickets).size == 9)
+  expect rows(tab, :late_tickets).all(row => row.ends_with("| Waiting on customer"))
+  expect ["#3515 ", "#3455 "].all(id => rows(tab, :late_tickets).any(row => row.starts_with(id)))
   tab.click(paused)
   tab.click(css(".late-tickets label", showing: "Still waiting"))
   expect becomes_true(1s, () => tab.has_text(css(".late-tickets"), "1–10 of 26"))
@@ -120,7 +107,7 @@ test "a peak can be in the period's first minute" {
 test "the peaks follow the topic" {
   set_time_limit(120s)
   tab = open_day(date(2026, 10, 5))
-  tab.click(css(".topic", showing: "Account"))
+  click_topic(tab, "Account")
   expect peaks_shown(tab) == ["Most open: 16 on Mon 5 Oct, 05:57", "None were overdue"]
 }
 
@@ -128,17 +115,12 @@ test "the late tickets can be sorted by the time that others used, and filtered 
   set_time_limit(120s)
   tab = open_tab("/")
   for _ in 0..2 { tab.click(css("th button", text: "Used by others")) }
-  expect rows(tab)[0].starts_with("#3300 ") and rows(tab)[0].contains("| Inherited | 7h 31m |")
+  expect rows(tab, :late_tickets)[0].starts_with("#3300 ")
+    and rows(tab, :late_tickets)[0].contains("| Inherited | 7h 31m |")
   tab.click("Filter by Kind")
   tab.click(css(".late-tickets label", showing: "Inherited"))
   expect becomes_true(1s, () => tab.is_visible("1–10 of 12"))
-  expect rows(tab).all(row => row.contains("| Inherited |"))
-}
-
-fn open_late_ticket(tab: BrowserTab, id: Int) {
-  tab.type("Search", "#{id}")
-  expect becomes_true(1s, () => rows(tab).all(row => row.starts_with("#{id} ")))
-  tab.click(css(".late-tickets tr:first-child .row-link"))
+  expect rows(tab, :late_tickets).all(row => row.contains("| Inherited |"))
 }
 
 test "each of an opened ticket's misses has its kind and its parts" {
@@ -202,7 +184,7 @@ test "a ticket's history gives the time left at each handoff" {
 test "the opening screen has five routes, with the most misses first" {
   set_time_limit(120s)
   tab = open_tab("/")
-  expect routes_shown(tab) == [
+  expect rows(tab, :routes) == [
     "Front desk to Billing | 106 | 95 | 1 | 4h 53m | 64",
     "Logistics to Billing | 22 | 3 | 8 | 10m | 12",
     "Front desk to Logistics | 28 | 28 | 0 | 3h 34m | 6",
@@ -214,7 +196,7 @@ test "the opening screen has five routes, with the most misses first" {
 
 test "a miss that comes after the period's end isn't counted yet" {
   set_time_limit(120s)
-  expect routes_shown(open_day(date(2026, 11, 27)))
+  expect rows(open_day(date(2026, 11, 27)), :routes)
     .has("Front desk to Billing | 21 | 21 | 0 | 5h 41m | 0")
 }
 
@@ -238,8 +220,8 @@ test "the whole quarter's routes and kinds" {
   set_time_limit(120s)
   tab = open_tab("/")
   tab.click("Whole quarter")
-  expect routes_shown(tab)[0] == "Front desk to Engineering | 518 | 126 | 4 | 4h 27m | 113"
-  expect routes_shown(tab).size == 5 and add_up(tab, ".routes td b") == 408
+  expect rows(tab, :routes)[0] == "Front desk to Engineering | 518 | 126 | 4 | 4h 27m | 113"
+  expect rows(tab, :routes).size == 5 and add_up(tab, ".routes td b") == 408
   expect tab.is_visible("Handoffs made before this period led to 7 of its misses.")
   expect kind_totals(tab) == [393, 338, 77]
 }
@@ -248,10 +230,10 @@ test "every one of a route's handoffs can be reached, with the least time left f
   set_time_limit(120s)
   tab = open_tab("/")
   tab.click("Logistics to Billing")
-  var listed = handoffs_shown(tab)
+  var listed = rows(tab, :route_list)
   for _ in 0..2 {
     tab.click(css(".route-list [aria-label='Next page']"))
-    listed += handoffs_shown(tab)
+    listed += rows(tab, :route_list)
   }
 
   expect listed.size == 22 and Set.of(listed).size == 22
@@ -262,7 +244,7 @@ test "every one of a route's handoffs can be reached, with the least time left f
   expect listed[..8].all(row => row.ends_with("| No"))
   tab.type("Normal", "24h")
   expect tab.is_visible("Handoffs from Logistics to Billing")
-  expect routes_shown(tab).has("Logistics to Billing | 22 | 3 | 6 | 1h 32m | 7")
+  expect rows(tab, :routes).has("Logistics to Billing | 22 | 3 | 6 | 1h 32m | 7")
   tab.click("Front desk to Billing")
   expect tab.has_text(css(".route-list"), "1–10 of 106")
 }
@@ -297,7 +279,7 @@ test "a team's backlog follows the hours allowed and the topic" {
   expect peaks_shown(tab)[1] == "Most overdue: 13 on Sat 28 Nov, 00:00"
   expect queue_summary(tab).ends_with(": 102 open, 13 overdue, 1 of them waiting on the customer.")
   tab.type("Normal", "8h")
-  tab.click(css(".topic", showing: "Payments"))
+  click_topic(tab, "Payments")
   expect tab.value("Team") == "billing" and equation(tab) == "67 + 17 + 0 − 1 = 83"
 }
 
@@ -321,14 +303,15 @@ test "an overdue ticket is in its holder's queue, and is still another team's mi
   expect queue_summary(tab).ends_with(": 46 open, 17 overdue, 4 of them waiting on the customer.")
   expect tab.count(css(".dot.is-overdue[data-tip^='#2891 ']")) == 1
   tab.type("Search", "#2891")
-  expect becomes_true(1s, () => rows(tab).size == 1)
-  expect rows(tab)[0].starts_with("#2891 ") and rows(tab)[0].contains("| Front desk |")
+  expect becomes_true(1s, () => rows(tab, :late_tickets).size == 1)
+  expect rows(tab, :late_tickets)[0].starts_with("#2891 ")
+    and rows(tab, :late_tickets)[0].contains("| Front desk |")
 }
 
 test "Front desk has the whole quarter's backlog for Account" {
   set_time_limit(120s)
   tab = open_tab("/")
-  tab.click(css(".topic", showing: "Account"))
+  click_topic(tab, "Account")
   tab.type("Team", "Front desk")
   tab.click("Whole quarter")
   expect tab.value("Team") == "front_desk" and equation(tab) == "15 + 624 + 51 − 662 = 28"
@@ -345,7 +328,7 @@ pub fn other_panels(tab: BrowserTab) -> List<Text> {
 test "Billing has no backlog for Account, and the other panels stay as they are" {
   set_time_limit(120s)
   tab = open_tab("/")
-  tab.click(css(".topic", showing: "Account"))
+  click_topic(tab, "Account")
   before = other_panels(tab)
   tab.type("Team", "Billing")
   expect equation(tab) == "0 + 0 + 0 − 0 = 0"
@@ -357,19 +340,11 @@ test "Billing has no backlog for Account, and the other panels stay as they are"
 test "a team's scale fits a peak that's between the curve's regular points" {
   set_time_limit(120s)
   tab = open_tab("/")
-  tab.click(css(".topic", showing: "App and firmware"))
+  click_topic(tab, "App and firmware")
   tab.type("Team", "Engineering")
   tab.click("Whole quarter")
   expect peaks_shown(tab)[0] == "Most open: 124 on Wed 11 Nov, 09:37"
   expect tab.texts(css(".curve .gridline")) == ["0", "70", "140"]
-}
-
-fn open_on_phone() -> BrowserTab {
-  tab = open_blank_tab()
-  tab.add_touch_screen()
-  tab.resize(390, 800)
-  tab.visit("/")
-  tab
 }
 
 fn period_and_share(tab: BrowserTab) -> List<Text> {
@@ -378,7 +353,7 @@ fn period_and_share(tab: BrowserTab) -> List<Text> {
 
 test "a scroll that starts on the slider keeps the period, the moment and the late tickets' page" {
   set_time_limit(120s)
-  tab = open_on_phone()
+  tab = open_on_touch_screen(is_phone: true)
   tab.type("Day", "Mon 30 Nov")
   tab.click("Next page")
   slider = css(".days-slider")
@@ -399,7 +374,7 @@ test "a scroll that starts on the slider keeps the period, the moment and the la
 
 test "a tap on the slider chooses a period, and so does a sideways drag" {
   set_time_limit(120s)
-  tab = open_on_phone()
+  tab = open_on_touch_screen(is_phone: true)
   tab.click("Next page")
   slider = css(".days-slider")
   width = tab.bounding_box(slider).width
@@ -418,7 +393,7 @@ test "a tap on the slider chooses a period, and so does a sideways drag" {
 fn step_from(tab: BrowserTab, typed: Str, key: Str) -> Text {
   tab.type("Time in UTC", typed)
   tab.press(key)
-  moment = tab.texts(css("#ages-title"))[0].replace("The queue on ", "")
+  moment = queue_moment(tab)
   expect moment.ends_with(", {tab.value("Time in UTC")}")
   moment
 }
@@ -458,7 +433,7 @@ test "a topic's chart passes through its peaks, and is flat if none were open" {
   set_time_limit(120s)
   tab = open_tab("/")
   tab.click("Whole quarter")
-  tab.click(css(".topic", showing: "Account"))
+  click_topic(tab, "Account")
   expect tops(tab) == ["37 on Tue 29 Dec, 05:02", "4 on Tue 29 Dec, 12:01"]
   tab.type("Team", "Billing")
   expect tops(tab) == ["0", "0"]

@@ -1,7 +1,7 @@
 // Whatever the mouse can find out, the keyboard can too.
 import test_tabs { css, open_tab }
 import ./records { Records }
-import ./sample { SampleRecords }
+import ./testing/sample { SampleRecords }
 
 with test_tabs, Records = SampleRecords {}
 

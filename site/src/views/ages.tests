@@ -1,6 +1,7 @@
 import test_tabs { BrowserTab, css, open_tab }
 import ../records { Records }
-import ../sample { SampleRecords }
+import ../testing/helpers { click_topic }
+import ../testing/sample { SampleRecords }
 
 with test_tabs, Records = SampleRecords {}
 
@@ -31,7 +32,7 @@ test "the ages follow the period and the topic" {
   tab.type("Last day", "52")
   expect tab.texts(css(".band b")) == ["0", "1", "1", "0", "0"]
   expect tab.is_visible("Thu 17:59 in Chicago, Thanksgiving")
-  tab.click(css(".topic:nth-child(3)"))
+  click_topic(tab, "Payments")
   expect tab.texts(css(".band b")) == ["0", "0", "1", "0", "0"]
 }
 

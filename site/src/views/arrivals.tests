@@ -1,6 +1,7 @@
-import test_tabs { BrowserTab, css, open_blank_tab, open_tab }
+import test_tabs { BrowserTab, css, open_tab }
 import ../records { Records }
-import ../sample { SampleRecords }
+import ../testing/helpers { open_on_touch_screen }
+import ../testing/sample { SampleRecords }
 
 with test_tabs, Records = SampleRecords {}
 
@@ -56,9 +57,7 @@ test "Escape abandons a drag" {
 }
 
 test "a second finger is ignored, and a touch that turns into a scroll changes nothing" {
-  tab = open_blank_tab()
-  tab.add_touch_screen()
-  tab.visit("/")
+  tab = open_on_touch_screen()
   tab.finger_down(css(".bars"), x_of(tab, 3), 20.0)
   tab.finger_down(css(".bars"), x_of(tab, 70), 20.0, finger: 2)
   expect period(tab) == "3 to 3"

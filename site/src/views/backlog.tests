@@ -1,7 +1,7 @@
 import test_tabs { BrowserTab, css, open_tab, wait }
 import ../records { Records }
 import ../rules/timeline { utc }
-import ../sample { SampleRecords }
+import ../testing/sample { SampleRecords }
 
 with test_tabs, Records = SampleRecords {}
 

@@ -1,6 +1,7 @@
 import test_tabs { BrowserTab, css, open_tab }
 import ../records { Records }
-import ../sample { SampleRecords }
+import ../testing/helpers { click_topic }
+import ../testing/sample { SampleRecords }
 
 with test_tabs, Records = SampleRecords {}
 
@@ -29,7 +30,7 @@ test "each team's late tickets are counted by kind, and their time is split" {
 
 test "the split follows the topic and the hours allowed" {
   tab = open_tab("/")
-  tab.click(css(".topic", showing: "Payments"))
+  click_topic(tab, "Payments")
   expect split_shown(tab, :front_desk) == "Front desk 0 late tickets"
   tab.type("Normal", "1h")
   expect split_shown(tab, :front_desk) == "Front desk 1 late ticket, allowed 1h | Front desk 1h"

@@ -1,21 +1,15 @@
-import test_tabs { BrowserTab, becomes_true, css, open_tab }
+import test_tabs { becomes_true, css, open_tab }
 import ../invented/quarter
 import ../records { Records, invented_cases }
 import ../rules/timeline
-import ../sample { SampleRecords }
+import ../testing/helpers { click_topic, rows }
+import ../testing/sample { SampleRecords }
 
 with test_tabs, Records = SampleRecords {}
 
-pub fn rows(tab: BrowserTab) -> List<Text> {
-  tab.texts(css(".late-tickets td"))
-    .filter(it => not it.is_empty())
-    .chunks(9)
-    .map(row => row.join(" | "))
-}
-
 test "the misses are listed worst first, as they stood at the end of the period" {
   tab = open_tab("/")
-  expect rows(tab) == [
+  expect rows(tab, :late_tickets) == [
     "#5 Question 5 | Payments | High | Billing | Own | 0m | Wed 2 Dec, 19:00 | 4h | Still waiting",
     "#2 Question 2 | Payments | Normal | Billing | Shared | 1h | Mon 30 Nov, 16:00 | 2h | Answered by Billing",
     "#3 Question 3 | App and firmware | Urgent | Front desk | Own | 0m | Thu 26 Nov, 12:00 | 1h 30m | Answered by Engineering",
@@ -24,7 +18,7 @@ test "the misses are listed worst first, as they stood at the end of the period"
     .starts_with("2 answered late, 0 closed unanswered, and 1 still waiting at the end of 2 Dec.")
   tab.type("Last day", "59")
   tab.type("First day", "59")
-  expect rows(tab) == [
+  expect rows(tab, :late_tickets) == [
     "#5 Question 5 | Payments | High | Billing | Own | 0m | Wed 2 Dec, 19:00 | 5h | Answered by Billing",
   ]
 }
@@ -39,7 +33,7 @@ test "a row opens its ticket, and gets the focus back afterward" {
 
 test "a topic with no misses says so" {
   tab = open_tab("/")
-  tab.click(css(".topic:nth-child(1)"))
+  click_topic(tab, "Account")
   expect tab.is_visible("Nothing was late in this period.")
 }
 

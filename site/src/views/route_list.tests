@@ -1,24 +1,18 @@
-import test_tabs { BrowserTab, css, open_tab }
+import test_tabs { css, open_tab }
 import ../records { Records }
-import ../sample { SampleRecords }
+import ../testing/helpers { click_topic, rows }
+import ../testing/sample { SampleRecords }
 
 with test_tabs, Records = SampleRecords {}
-
-pub fn handoffs_shown(tab: BrowserTab) -> List<Text> {
-  tab.texts(css(".route-list td"))
-    .filter(it => not it.is_empty())
-    .chunks(4)
-    .map(row => row.join(" | "))
-}
 
 test "choosing a route lists its handoffs, and narrows nothing else" {
   tab = open_tab("/")
   rest = css(".panel:not(.handoffs), .team-misses, .routes")
   before = tab.texts(rest)
   tab.click("Front desk to Billing")
-  expect handoffs_shown(tab) == ["#2 Question 2 | Wed 25 Nov, 17:00 | 7h | Yes"]
+  expect rows(tab, :route_list) == ["#2 Question 2 | Wed 25 Nov, 17:00 | 7h | Yes"]
   tab.click("Front desk to Engineering")
-  expect handoffs_shown(tab) == ["#3 Question 3 | Thu 26 Nov, 12:30 | No time left | No"]
+  expect rows(tab, :route_list) == ["#3 Question 3 | Thu 26 Nov, 12:30 | No time left | No"]
   expect tab.texts(css(".routes [aria-expanded=true]")) == ["Front desk to Engineering"]
   expect tab.texts(rest) == before
   tab.click("Front desk to Engineering")
@@ -42,10 +36,10 @@ test "the list stays open when it's emptied, and says so" {
   tab = open_tab("/")
   empty = "No handoff took this route in this period."
   tab.click("Front desk to Billing")
-  tab.click(css(".topic", showing: "Account"))
+  click_topic(tab, "Account")
   expect tab.is_visible(empty)
   tab.click("All topics")
-  expect not tab.is_visible(empty) and handoffs_shown(tab).size == 1
+  expect not tab.is_visible(empty) and rows(tab, :route_list).size == 1
   tab.type("First day", "52")
   expect tab.is_visible(empty) and tab.is_focused("First day")
   tab.click("Close the list")

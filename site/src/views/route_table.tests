@@ -1,22 +1,19 @@
-import test_tabs { BrowserTab, css, open_tab }
+import test_tabs { css, open_tab }
 import ../records { Records }
-import ../sample { SampleRecords }
+import ../testing/helpers { click_topic, rows }
+import ../testing/sample { SampleRecords }
 
 with test_tabs, Records = SampleRecords {}
 
-pub fn routes_shown(tab: BrowserTab) -> List<Text> {
-  tab.texts(css(".routes td")).filter(it => not it.is_empty()).chunks(6).map(row => row.join(" | "))
-}
-
 test "the routes follow the hours allowed and the topic" {
   tab = open_tab("/")
-  expect routes_shown(tab) == [
+  expect rows(tab, :routes) == [
     "Front desk to Billing | 1 | 0 | 0 | 7h | 1",
     "Front desk to Engineering | 1 | 0 | 1 | 0m | 0",
   ]
   tab.type("Urgent", "3h")
-  tab.click(css(".topic", showing: "App and firmware"))
-  expect routes_shown(tab) == ["Front desk to Engineering | 1 | 0 | 0 | 30m | 1"]
+  click_topic(tab, "App and firmware")
+  expect rows(tab, :routes) == ["Front desk to Engineering | 1 | 0 | 0 | 30m | 1"]
 }
 
 test "a period with no handoffs says so, and counts the misses that earlier ones led to" {

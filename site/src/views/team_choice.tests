@@ -1,6 +1,7 @@
 import test_tabs { BrowserTab, css, open_tab, wait }
 import ../records { Records }
-import ../sample { SampleRecords }
+import ../testing/helpers { queue_moment }
+import ../testing/sample { SampleRecords }
 import ./backlog { equation, layers, peaks_shown }
 
 with test_tabs, Records = SampleRecords {}
@@ -68,12 +69,12 @@ test "choosing a team doesn't move the moment, or stop a replay" {
   expect tab.is_visible("The queue on Thu 26 Nov, 23:59")
   tab.click("Replay")
   wait(1s)
-  moment = tab.texts(css("#ages-title"))
+  moment = queue_moment(tab)
   tab.focus("Team")
   tab.type("Team", "Logistics")
-  expect tab.texts(css("#ages-title")) == moment
+  expect queue_moment(tab) == moment
   wait(1s)
-  expect tab.texts(css("#ages-title")) != moment and tab.is_visible("Pause")
+  expect queue_moment(tab) != moment and tab.is_visible("Pause")
 }
 
 test "the keyboard can choose a team" {

@@ -1,6 +1,6 @@
 import test_tabs { css, open_tab }
 import ../records { Records }
-import ../sample { SampleRecords }
+import ../testing/sample { SampleRecords }
 
 with test_tabs, Records = SampleRecords {}
 

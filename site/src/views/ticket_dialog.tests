@@ -1,10 +1,9 @@
 import test_tabs { BrowserTab, css, open_tab, role, wait }
 import ../records { Records }
-import ../sample { SampleRecords }
+import ../testing/helpers { click_dot, queue_moment }
+import ../testing/sample { SampleRecords }
 
 with test_tabs, Records = SampleRecords {}
-
-fn open(tab: BrowserTab, id: Int) { tab.click(css(".dot[data-tip^='#{id} ']")) }
 
 // Where some marks begin and end, in hours along a strip that's `hours` long.
 fn marks(tab: BrowserTab, selector: Str, hours: F64) -> List<(F64, F64)> {
@@ -17,7 +16,7 @@ fn marks(tab: BrowserTab, selector: Str, hours: F64) -> List<(F64, F64)> {
 
 test "a ticket says whose clock ran for how long, and who missed" {
   tab = open_tab("/")
-  open(tab, 3)
+  click_dot(tab, 3)
   expect tab.texts(css(".party b")) == ["Front desk", "Engineering", "Customer"]
   expect tab.texts(css(".party small")) == ["ran 2h 30m", "ran 1h", "took 1h"]
   expect tab.is_visible("Missed by Front desk")
@@ -27,7 +26,7 @@ test "a ticket says whose clock ran for how long, and who missed" {
   ]
   tab.press("escape")
   expect not tab.is_visible(role(:dialog))
-  open(tab, 4)
+  click_dot(tab, 4)
   expect tab.texts(css(".promise .badge")) == ["Kept", "Kept"]
   tab.click("Close")
   expect not tab.is_visible(role(:dialog))
@@ -36,7 +35,7 @@ test "a ticket says whose clock ran for how long, and who missed" {
 test "the strip draws the clock stopped over Thanksgiving, and red once time has run out" {
   tab = open_tab("/")
   tab.type("Day", "Fri 27 Nov")
-  open(tab, 2)
+  click_dot(tab, 2)
   expect marks(tab, ".phase-running:not(.late)", 122.0) == [(0.0, 1.0), (1.0, 7.0), (119.0, 120.0)]
   expect marks(tab, ".piece.late", 122.0) == [(120.0, 122.0)]
   expect marks(tab, ".phase-holiday", 122.0) == [(14.0, 62.0)]
@@ -57,7 +56,7 @@ fn lane(tab: BrowserTab, number: Int) -> List<Text> {
 
 test "each piece is drawn in the lane of the party whose turn it was" {
   tab = open_tab("/")
-  open(tab, 3)
+  click_dot(tab, 3)
   expect tab.texts(css(".party b")) == ["Front desk", "Engineering", "Customer"]
   expect lane(tab, 1) == [
     "Front desk's clock ran for 30m from Thu 26 Nov, 09:00",
@@ -88,15 +87,15 @@ test "the keyboard can read when a clock ran, and still close the ticket" {
 test "a replay waits while a ticket is open" {
   tab = open_tab("/")
   tab.click("Replay")
-  open(tab, 1)
+  click_dot(tab, 1)
   wait(10s)
   tab.click("Close")
-  expect tab.has_text(css("#ages-title"), "Wed 25 Nov") and tab.is_visible("Pause")
+  expect queue_moment(tab).starts_with("Wed 25 Nov") and tab.is_visible("Pause")
 }
 
 test "the history lists each event, in UTC and in its holder's time" {
   tab = open_tab("/")
-  open(tab, 3)
+  click_dot(tab, 3)
   expect tab.texts(css(".history li")) == [
     "Arrived at Front desk Thu 26 Nov, 09:00 Thu 09:00 in Dublin",
     "Front desk paused it to ask the customer for details Thu 26 Nov, 09:30 Thu 09:30 in Dublin",
@@ -109,7 +108,7 @@ test "the history lists each event, in UTC and in its holder's time" {
 test "time that runs out as a shift ends is marked then, and turns red the next morning" {
   tab = open_tab("/")
   tab.type("High", "8h")
-  open(tab, 5)
+  click_dot(tab, 5)
   expect marks(tab, ".deadline", 28.0) == [(11.0, 11.0)]
   expect marks(tab, ".piece.late", 28.0) == [(27.0, 28.0)]
 }
@@ -117,7 +116,7 @@ test "time that runs out as a shift ends is marked then, and turns red the next 
 test "a phone's axis keeps its date when it has no room for every label" {
   tab = open_tab("/")
   tab.resize(500, 800)
-  open(tab, 3)
+  click_dot(tab, 3)
   expect not tab.overflows_horizontally(css("dialog"))
   expect tab.texts(css(".strip .axis span")) == ["12:00", "18:00", "Fri 27 Nov"]
 }
@@ -129,6 +128,6 @@ test "a missed promise gives its kind and each team's part, and a kept one has n
     == ["Shared. Other teams used some of the time, up to half. Who used the 8h:"]
   expect tab.texts(css("dialog .parts li")) == ["Front desk 1h", "Billing 7h"]
   tab.click("Close")
-  open(tab, 4)
+  click_dot(tab, 4)
   expect tab.count(css("dialog :is(.kind, .parts)")) == 0
 }

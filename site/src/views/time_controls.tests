@@ -1,20 +1,17 @@
 import random
-import test_tabs { BrowserTab, css, open_blank_tab, open_tab, wait }
+import test_tabs { css, open_tab, wait }
 import ../records { Records }
-import ../sample { SampleRecords }
+import ../testing/helpers { open_on_touch_screen, queue_moment }
+import ../testing/sample { SampleRecords }
 
 with test_tabs, Records = SampleRecords {}
-
-fn shown(tab: BrowserTab) -> Text {
-  tab.texts(css("#ages-title"))[0].replace("The queue on ", "")
-}
 
 test "the queue can be rebuilt to the minute" {
   tab = open_tab("/")
   tab.type("Day", "Thu 26 Nov")
   tab.type("Time in UTC", "12:00")
   tab.press("enter")
-  expect shown(tab) == "Thu 26 Nov, 12:00"
+  expect queue_moment(tab) == "Thu 26 Nov, 12:00"
   expect tab.count(css(".team-front_desk .dot.is-running")) == 1
   tab.type("Time in UTC", "12:01")
   tab.press("enter")
@@ -29,11 +26,11 @@ test "the moment stays within the period, and a blank time changes nothing" {
   tab.click("An hour earlier")
   tab.type("Time in UTC", "")
   tab.press("enter")
-  expect shown(tab) == "Wed 2 Dec, 22:59"
+  expect queue_moment(tab) == "Wed 2 Dec, 22:59"
   tab.click("Whole quarter")
-  expect shown(tab) == "Wed 2 Dec, 22:59"
+  expect queue_moment(tab) == "Wed 2 Dec, 22:59"
   tab.click("Bad firmware")
-  expect shown(tab) == "Thu 12 Nov, 23:59"
+  expect queue_moment(tab) == "Thu 12 Nov, 23:59"
 }
 
 test "the time field has the 24-hour clock, whatever the browser's language" {
@@ -42,7 +39,7 @@ test "the time field has the 24-hour clock, whatever the browser's language" {
   expect tab.value("Time in UTC") == "23:59"
   tab.type("Time in UTC", "1305")
   tab.press("enter")
-  expect shown(tab) == "Wed 2 Dec, 13:05" and tab.value("Time in UTC") == "13:05"
+  expect queue_moment(tab) == "Wed 2 Dec, 13:05" and tab.value("Time in UTC") == "13:05"
 }
 
 test "the arrow keys step the time by a minute" {
@@ -50,7 +47,7 @@ test "the arrow keys step the time by a minute" {
   tab.click("An hour earlier")
   (key, time) = each(("up", "23:00"), ("down", "22:58"))
   tab.press_in("Time in UTC", key)
-  expect shown(tab) == "Wed 2 Dec, {time}" and tab.value("Time in UTC") == time
+  expect queue_moment(tab) == "Wed 2 Dec, {time}" and tab.value("Time in UTC") == time
 }
 
 // These are close together and at the ends of a day, so a step often ends where the queue already
@@ -90,7 +87,7 @@ test "each key acts on the time that the field shows, and leaves it showing the 
     key = Key.all[rng.below(Key.all.size)]
     tab.press_in("Time in UTC", key.name)
     moment = (moment + key.minutes).clamp(period.from, period.to - 1)
-    expect shown(tab) == wording.moment(moment)
+    expect queue_moment(tab) == wording.moment(moment)
     if key.minutes != 0 { expect tab.value("Time in UTC") == wording.time(moment) }
   }
 }
@@ -101,7 +98,7 @@ test "a step that ends where the queue was still shows in the field" {
   tab.press("up")
   expect tab.value("Time in UTC") == "23:59"
   tab.focus("Day")
-  expect shown(tab) == "Wed 2 Dec, 23:59"
+  expect queue_moment(tab) == "Wed 2 Dec, 23:59"
 }
 
 test "the time from before a step can be typed again" {
@@ -110,14 +107,14 @@ test "the time from before a step can be typed again" {
   tab.press("down")
   tab.type("Time in UTC", "23:59")
   tab.press(each("enter", "tab"))
-  expect shown(tab) == "Wed 2 Dec, 23:59"
+  expect queue_moment(tab) == "Wed 2 Dec, 23:59"
 }
 
 test "a time that doesn't exist changes nothing, and the page says so" {
   tab = open_tab("/")
   tab.type("Time in UTC", "12:75")
   tab.focus("Day")
-  expect shown(tab) == "Wed 2 Dec, 23:59" and tab.value("Time in UTC") == "23:59"
+  expect queue_moment(tab) == "Wed 2 Dec, 23:59" and tab.value("Time in UTC") == "23:59"
   expect tab.has_text(css("body"), "Time in UTC: This isn't valid.")
 }
 
@@ -127,7 +124,7 @@ test "leaving the time field for the backlog doesn't take the moment back" {
   tab.point_at(css(".scrubber"), tab.bounding_box(css(".scrubber")).width * 4.5 / 8.0, 50.0)
   tab.pointer_down()
   tab.pointer_up()
-  expect shown(tab).starts_with("Sun 29 Nov, 1") and not tab.is_focused("Time in UTC")
+  expect queue_moment(tab).starts_with("Sun 29 Nov, 1") and not tab.is_focused("Time in UTC")
 }
 
 test "dragging on the backlog moves the moment, until the pointer is let go" {
@@ -135,24 +132,21 @@ test "dragging on the backlog moves the moment, until the pointer is let go" {
   width = tab.bounding_box(css(".scrubber")).width
   tab.point_at(css(".scrubber"), width * 4.5 / 8.0, 50.0)
   tab.pointer_down()
-  expect shown(tab).starts_with("Sun 29 Nov")
+  expect queue_moment(tab).starts_with("Sun 29 Nov")
   tab.point_at(css(".scrubber"), -20.0, 50.0)
   tab.pointer_up()
   tab.point_at(css(".scrubber"), width / 2.0, 50.0)
-  expect shown(tab) == "Wed 25 Nov, 00:00"
+  expect queue_moment(tab) == "Wed 25 Nov, 00:00"
 }
 
 test "scrolling a phone past the backlog leaves the moment at the period's end" {
-  tab = open_blank_tab()
-  tab.add_touch_screen()
-  tab.resize(390, 800)
-  tab.visit("/")
+  tab = open_on_touch_screen(is_phone: true)
   tab.finger_down(css(".scrubber"), 60.0, 100.0)
   tab.finger_move(css(".scrubber"), 60.0, 10.0)
   tab.finger_up()
-  expect shown(tab) == "Wed 2 Dec, 23:59"
+  expect queue_moment(tab) == "Wed 2 Dec, 23:59"
   tab.click("Whole quarter")
-  expect shown(tab) == "Sun 3 Jan, 23:59"
+  expect queue_moment(tab) == "Sun 3 Jan, 23:59"
 }
 
 test "a replay starts from the beginning, can be paused, and stops at the end" {
@@ -162,10 +156,10 @@ test "a replay starts from the beginning, can be paused, and stops at the end" {
   wait(6s)
   tab.click("Pause")
   wait(6s)
-  expect shown(tab).starts_with("Fri 27 Nov")
+  expect queue_moment(tab).starts_with("Fri 27 Nov")
   tab.click("Replay")
   wait(15s)
-  expect shown(tab) == "Wed 2 Dec, 23:59" and tab.is_visible("Replay")
+  expect queue_moment(tab) == "Wed 2 Dec, 23:59" and tab.is_visible("Replay")
 }
 
 test "a replay stops if the period is moved away from it" {
@@ -173,5 +167,5 @@ test "a replay stops if the period is moved away from it" {
   tab.click("Replay")
   tab.click("Christmas rush")
   wait(1s)
-  expect shown(tab) == "Wed 23 Dec, 23:59" and tab.is_visible("Replay")
+  expect queue_moment(tab) == "Wed 23 Dec, 23:59" and tab.is_visible("Replay")
 }

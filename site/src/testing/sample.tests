@@ -2,8 +2,8 @@
 // opens on Wednesday 25 November to Wednesday 2 December. In UTC, Dublin then works from 08:00 to
 // 18:00, Chicago from 15:00 to 23:00, Bengaluru from 04:30 to 13:30 and Melbourne from 20:00 to
 // 04:00.
-import ./records { Export, Records, to_export }
-import ./rules/ticket { story }
+import ../records { Export, Records, to_export }
+import ../rules/ticket { story }
 
 pub data SampleRecords {}
 
