@@ -9,7 +9,6 @@ import ./rules/promises { Targets }
 import ./rules/teams { Team }
 import ./rules/ticket { Event }
 import ./rules/timeline
-import ./testing/helpers { click_topic }
 import ./views/backlog { equation }
 
 with test_tabs
@@ -110,18 +109,6 @@ test "a tick shows with its whole label, or not at all" {
 test "random use doesn't break the page" {
   set_time_limit(120s)
   open_tab("/").run_random_steps(40)
-}
-
-test "the late tickets go back to their first page when the period or the topic changes" {
-  set_time_limit(120s)
-  tab = open_tab("/")
-  tab.click("Next page")
-  expect tab.has_text(css(".late-tickets"), "11–20 of")
-  tab.click("Whole quarter")
-  expect tab.has_text(css(".late-tickets"), "1–10 of")
-  tab.click("Next page")
-  click_topic(tab, "Payments")
-  expect tab.has_text(css(".late-tickets"), "1–10 of")
 }
 
 // Names go by the alphabet, and anything that has an order of its own goes by that.

@@ -2,7 +2,7 @@
 import test_tabs { BrowserTab, becomes_true, css, open_tab }
 import ./rules/timeline { date }
 import ./testing/helpers {
-  click_topic, open_day, open_days, open_late_ticket, open_on_touch_screen, queue_moment,
+  number, click_topic, open_day, open_days, open_late_ticket, open_on_touch_screen, queue_moment,
   queue_summary, rows,
 }
 import ./views/backlog { equation, peaks_shown, top_of }
@@ -200,9 +200,7 @@ test "a miss that comes after the period's end isn't counted yet" {
     .has("Front desk to Billing | 21 | 21 | 0 | 5h 41m | 0")
 }
 
-fn add_up(tab: BrowserTab, selector: Str) -> Int {
-  tab.texts(css(selector)).sum(it => it.to_int() else panic("that isn't a count"))
-}
+fn add_up(tab: BrowserTab, selector: Str) -> Int { tab.texts(css(selector)).sum(number) }
 
 fn kind_totals(tab: BrowserTab) -> List<Int> {
   [1, 2, 3].map(place => add_up(tab, ".kinds span:nth-child({place}) b"))

@@ -55,3 +55,5 @@ pub fn queue_moment(tab: BrowserTab) -> Text {
 pub fn queue_summary(tab: BrowserTab) -> Text {
   tab.texts(css(".ages header :is(h2, p)")).join(": ")
 }
+
+pub fn number(text: Str) -> Int { text.to_int() else panic("that isn't a whole number") }

@@ -1,6 +1,7 @@
 import test_tabs { BrowserTab, css, open_tab, wait }
 import ../records { Records }
 import ../rules/timeline { utc }
+import ../testing/helpers { number }
 import ../testing/sample { SampleRecords }
 
 with test_tabs, Records = SampleRecords {}
@@ -31,8 +32,6 @@ pub fn top_of(tab: BrowserTab, standing: Standing) -> Text {
   (minute, height) = edge(tab, standing).min_by(it => -it.1) else panic("no points")
   if height == 0 { "0" } else { "{height} on {wording.moment(minute)}" }
 }
-
-fn number(text: Str) -> Int { text.to_int() else panic("that isn't a whole number") }
 
 test "the ledger follows the period" {
   tab = open_tab("/")

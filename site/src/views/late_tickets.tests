@@ -1,6 +1,6 @@
 import test_tabs { becomes_true, css, open_tab }
 import ../invented/quarter
-import ../records { Records, invented_cases }
+import ../records { InventedRecords, Records, invented_cases }
 import ../rules/timeline
 import ../testing/helpers { click_topic, rows }
 import ../testing/sample { SampleRecords }
@@ -62,4 +62,12 @@ test "each miss has a key of its own, though misses share tickets and deadlines"
   expect Set.of(late.map(row => row.id)).size < late.size
   expect Set.of(late.map(row => row.ran_out_at)).size < late.size
   expect Set.of(late.map(row_key)).size == late.size
+}
+
+test "a search doesn't read the kinds" with Records = InventedRecords {} {
+  set_time_limit(120s)
+  tab = open_tab("/")
+  expect tab.is_visible("1–10 of 173")
+  tab.type("Search", "Inherited")
+  expect becomes_true(1s, () => tab.count(css(".late-tickets .row-link")) == 0)
 }

@@ -1,5 +1,6 @@
 import test_tabs { css, open_tab }
-import ../records { Records }
+import ../records { InventedRecords, Records }
+import ../testing/helpers { number }
 import ../testing/sample { SampleRecords }
 
 with test_tabs, Records = SampleRecords {}
@@ -15,4 +16,11 @@ test "each team's week shows its hours, its holidays and the local hours of its 
   expect tab.texts(css(".week-front_desk [aria-label='Thu from 11:00: 1 miss']")) == ["1"]
   expect tab.texts(css(".week-billing [aria-label='Mon from 09:00: 1 miss']")) == ["1"]
   expect tab.texts(css(".week-billing [aria-label='Wed from 12:00: 1 miss']")) == ["1"]
+}
+
+test "Billing's worst hour of Black Friday is on the Monday" with Records = InventedRecords {} {
+  set_time_limit(120s)
+  tab = open_tab("/")
+  expect tab.texts(css(".week-billing [aria-label='Mon from 16:00: 32 misses']")) == ["32"]
+  expect tab.texts(css(".week-billing .missed")).count(it => number(it) >= 32) == 1
 }

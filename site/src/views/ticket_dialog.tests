@@ -1,6 +1,6 @@
 import test_tabs { BrowserTab, css, open_tab, role, wait }
-import ../records { Records }
-import ../testing/helpers { click_dot, queue_moment }
+import ../records { InventedRecords, Records }
+import ../testing/helpers { click_dot, open_late_ticket, queue_moment }
 import ../testing/sample { SampleRecords }
 
 with test_tabs, Records = SampleRecords {}
@@ -130,4 +130,16 @@ test "a missed promise gives its kind and each team's part, and a kept one has n
   tab.click("Close")
   click_dot(tab, 4)
   expect tab.count(css("dialog :is(.kind, .parts)")) == 0
+}
+
+test "a verdict allows for a change of the clocks and a holiday" with Records = InventedRecords {} {
+  set_time_limit(120s)
+  tab = open_tab("/")
+  tab.click("Whole quarter")
+  open_late_ticket(tab, 2169)
+  expect tab.texts(css(".history li"))[0]
+    == "Arrived at Front desk Sat 24 Oct, 16:59 Sat 17:59 in Dublin"
+  expect tab.texts(css(".verdict"))[0]
+    == "Time ran out with Front desk on Tue 27 Oct, 16:00 (Tue 16:00 in Dublin). "
+      + "Front desk replied after 8h 4m on the clock, and 2d 23h in all."
 }

@@ -1,6 +1,6 @@
 import random
 import test_tabs { css, open_tab, wait }
-import ../records { Records }
+import ../records { InventedRecords, Records }
 import ../testing/helpers { open_on_touch_screen, queue_moment }
 import ../testing/sample { SampleRecords }
 
@@ -168,4 +168,17 @@ test "a replay stops if the period is moved away from it" {
   tab.click("Christmas rush")
   wait(1s)
   expect queue_moment(tab) == "Wed 23 Dec, 23:59" and tab.is_visible("Replay")
+}
+
+test "a replay stops where it is when the day or the time gets the focus"
+    with Records = InventedRecords {} {
+  set_time_limit(120s)
+  tab = open_tab("/")
+  tab.click("Replay")
+  wait(200ms)
+  reached = queue_moment(tab)
+  expect reached.starts_with("Wed 25 Nov") and tab.is_visible("Pause")
+  tab.focus(each("Time in UTC", "Day"))
+  wait(1s)
+  expect queue_moment(tab) == reached and tab.is_visible("Replay")
 }

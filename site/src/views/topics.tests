@@ -1,5 +1,5 @@
 import test_tabs { css, open_tab }
-import ../records { Records }
+import ../records { InventedRecords, Records }
 import ../testing/helpers { click_topic }
 import ../testing/sample { SampleRecords }
 import ./backlog { equation }
@@ -31,4 +31,17 @@ test "Backlog and Answered late name the topic while one is chosen" {
   expect tab.texts(badges) == ["Payments", "Payments"]
   tab.click("All topics")
   expect tab.count(badges) == 0
+}
+
+test "the page opens with each topic's arrivals and share for Black Friday"
+    with Records = InventedRecords {} {
+  set_time_limit(120s)
+  expect open_tab("/").texts(css(".topic")) == [
+    "Account 58 new 5.6% late",
+    "App and firmware 52 new 14.3% late",
+    "Payments 191 new 49.1% late",
+    "Refunds 34 new 64.3% late",
+    "Deliveries 53 new 9.2% late",
+    "Repairs 29 new 6.7% late",
+  ]
 }
