@@ -2,10 +2,7 @@
 import test_tabs { css, open_tab }
 import ./figures { other_panels }
 import ./invented/quarter { Incident }
-import ./records { invented_cases, invented_tickets }
-import ./rules/kinds
-import ./rules/lateness { LateTicket }
-import ./rules/promises { Targets }
+import ./records { invented_tickets }
 import ./rules/teams { Team }
 import ./rules/ticket { Event }
 import ./rules/timeline
@@ -109,34 +106,4 @@ test "a tick shows with its whole label, or not at all" {
 test "random use doesn't break the page" {
   set_time_limit(120s)
   open_tab("/").run_random_steps(40)
-}
-
-// Names go by the alphabet, and anything that has an order of its own goes by that.
-fn sorted_by_column(late: [LateTicket], heading: Str) -> List<LateTicket> {
-  match heading {
-    "Ticket" => late.sorted_by(it => it.id)
-    "Topic" => late.sorted_by(it => it.request.topic.label)
-    "Priority" => late.sorted_by(it => Targets {}.hours(it.request.priority))
-    "Missed by" => late.sorted_by(it => it.miss.team.label)
-    "Kind" => late.sorted_by(it => Int(kinds.kind_of(it.miss)))
-    "Used by others" => late.sorted_by(it => kinds.used_by_others(it.miss))
-    "Time ran out" => late.sorted_by(it => it.miss.ran_out_at)
-    "Working time late" => late.sorted_by(it => it.late_by)
-    "Outcome" => late.sorted_by(it => (Int(it.ending), it.is_paused, it.replier?.label else ""))
-    else => panic("a new column needs its order here")
-  }
-}
-
-test "every column of the late tickets sorts by what it means" {
-  set_time_limit(120s)
-  cases = invented_cases()
-  late = lateness.late_tickets(cases, timeline.days(Incident.sale.first, Incident.sale.last))
-  tab = open_tab("/")
-  headings = tab.texts(css("th button"))
-  expect headings.size >= 7
-  for heading in headings {
-    tab.click(css("th button", text: heading))
-    first_page = sorted_by_column(late, heading)[..10].map(it => "#{it.id} {it.request.subject}")
-    expect (heading, tab.texts(css(".late-tickets .row-link"))) == (heading, first_page)
-  }
 }

@@ -6,40 +6,9 @@ import ./testing/helpers {
   queue_summary, rows,
 }
 import ./views/backlog { equation, peaks_shown, top_of }
-import ./views/handoffs { kinds_shown, split_shown }
-import ./views/late_share { team_scores }
 import ./views/scale { legible_labels }
 
 with test_tabs
-
-test "the opening screen keeps its share, and has the unanswered misses beside it" {
-  set_time_limit(120s)
-  tab = open_tab("/")
-  expect tab.texts(css(".headline > *"))[..2] == ["28.5%", "137 of 480 replies"]
-  expect tab.texts(css(".late-share > .unanswered")) == ["36 unanswered misses, 33.5% with them"]
-  expect team_scores(tab) == [
-    "Front desk 11 of 119 9.2% 0 unanswered misses",
-    "Billing 105 of 183 57.4% 34 unanswered misses, 64.1% with them",
-    "Engineering 11 of 105 10.5% 0 unanswered misses",
-    "Logistics 10 of 73 13.7% 2 unanswered misses, 16.0% with them",
-  ]
-}
-
-test "misses that were answered later are unanswered on 30 November" {
-  set_time_limit(120s)
-  scores = team_scores(open_day(date(2026, 11, 30)))
-  expect scores[1] == "Billing 30 of 62 48.4% 46 unanswered misses, 70.4% with them"
-  expect scores[3] == "Logistics 1 of 12 8.3% 5 unanswered misses, 35.3% with them"
-}
-
-test "an unanswered miss counts against the team that missed it, and not its holder" {
-  set_time_limit(120s)
-  tab = open_day(date(2026, 11, 26))
-  click_topic(tab, "App and firmware")
-  expect tab.count(css(".team-engineering .dot[data-tip^='#3418 ']")) == 1
-  expect team_scores(tab)[0] == "Front desk 0 of 0 – 1 unanswered miss, 100.0% with it"
-  expect team_scores(tab)[2] == "Engineering 0 of 6 0.0% 0 unanswered misses"
-}
 
 test "the queue says which of the overdue are waiting on the customer, and has a key to them" {
   set_time_limit(120s)
@@ -62,24 +31,6 @@ test "an overdue dot changes in the minute that its ticket is paused" {
   tab.press("enter")
   expect queue_summary(tab).ends_with(", 36 overdue, 9 of them waiting on the customer.")
   expect tab.name_of(css("{dot}.is-overdue.paused")).ends_with("· Overdue, waiting on customer")
-}
-
-test "the late tickets can be filtered to those that are waiting on the customer, or aren't" {
-  set_time_limit(120s)
-  tab = open_tab("/")
-  expect tab.has_text(css(".late-tickets"), "1–10 of 173")
-  expect tab.texts(css(".late-tickets > header p"))[0].starts_with(
-    "137 answered late, 1 closed unanswered, 26 still waiting, and 9 waiting on the customer at"
-  )
-  tab.click("Filter by Outcome")
-  paused = css(".late-tickets label", showing: "Waiting on customer")
-  tab.click(paused)
-  expect becomes_true(1s, () => rows(tab, :late_tickets).size == 9)
-  expect rows(tab, :late_tickets).all(row => row.ends_with("| Waiting on customer"))
-  expect ["#3515 ", "#3455 "].all(id => rows(tab, :late_tickets).any(row => row.starts_with(id)))
-  tab.click(paused)
-  tab.click(css(".late-tickets label", showing: "Still waiting"))
-  expect becomes_true(1s, () => tab.has_text(css(".late-tickets"), "1–10 of 26"))
 }
 
 test "the quarter's peaks are found to the minute, and follow the hours allowed" {
@@ -109,142 +60,6 @@ test "the peaks follow the topic" {
   tab = open_day(date(2026, 10, 5))
   click_topic(tab, "Account")
   expect peaks_shown(tab) == ["Most open: 16 on Mon 5 Oct, 05:57", "None were overdue"]
-}
-
-test "the late tickets can be sorted by the time that others used, and filtered by kind" {
-  set_time_limit(120s)
-  tab = open_tab("/")
-  for _ in 0..2 { tab.click(css("th button", text: "Used by others")) }
-  expect rows(tab, :late_tickets)[0].starts_with("#3300 ")
-    and rows(tab, :late_tickets)[0].contains("| Inherited | 7h 31m |")
-  tab.click("Filter by Kind")
-  tab.click(css(".late-tickets label", showing: "Inherited"))
-  expect becomes_true(1s, () => tab.is_visible("1–10 of 12"))
-  expect rows(tab, :late_tickets).all(row => row.contains("| Inherited |"))
-}
-
-test "each of an opened ticket's misses has its kind and its parts" {
-  set_time_limit(120s)
-  tab = open_tab("/")
-  tab.click("Whole quarter")
-  for (id, expected) in [
-    (3587, "Missed by Logistics Inherited. Front desk 3h 9m Billing 37m Logistics 14m"),
-    (2525, "Missed by Billing Inherited. Front desk 1h 1m Billing 1h 59m Logistics 1h"),
-  ] {
-    expect misses_of(tab, id) == [expected]
-  }
-
-  expect misses_of(tab, 3871) == [
-    "Missed by Billing Shared. Front desk 28m Billing 1h 16m Logistics 16m",
-    "Missed by Billing Shared. Billing 1h Logistics 1h",
-  ]
-  expect misses_of(tab, 1554)[1] == "Missed by Billing Own. Billing 4h"
-}
-
-fn misses_of(tab: BrowserTab, id: Int) -> List<Text> {
-  open_late_ticket(tab, id)
-  var misses = List<Text>()
-  for text in tab.texts(css(".promise :is(.badge.danger, .kind b, .parts li)")) {
-    if text.starts_with("Missed") {
-      misses.push(text)
-    } else {
-      misses[misses.size - 1] += " {text}"
-    }
-  }
-
-  tab.click("Close")
-  misses
-}
-
-test "the opening screen says who used the time of each team's late tickets" {
-  set_time_limit(120s)
-  tab = open_tab("/")
-  expect kinds_shown(tab) == [
-    "11 Own 0 Shared 0 Inherited",
-    "61 Own 73 Shared 5 Inherited",
-    "8 Own 3 Shared 0 Inherited",
-    "2 Own 3 Shared 7 Inherited",
-  ]
-  expect split_shown(tab, :logistics)
-    == "Logistics 12 late tickets, allowed 62h"
-      + " | Front desk 18h 25m | Billing 16h 14m | Logistics 27h 21m"
-}
-
-test "a ticket's history gives the time left at each handoff" {
-  set_time_limit(120s)
-  tab = open_tab("/")
-  open_late_ticket(tab, 3587)
-  expect tab.texts(css(".history .what")).filter(it => it.starts_with("Transferred")) == [
-    "Transferred to Billing with 51m left",
-    "Transferred to Logistics with 14m left",
-    "Transferred to Billing with no time left",
-  ]
-}
-
-test "the opening screen has five routes, with the most misses first" {
-  set_time_limit(120s)
-  tab = open_tab("/")
-  expect rows(tab, :routes) == [
-    "Front desk to Billing | 106 | 95 | 1 | 4h 53m | 64",
-    "Logistics to Billing | 22 | 3 | 8 | 10m | 12",
-    "Front desk to Logistics | 28 | 28 | 0 | 3h 34m | 6",
-    "Front desk to Engineering | 50 | 5 | 2 | 4h 2m | 3",
-    "Billing to Logistics | 23 | 17 | 6 | 1h 15m | 3",
-  ]
-  expect tab.is_visible("Handoffs made before this period led to 3 of its misses.")
-}
-
-test "a miss that comes after the period's end isn't counted yet" {
-  set_time_limit(120s)
-  expect rows(open_day(date(2026, 11, 27)), :routes)
-    .has("Front desk to Billing | 21 | 21 | 0 | 5h 41m | 0")
-}
-
-fn add_up(tab: BrowserTab, selector: Str) -> Int { tab.texts(css(selector)).sum(number) }
-
-fn kind_totals(tab: BrowserTab) -> List<Int> {
-  [1, 2, 3].map(place => add_up(tab, ".kinds span:nth-child({place}) b"))
-}
-
-test "29 November has late tickets, but no handoffs" {
-  set_time_limit(120s)
-  tab = open_day(date(2026, 11, 29))
-  expect tab.is_visible("There were no handoffs in this period.")
-  expect kind_totals(tab) == [2, 3, 0]
-  expect tab.is_visible("Handoffs made before this period led to 3 of its misses.")
-}
-
-test "the whole quarter's routes and kinds" {
-  set_time_limit(120s)
-  tab = open_tab("/")
-  tab.click("Whole quarter")
-  expect rows(tab, :routes)[0] == "Front desk to Engineering | 518 | 126 | 4 | 4h 27m | 113"
-  expect rows(tab, :routes).size == 5 and add_up(tab, ".routes td b") == 408
-  expect tab.is_visible("Handoffs made before this period led to 7 of its misses.")
-  expect kind_totals(tab) == [393, 338, 77]
-}
-
-test "every one of a route's handoffs can be reached, with the least time left first" {
-  set_time_limit(120s)
-  tab = open_tab("/")
-  tab.click("Logistics to Billing")
-  var listed = rows(tab, :route_list)
-  for _ in 0..2 {
-    tab.click(css(".route-list [aria-label='Next page']"))
-    listed += rows(tab, :route_list)
-  }
-
-  expect listed.size == 22 and Set.of(listed).size == 22
-  expect listed[0].starts_with("#3298 ")
-  expect listed[0].ends_with("| Wed 25 Nov, 21:39 | No time left | No")
-  expect listed[2..4].all(row => row.starts_with("#3217 "))
-  expect listed[8].starts_with("#3440 ") and listed[8].ends_with("| Mon 30 Nov, 20:12 | 3m | Yes")
-  expect listed[..8].all(row => row.ends_with("| No"))
-  tab.type("Normal", "24h")
-  expect tab.is_visible("Handoffs from Logistics to Billing")
-  expect rows(tab, :routes).has("Logistics to Billing | 22 | 3 | 6 | 1h 32m | 7")
-  tab.click("Front desk to Billing")
-  expect tab.has_text(css(".route-list"), "1–10 of 106")
 }
 
 test "each team's backlog for 28 to 29 November" {

@@ -73,7 +73,7 @@ test "a route's handoffs go by time left, then by when, and then by ticket" {
   expect along(moves, moves[0].handoff.route).map(it => it.id) == [40, 2, 10, 1]
 }
 
-test "the owner's tickets were led to their misses by the handoffs that the owner named" {
+test "of an invented ticket's handoffs, only the last before time ran out leads to its miss" {
   cases = invented_cases()
   moves = moves_in(cases, days(0, quarter.last_day))
   expect moves.filter(it => it.id == 3587).map(it => (it.handoff.time_left, it.led_to_miss))

@@ -1,13 +1,14 @@
 import test_tabs { BrowserTab, css, open_tab }
-import ../records { Records }
-import ../testing/helpers { click_topic }
+import ../records { InventedRecords, Records }
+import ../rules/timeline { date }
+import ../testing/helpers { click_topic, number, open_day, rows }
 import ../testing/sample { SampleRecords }
 
 with test_tabs, Records = SampleRecords {}
 
-pub fn kinds_shown(tab: BrowserTab) -> List<Text> { tab.texts(css(".handoffs .kinds")) }
+fn kinds_shown(tab: BrowserTab) -> List<Text> { tab.texts(css(".handoffs .kinds")) }
 
-pub fn split_shown(tab: BrowserTab, team: Team) -> Text {
+fn split_shown(tab: BrowserTab, team: Team) -> Text {
   tab.texts(css(".misses-{team.name} :is(h4, li)")).join(" | ")
 }
 
@@ -44,4 +45,44 @@ test "a bar is drawn in proportion to its parts" {
   })
 
   expect twelfths == [1.0, 11.0]
+}
+
+test "the page opens with who used the time of Black Friday's late tickets"
+    with Records = InventedRecords {} {
+  set_time_limit(120s)
+  tab = open_tab("/")
+  expect kinds_shown(tab) == [
+    "11 Own 0 Shared 0 Inherited",
+    "61 Own 73 Shared 5 Inherited",
+    "8 Own 3 Shared 0 Inherited",
+    "2 Own 3 Shared 7 Inherited",
+  ]
+  expect split_shown(tab, :logistics)
+    == "Logistics 12 late tickets, allowed 62h"
+      + " | Front desk 18h 25m | Billing 16h 14m | Logistics 27h 21m"
+}
+
+fn add_up(tab: BrowserTab, selector: Str) -> Int { tab.texts(css(selector)).sum(number) }
+
+fn kind_totals(tab: BrowserTab) -> List<Int> {
+  [1, 2, 3].map(place => add_up(tab, ".kinds span:nth-child({place}) b"))
+}
+
+test "a day with no handoffs still has its late tickets, by kind"
+    with Records = InventedRecords {} {
+  set_time_limit(120s)
+  tab = open_day(date(2026, 11, 29))
+  expect tab.is_visible("There were no handoffs in this period.")
+  expect kind_totals(tab) == [2, 3, 0]
+  expect tab.is_visible("Handoffs made before this period led to 3 of its misses.")
+}
+
+test "the routes and the kinds can take in the whole quarter" with Records = InventedRecords {} {
+  set_time_limit(120s)
+  tab = open_tab("/")
+  tab.click("Whole quarter")
+  expect rows(tab, :routes)[0] == "Front desk to Engineering | 518 | 126 | 4 | 4h 27m | 113"
+  expect rows(tab, :routes).size == 5 and add_up(tab, ".routes td b") == 408
+  expect tab.is_visible("Handoffs made before this period led to 7 of its misses.")
+  expect kind_totals(tab) == [393, 338, 77]
 }

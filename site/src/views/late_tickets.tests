@@ -1,6 +1,7 @@
 import test_tabs { becomes_true, css, open_tab }
-import ../invented/quarter
+import ../invented/quarter { Incident }
 import ../records { InventedRecords, Records, invented_cases }
+import ../rules/promises { Targets }
 import ../rules/timeline
 import ../testing/helpers { click_topic, rows }
 import ../testing/sample { SampleRecords }
@@ -70,4 +71,66 @@ test "a search doesn't read the kinds" with Records = InventedRecords {} {
   expect tab.is_visible("1–10 of 173")
   tab.type("Search", "Inherited")
   expect becomes_true(1s, () => tab.count(css(".late-tickets .row-link")) == 0)
+}
+
+test "the late tickets can be filtered to those that are waiting on the customer, or aren't"
+    with Records = InventedRecords {} {
+  set_time_limit(120s)
+  tab = open_tab("/")
+  expect tab.has_text(css(".late-tickets"), "1–10 of 173")
+  expect tab.texts(css(".late-tickets > header p"))[0].starts_with(
+    "137 answered late, 1 closed unanswered, 26 still waiting, and 9 waiting on the customer at"
+  )
+  tab.click("Filter by Outcome")
+  paused = css(".late-tickets label", showing: "Waiting on customer")
+  tab.click(paused)
+  expect becomes_true(1s, () => rows(tab, :late_tickets).size == 9)
+  expect rows(tab, :late_tickets).all(row => row.ends_with("| Waiting on customer"))
+  expect ["#3515 ", "#3455 "].all(id => rows(tab, :late_tickets).any(row => row.starts_with(id)))
+  tab.click(paused)
+  tab.click(css(".late-tickets label", showing: "Still waiting"))
+  expect becomes_true(1s, () => tab.has_text(css(".late-tickets"), "1–10 of 26"))
+}
+
+test "the late tickets can be sorted by the time that others used, and filtered by kind"
+    with Records = InventedRecords {} {
+  set_time_limit(120s)
+  tab = open_tab("/")
+  for _ in 0..2 { tab.click(css("th button", text: "Used by others")) }
+  expect rows(tab, :late_tickets)[0].starts_with("#3300 ")
+    and rows(tab, :late_tickets)[0].contains("| Inherited | 7h 31m |")
+  tab.click("Filter by Kind")
+  tab.click(css(".late-tickets label", showing: "Inherited"))
+  expect becomes_true(1s, () => tab.is_visible("1–10 of 12"))
+  expect rows(tab, :late_tickets).all(row => row.contains("| Inherited |"))
+}
+
+// Names go by the alphabet, and anything that has an order of its own goes by that.
+fn sorted_by_column(late: [LateTicket], heading: Str) -> List<LateTicket> {
+  match heading {
+    "Ticket" => late.sorted_by(it => it.id)
+    "Topic" => late.sorted_by(it => it.request.topic.label)
+    "Priority" => late.sorted_by(it => Targets {}.hours(it.request.priority))
+    "Missed by" => late.sorted_by(it => it.miss.team.label)
+    "Kind" => late.sorted_by(it => Int(kinds.kind_of(it.miss)))
+    "Used by others" => late.sorted_by(it => kinds.used_by_others(it.miss))
+    "Time ran out" => late.sorted_by(it => it.miss.ran_out_at)
+    "Working time late" => late.sorted_by(it => it.late_by)
+    "Outcome" => late.sorted_by(it => (Int(it.ending), it.is_paused, it.replier?.label else ""))
+    else => panic("a new column needs its order here")
+  }
+}
+
+test "every column of the late tickets sorts by what it means" with Records = InventedRecords {} {
+  set_time_limit(120s)
+  cases = invented_cases()
+  late = lateness.late_tickets(cases, timeline.days(Incident.sale.first, Incident.sale.last))
+  tab = open_tab("/")
+  headings = tab.texts(css("th button"))
+  expect headings.size >= 7
+  for heading in headings {
+    tab.click(css("th button", text: heading))
+    first_page = sorted_by_column(late, heading)[..10].map(it => "#{it.id} {it.request.subject}")
+    expect (heading, tab.texts(css(".late-tickets .row-link"))) == (heading, first_page)
+  }
 }

@@ -1,5 +1,5 @@
 import test_tabs { css, open_tab }
-import ../records { Records }
+import ../records { InventedRecords, Records }
 import ../testing/helpers { click_topic, rows }
 import ../testing/sample { SampleRecords }
 
@@ -44,4 +44,28 @@ test "the list stays open when it's emptied, and says so" {
   expect tab.is_visible(empty) and tab.is_focused("First day")
   tab.click("Close the list")
   expect tab.is_focused(css("#routes-title"))
+}
+
+test "every one of a route's handoffs can be reached, with the least time left first"
+    with Records = InventedRecords {} {
+  set_time_limit(120s)
+  tab = open_tab("/")
+  tab.click("Logistics to Billing")
+  var listed = rows(tab, :route_list)
+  for _ in 0..2 {
+    tab.click(css(".route-list [aria-label='Next page']"))
+    listed += rows(tab, :route_list)
+  }
+
+  expect listed.size == 22 and Set.of(listed).size == 22
+  expect listed[0].starts_with("#3298 ")
+  expect listed[0].ends_with("| Wed 25 Nov, 21:39 | No time left | No")
+  expect listed[2..4].all(row => row.starts_with("#3217 "))
+  expect listed[8].starts_with("#3440 ") and listed[8].ends_with("| Mon 30 Nov, 20:12 | 3m | Yes")
+  expect listed[..8].all(row => row.ends_with("| No"))
+  tab.type("Normal", "24h")
+  expect tab.is_visible("Handoffs from Logistics to Billing")
+  expect rows(tab, :routes).has("Logistics to Billing | 22 | 3 | 6 | 1h 32m | 7")
+  tab.click("Front desk to Billing")
+  expect tab.has_text(css(".route-list"), "1–10 of 106")
 }

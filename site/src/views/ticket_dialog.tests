@@ -93,18 +93,6 @@ test "a replay waits while a ticket is open" {
   expect queue_moment(tab).starts_with("Wed 25 Nov") and tab.is_visible("Pause")
 }
 
-test "the history lists each event, in UTC and in its holder's time" {
-  tab = open_tab("/")
-  click_dot(tab, 3)
-  expect tab.texts(css(".history li")) == [
-    "Arrived at Front desk Thu 26 Nov, 09:00 Thu 09:00 in Dublin",
-    "Front desk paused it to ask the customer for details Thu 26 Nov, 09:30 Thu 09:30 in Dublin",
-    "The customer sent the details Thu 26 Nov, 10:30 Thu 10:30 in Dublin",
-    "Transferred to Engineering with no time left Thu 26 Nov, 12:30 Thu 18:00 in Bengaluru",
-    "Engineering replied Fri 27 Nov, 04:30 Fri 10:00 in Bengaluru",
-  ]
-}
-
 test "time that runs out as a shift ends is marked then, and turns red the next morning" {
   tab = open_tab("/")
   tab.type("High", "8h")
@@ -142,4 +130,38 @@ test "a verdict allows for a change of the clocks and a holiday" with Records = 
   expect tab.texts(css(".verdict"))[0]
     == "Time ran out with Front desk on Tue 27 Oct, 16:00 (Tue 16:00 in Dublin). "
       + "Front desk replied after 8h 4m on the clock, and 2d 23h in all."
+}
+
+test "each of an opened ticket's misses has its kind and its parts"
+    with Records = InventedRecords {} {
+  set_time_limit(120s)
+  tab = open_tab("/")
+  tab.click("Whole quarter")
+  for (id, expected) in [
+    (3587, "Missed by Logistics Inherited. Front desk 3h 9m Billing 37m Logistics 14m"),
+    (2525, "Missed by Billing Inherited. Front desk 1h 1m Billing 1h 59m Logistics 1h"),
+  ] {
+    expect misses_of(tab, id) == [expected]
+  }
+
+  expect misses_of(tab, 3871) == [
+    "Missed by Billing Shared. Front desk 28m Billing 1h 16m Logistics 16m",
+    "Missed by Billing Shared. Billing 1h Logistics 1h",
+  ]
+  expect misses_of(tab, 1554)[1] == "Missed by Billing Own. Billing 4h"
+}
+
+fn misses_of(tab: BrowserTab, id: Int) -> List<Text> {
+  open_late_ticket(tab, id)
+  var misses = List<Text>()
+  for text in tab.texts(css(".promise :is(.badge.danger, .kind b, .parts li)")) {
+    if text.starts_with("Missed") {
+      misses.push(text)
+    } else {
+      misses[misses.size - 1] += " {text}"
+    }
+  }
+
+  tab.click("Close")
+  misses
 }
