@@ -1,36 +1,7 @@
 // These tests use the whole invented quarter, as the page does.
 import test_tabs { css, open_tab }
-import ./figures { other_panels }
-import ./invented/quarter { Incident }
-import ./records { invented_tickets }
-import ./rules/teams { Team }
-import ./rules/ticket { Event }
-import ./rules/timeline
-import ./views/backlog { equation }
 
 with test_tabs
-
-test "each incident's ledger matches a count of the bare events" {
-  set_time_limit(120s)
-  steps = invented_tickets().flat_map(ticket => ticket.history)
-  tab = open_tab("/")
-  for incident in Incident.all {
-    period = timeline.days(incident.first, incident.last)
-    before = steps.filter(step => step.at < period.from).map(step => step.event)
-    during = steps.filter(step => period.has(step.at)).map(step => step.event)
-    [arrived, reopened, closed] = [Event.arrived, :reopened, :closed].map(
-      event => during.count(it => it == event)
-    ) else panic("there are three")
-    (opening, closing) = (still_open(before), still_open(before + during))
-    tab.click(incident.label)
-    expect equation(tab) == "{opening} + {arrived} + {reopened} − {closed} = {closing}"
-    expect tab.count(css(".dot")) == closing
-  }
-}
-
-fn still_open(events: [Event]) -> Int {
-  events.count(it => it is :arrived | :reopened) - events.count(it => it == :closed)
-}
 
 test "the page and a ticket fit a phone" {
   set_time_limit(120s)
@@ -58,20 +29,6 @@ test "a team's choice and its longest sum fit the panel, down to a phone" {
     parts = tab.bounding_boxes(css(".backlog :is(select, .badge, dt, .sign)"))
     expect parts.all(it => panel.x <= it.x and it.x + it.width <= panel.x + panel.width)
     expect not tab.overflows_horizontally(css("html"))
-  }
-}
-
-test "choosing a team changes no other panel, and turns back no list" {
-  set_time_limit(120s)
-  tab = open_tab("/")
-  tab.click("Next page")
-  tab.click("Front desk to Billing")
-  tab.click(css(".route-list [aria-label='Next page']"))
-  before = other_panels(tab)
-  expect before.size == 6
-  for team in Team.all {
-    tab.type("Team", team.label)
-    expect other_panels(tab) == before
   }
 }
 

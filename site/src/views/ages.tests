@@ -1,6 +1,6 @@
 import test_tabs { BrowserTab, css, open_tab }
-import ../records { Records }
-import ../testing/helpers { click_topic }
+import ../records { InventedRecords, Records }
+import ../testing/helpers { click_topic, queue_summary }
 import ../testing/sample { SampleRecords }
 
 with test_tabs, Records = SampleRecords {}
@@ -60,4 +60,29 @@ test "a ticket that's paused with time left is only waiting on the customer" {
   expect tip(tab, ".band-fresh .is-customer") == "#3 Question 3 · 45m old · Waiting on customer"
   expect tab.count(css(".dot.paused")) == 0
   expect tab.texts(css(".ages header p")) == ["2 open, 0 overdue."]
+}
+
+test "the queue says which of the overdue are waiting on the customer, and has a key to them"
+    with Records = InventedRecords {} {
+  set_time_limit(120s)
+  tab = open_tab("/")
+  expect queue_summary(tab)
+    == "The queue on Wed 2 Dec, 23:59: 157 open, 35 overdue, 9 of them waiting on the customer."
+  expect tab.count(css(".dot.is-overdue")) == 35 and tab.count(css(".dot.paused")) == 9
+  expect tab.texts(css(".ages .legend li:has(.paused)")) == ["Overdue, waiting on customer"]
+}
+
+test "an overdue dot changes in the minute that its ticket is paused"
+    with Records = InventedRecords {} {
+  set_time_limit(120s)
+  tab = open_tab("/")
+  dot = ".dot[data-tip^='#3515 ']"
+  tab.type("Time in UTC", "21:31")
+  tab.press("enter")
+  expect queue_summary(tab).ends_with(", 36 overdue, 8 of them waiting on the customer.")
+  expect tab.name_of(css("{dot}.is-overdue:not(.paused)")).ends_with("· Overdue")
+  tab.type("Time in UTC", "21:32")
+  tab.press("enter")
+  expect queue_summary(tab).ends_with(", 36 overdue, 9 of them waiting on the customer.")
+  expect tab.name_of(css("{dot}.is-overdue.paused")).ends_with("· Overdue, waiting on customer")
 }
