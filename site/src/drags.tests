@@ -1,9 +1,10 @@
-// Every chart that can be dragged has to treat an interrupted drag in the same way, and a scroll
-// has to be harmless wherever it starts.
-import test_tabs { BrowserTab, css, wait }
-import ./records { Export, Records, to_export }
+// Every test of a scroll or an interrupted drag. Each chart has to treat those in the same way, and
+// a scroll has to be harmless wherever it starts.
+import test_tabs { BrowserTab, css, open_tab, wait }
+import ./records { Export, InventedRecords, Records, to_export }
 import ./rules/ticket { Event, story }
 import ./testing/helpers { open_on_touch_screen, queue_moment }
+import ./views/arrivals { point_at_day, slider_days, x_of }
 
 // These fill two pages of the late tickets, and two of a route's handoffs.
 data LateRecords {}
@@ -84,6 +85,27 @@ test "a drag that's abandoned leaves the whole page as it was" {
   }
 }
 
+test "Escape abandons a drag across the arrivals" {
+  tab = open_tab("/")
+  point_at_day(tab, 3)
+  tab.pointer_down()
+  point_at_day(tab, 9)
+  expect slider_days(tab) == "3 to 9"
+  tab.press("escape")
+  point_at_day(tab, 12)
+  tab.pointer_up()
+  expect slider_days(tab) == "51 to 58"
+}
+
+test "the arrivals ignore a second finger, and a canceled touch puts the period back" {
+  tab = open_on_touch_screen()
+  tab.finger_down(css(".bars"), x_of(tab, 3), 20.0)
+  tab.finger_down(css(".bars"), x_of(tab, 70), 20.0, finger: 2)
+  expect slider_days(tab) == "3 to 3"
+  tab.cancel_touch()
+  expect slider_days(tab) == "51 to 58"
+}
+
 // A control's own value isn't in its panel's text.
 fn choices(tab: BrowserTab) -> List<Text> {
   panels(tab) + ["First day", "Last day", "Day", "Time in UTC", "Team"].map(it => tab.value(it))
@@ -133,6 +155,60 @@ test "a scroll puts the period back, even if another finger has come and gone" {
     tab.finger_up()
     expect (staying, leaving, choices(tab)) == (staying, leaving, before)
   }
+}
+
+test "scrolling a phone past the backlog leaves the moment at the period's end" {
+  tab = open_on_touch_screen(is_phone: true)
+  tab.finger_down(css(".scrubber"), 60.0, 100.0)
+  tab.finger_move(css(".scrubber"), 60.0, 10.0)
+  tab.finger_up()
+  expect queue_moment(tab) == "Wed 2 Dec, 23:59"
+  tab.click("Whole quarter")
+  expect queue_moment(tab) == "Sun 3 Jan, 23:59"
+}
+
+fn period_and_share(tab: BrowserTab) -> List<Text> {
+  tab.texts(css(".backlog header p, .headline strong"))
+}
+
+test "a scroll that starts on the slider keeps the period, the moment and the late tickets' page"
+    with Records = InventedRecords {} {
+  set_time_limit(120s)
+  tab = open_on_touch_screen(is_phone: true)
+  tab.type("Day", "Mon 30 Nov")
+  tab.click("Next page")
+  slider = css(".days-slider")
+
+  // The last two are on the thumbs.
+  for part in [0.1, 0.9, 0.535, 0.66] {
+    tab.tap(css("h1"))
+    (x, top) = (part * tab.bounding_box(slider).width, tab.bounding_box(slider).y)
+    tab.finger_down(slider, x, 12.0)
+    tab.finger_move(slider, x, -100.0)
+    tab.finger_up()
+    expect tab.bounding_box(slider).y < top
+    expect period_and_share(tab) == ["25 Nov to 2 Dec", "28.5%"]
+    expect tab.value("First day") == "51" and tab.value("Last day") == "58"
+    expect tab.is_visible("The queue on Mon 30 Nov, 23:59") and tab.is_visible("11–20 of 173")
+  }
+}
+
+test "a tap on the slider chooses a period, and so does a sideways drag"
+    with Records = InventedRecords {} {
+  set_time_limit(120s)
+  tab = open_on_touch_screen(is_phone: true)
+  tab.click("Next page")
+  slider = css(".days-slider")
+  width = tab.bounding_box(slider).width
+  tab.finger_down(slider, 0.1 * width, 12.0)
+  tab.finger_up()
+  expect period_and_share(tab) == ["13 Oct to 2 Dec", "17.5%"]
+  expect tab.has_text(css(".late-tickets"), "1–10 of")
+  tab.finger_down(slider, 0.9 * width, 12.0)
+  tab.finger_move(slider, width, 12.0)
+  expect period_and_share(tab)[0] == "13 Oct to 3 Jan"
+  tab.finger_up()
+  expect period_and_share(tab)[0] == "13 Oct to 3 Jan"
 }
 
 test "a period that's dragged and let go turns back the late tickets, and lets a replay go on" {

@@ -1,7 +1,9 @@
 import test_tabs { BrowserTab, css, open_tab }
-import ../records { Export, Records, to_export }
+import ../records { Export, InventedRecords, Records, to_export }
 import ../rules/ticket { story }
 import ../rules/timeline { utc }
+import ../testing/helpers { click_dot, open_late_ticket }
+import ../testing/sample { SampleRecords }
 
 // One late ticket, whose later promises begin at many times of day, and last up to three days.
 data VariedRecords {}
@@ -27,7 +29,7 @@ VariedRecords is Records {
 with test_tabs, Records = VariedRecords {}
 
 // The labels that can be seen on each axis in `scope`. None may touch the next, or be cut off.
-pub fn legible_labels(tab: BrowserTab, scope: Str) -> List<List<Text>> {
+fn legible_labels(tab: BrowserTab, scope: Str) -> List<List<Text>> {
   texts = tab.texts(css("{scope} .axis small"))
   boxes = tab.bounding_boxes(css("{scope} .axis small"))
   tab.bounding_boxes(css("{scope} .axis")).map(axis => {
@@ -102,4 +104,56 @@ test "at any width, the charts of any period have labels that can be read" {
       expect legible_labels(tab, ".chart").map(labels => labels.is_empty()) == [false, false]
     }
   }
+}
+
+test "a phone's axis keeps its date when it has no room for every label"
+    with Records = SampleRecords {} {
+  tab = open_tab("/")
+  tab.resize(500, 800)
+  click_dot(tab, 3)
+  expect not tab.overflows_horizontally(css("dialog"))
+  expect tab.texts(css(".strip .axis span")) == ["12:00", "18:00", "Fri 27 Nov"]
+}
+
+test "a tick shows with its whole label, or not at all" with Records = InventedRecords {} {
+  set_time_limit(120s)
+  tab = open_tab("/")
+  tab.click("Whole quarter")
+
+  // Each last tick is on 28 December, and only has room in the wider of its two windows.
+  for (panel, width, count) in [
+    (".backlog", 1280, 6), (".backlog", 1440, 7), (".arrivals", 390, 6), (".arrivals", 1280, 13),
+  ] {
+    tab.resize(width, 800)
+    axis = tab.bounding_box(css("{panel} .axis"))
+    shown = tab.bounding_boxes(css("{panel} .axis small")).filter(it => it.y < axis.y + axis.height)
+    expect (panel, width, shown.size) == (panel, width, count)
+    expect shown.all(it => it.x + it.width <= axis.x + axis.width)
+  }
+}
+
+test "each strip has a label on a phone, and none touches another or is cut off"
+    with Records = InventedRecords {} {
+  set_time_limit(120s)
+  tab = open_tab("/")
+  tab.click("Whole quarter")
+  for id in [2770, 3578, 3587] {
+    open_late_ticket(tab, id)
+    for width in [320, 360, 390] {
+      tab.resize(width, 800)
+      expect legible_labels(tab, ".strip").all(labels => not labels.is_empty())
+    }
+
+    tab.click("Close")
+  }
+}
+
+test "a long strip keeps all its dates on a laptop" with Records = InventedRecords {} {
+  set_time_limit(120s)
+  tab = open_tab("/")
+  open_late_ticket(tab, 2770)
+  expect legible_labels(tab, ".strip").map(labels => labels.join(", ")) == [
+    "Tue 10 Nov, Thu 12 Nov, Sat 14 Nov, Mon 16 Nov, "
+      + "Wed 18 Nov, Fri 20 Nov, Sun 22 Nov, Tue 24 Nov",
+  ]
 }

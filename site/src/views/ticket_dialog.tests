@@ -101,14 +101,6 @@ test "time that runs out as a shift ends is marked then, and turns red the next 
   expect marks(tab, ".piece.late", 28.0) == [(27.0, 28.0)]
 }
 
-test "a phone's axis keeps its date when it has no room for every label" {
-  tab = open_tab("/")
-  tab.resize(500, 800)
-  click_dot(tab, 3)
-  expect not tab.overflows_horizontally(css("dialog"))
-  expect tab.texts(css(".strip .axis span")) == ["12:00", "18:00", "Fri 27 Nov"]
-}
-
 test "a missed promise gives its kind and each team's part, and a kept one has neither" {
   tab = open_tab("/")
   tab.click("#2 Question 2")

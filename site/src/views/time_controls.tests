@@ -1,7 +1,7 @@
 import random
-import test_tabs { css, open_tab, wait }
+import test_tabs { BrowserTab, css, open_tab, wait }
 import ../records { InventedRecords, Records }
-import ../testing/helpers { open_on_touch_screen, queue_moment }
+import ../testing/helpers { queue_moment }
 import ../testing/sample { SampleRecords }
 
 with test_tabs, Records = SampleRecords {}
@@ -139,16 +139,6 @@ test "dragging on the backlog moves the moment, until the pointer is let go" {
   expect queue_moment(tab) == "Wed 25 Nov, 00:00"
 }
 
-test "scrolling a phone past the backlog leaves the moment at the period's end" {
-  tab = open_on_touch_screen(is_phone: true)
-  tab.finger_down(css(".scrubber"), 60.0, 100.0)
-  tab.finger_move(css(".scrubber"), 60.0, 10.0)
-  tab.finger_up()
-  expect queue_moment(tab) == "Wed 2 Dec, 23:59"
-  tab.click("Whole quarter")
-  expect queue_moment(tab) == "Sun 3 Jan, 23:59"
-}
-
 test "a replay starts from the beginning, can be paused, and stops at the end" {
   set_time_limit(120s)
   tab = open_tab("/")
@@ -181,4 +171,31 @@ test "a replay stops where it is when the day or the time gets the focus"
   tab.focus(each("Time in UTC", "Day"))
   wait(1s)
   expect queue_moment(tab) == reached and tab.is_visible("Replay")
+}
+
+// Types a time, presses an arrow, and gives the queue's moment, which the field has to agree with.
+fn step_from(tab: BrowserTab, typed: Str, key: Str) -> Text {
+  tab.type("Time in UTC", typed)
+  tab.press(key)
+  moment = queue_moment(tab)
+  expect moment.ends_with(", {tab.value("Time in UTC")}")
+  moment
+}
+
+test "an arrow steps from a time that has just been typed" with Records = InventedRecords {} {
+  set_time_limit(120s)
+  tab = open_tab("/")
+  expect step_from(tab, "21:30", "down") == "Wed 2 Dec, 21:29"
+  tab.click("Most open: 239 on Mon 30 Nov, 14:37")
+  expect step_from(tab, "2130", "up") == "Mon 30 Nov, 21:31"
+  expect step_from(tab, "23:59", "up") == "Tue 1 Dec, 00:00"
+}
+
+test "an arrow steps from the moment if what's typed isn't a time, and stays within the period"
+    with Records = InventedRecords {} {
+  set_time_limit(120s)
+  tab = open_tab("/")
+  expect step_from(tab, "12:75", "down") == "Wed 2 Dec, 23:58"
+  tab.type("Day", "Wed 25 Nov")
+  expect step_from(tab, "00:00", "down") == "Wed 25 Nov, 00:00"
 }
