@@ -94,7 +94,7 @@ These hold for any ticket history, unless the code panics or never finishes. The
 - **The counting that the panels do themselves.** That's the totals in the queue's heading, lanes and age bands, the summary above the late tickets, each topic's arrivals, the time beside each lane of a strip, and turning counts into percentages. Whether a miss goes in its team's Own, Shared or Inherited count is only tested too.
 - **How far apart the curve's points are,** which is at most five minutes for one day and six hours for the quarter, that they reach both ends of the period, and that the scale fits them.
 - **That choosing a team changes no other panel,** and leaves the moment and a replay alone.
-- **All drawing and wording,** including which lane a piece or a dot is put in, and the age bands' limits. Page tests read back the figures, ages, table, charts and strips for seven tickets that were worked out by hand, in `site/src/testing/sample.tests`, and three more in `site/src/awkward.tests`. Each panel's tests also have the owner's figures for the invented quarter. Others try interrupted drags, scrolls that start on a chart or a control, each column's order, the keyboard, the replay, a phone's width, the axes' labels at many widths, and random use.
+- **All drawing and wording,** including which lane a piece or a dot is put in, and the age bands' limits. Page tests read back the figures, ages, table, charts and strips for seven tickets that were worked out by hand, in `site/src/testing/sample.tests`, and three more in `site/src/testing/awkward.tests`. Each panel's tests also have the owner's figures for the invented quarter. Others try interrupted drags, scrolls that start on a chart or a control, each column's order, the keyboard, the replay, a phone's width, the axes' labels at many widths, and random use.
 - **High contrast.** The scripts in `test/` force colors in Chromium, light and dark, and read the marks' pixels. Each needs a contrast of 3 to 1 with the page. The slider, the shading of missed hours, the outline of a team at work, and how marks look over each other were only checked by eye. Windows' own themes haven't been tried.
 
 As a check on the claims themselves, generated histories are compared with a slow stopwatch, which also notes the parts and the handoffs, and every invented strip with a replay of its events against the rosters.

@@ -1,5 +1,6 @@
 import test_tabs { BrowserTab, css, open_tab }
 import ../records { InventedRecords, Records }
+import ../testing/awkward { AwkwardRecords }
 import ../testing/helpers { click_topic, queue_summary }
 import ../testing/sample { SampleRecords }
 
@@ -85,4 +86,16 @@ test "an overdue dot changes in the minute that its ticket is paused"
   tab.press("enter")
   expect queue_summary(tab).ends_with(", 36 overdue, 9 of them waiting on the customer.")
   expect tab.name_of(css("{dot}.is-overdue.paused")).ends_with("· Overdue, waiting on customer")
+}
+
+test "a ticket that's never answered is still overdue in the records' last minute"
+    with Records = AwkwardRecords {} {
+  tab = open_tab("/")
+  tab.click("Whole quarter")
+  expect tab.is_visible("The queue on Sun 3 Jan, 23:59")
+  tab.click(css(".team-engineering .dot.is-overdue"))
+  expect tab.has_text(
+    css(".verdict"),
+    "The records end with no reply after 9h on the clock, and 2d 19h in all.",
+  )
 }

@@ -1,5 +1,6 @@
 import test_tabs { css, open_tab }
 import ../records { InventedRecords, Records }
+import ../testing/awkward { AwkwardRecords }
 import ../testing/helpers { click_dot, open_late_ticket }
 import ../testing/sample { SampleRecords }
 
@@ -26,4 +27,11 @@ test "a ticket's history gives the time left at each handoff" with Records = Inv
     "Transferred to Logistics with 14m left",
     "Transferred to Billing with no time left",
   ]
+}
+
+test "the history gives no time left for moving an answered ticket"
+    with Records = AwkwardRecords {} {
+  tab = open_tab("/")
+  tab.click(css(".late-tickets tr:last-child .row-link"))
+  expect tab.texts(css(".history .what"))[2] == "Transferred to Billing"
 }

@@ -3,6 +3,7 @@ import ../invented/quarter { Incident }
 import ../records { InventedRecords, Records, invented_cases }
 import ../rules/promises { Targets }
 import ../rules/timeline
+import ../testing/awkward { AwkwardRecords }
 import ../testing/helpers { click_topic, rows }
 import ../testing/sample { SampleRecords }
 
@@ -133,4 +134,26 @@ test "every column of the late tickets sorts by what it means" with Records = In
     first_page = sorted_by_column(late, heading)[..10].map(it => "#{it.id} {it.request.subject}")
     expect (heading, tab.texts(css(".late-tickets .row-link"))) == (heading, first_page)
   }
+}
+
+test "every miss is listed, but only those that were answered are in the share"
+    with Records = AwkwardRecords {} {
+  tab = open_tab("/")
+  tab.click("Whole quarter")
+  expect rows(tab, :late_tickets) == [
+    "#1 Question 1 | Account | Urgent | Engineering | Own | 0m | Fri 1 Jan, 06:30 | 7h | Still waiting",
+    "#2 Question 2 | Account | Urgent | Front desk | Own | 0m | Wed 25 Nov, 11:00 | 1h | Closed unanswered",
+    "#3 Question 3 | Account | Urgent | Front desk | Own | 0m | Wed 25 Nov, 11:00 | 30m | Answered by Front desk",
+    "#3 Question 3 | Account | Urgent | Billing | Own | 0m | Wed 25 Nov, 18:00 | 10m | Answered by Billing",
+  ]
+  expect tab.has_text(css(".late-tickets"), "2 answered late, 1 closed unanswered, and 1 still")
+  expect tab.texts(css(".team-scores small")) == ["1 of 1", "1 of 1", "0 of 0", "0 of 0"]
+  expect not tab.has_text(css(".late-share"), "Another team sent")
+  expect tab.texts(css(".unanswered")) == [
+    "2 unanswered misses, 100.0% with them",
+    "1 unanswered miss, 100.0% with it",
+    "0 unanswered misses",
+    "1 unanswered miss, 100.0% with it",
+    "0 unanswered misses",
+  ]
 }

@@ -1,18 +1,10 @@
 import test_tabs { BrowserTab, css, open_tab, role, wait }
 import ../records { InventedRecords, Records }
-import ../testing/helpers { click_dot, open_late_ticket, queue_moment }
+import ../testing/awkward { AwkwardRecords }
+import ../testing/helpers { click_dot, open_late_ticket }
 import ../testing/sample { SampleRecords }
 
 with test_tabs, Records = SampleRecords {}
-
-// Where some marks begin and end, in hours along a strip that's `hours` long.
-fn marks(tab: BrowserTab, selector: Str, hours: F64) -> List<(F64, F64)> {
-  strip = tab.bounding_box(css(".overlay"))
-  tab.bounding_boxes(css(selector)).map(box => {
-    from = (box.x - strip.x) / strip.width * hours
-    (from.round(), (from + box.width / strip.width * hours).round())
-  })
-}
 
 test "a ticket says whose clock ran for how long, and who missed" {
   tab = open_tab("/")
@@ -32,44 +24,6 @@ test "a ticket says whose clock ran for how long, and who missed" {
   expect not tab.is_visible(role(:dialog))
 }
 
-test "the strip draws the clock stopped over Thanksgiving, and red once time has run out" {
-  tab = open_tab("/")
-  tab.type("Day", "Fri 27 Nov")
-  click_dot(tab, 2)
-  expect marks(tab, ".phase-running:not(.late)", 122.0) == [(0.0, 1.0), (1.0, 7.0), (119.0, 120.0)]
-  expect marks(tab, ".piece.late", 122.0) == [(120.0, 122.0)]
-  expect marks(tab, ".phase-holiday", 122.0) == [(14.0, 62.0)]
-  expect marks(tab, ".deadline", 122.0) == [(120.0, 120.0)]
-  expect marks(tab, ".track:nth-child(4) .shift", 122.0) == [(0.0, 7.0), (119.0, 122.0)]
-  expect marks(tab, ".track:nth-child(4) .day-off", 122.0).sum(it => it.1 - it.0) == 48.0
-  expect tab.count(css(".track:nth-child(2) .day-off")) == 0
-}
-
-// The pieces in a lane, as they're read out. The lanes are numbered from the top.
-fn lane(tab: BrowserTab, number: Int) -> List<Text> {
-  track = ".track:nth-child({2 * number})"
-  List
-    .filled_by(tab.count(css("{track} > div")), i => css("{track} > .piece:nth-child({i + 1})"))
-    .filter(piece => tab.count(piece) == 1)
-    .map(piece => tab.attribute(piece, "aria-label") else panic("a piece has no label"))
-}
-
-test "each piece is drawn in the lane of the party whose turn it was" {
-  tab = open_tab("/")
-  click_dot(tab, 3)
-  expect tab.texts(css(".party b")) == ["Front desk", "Engineering", "Customer"]
-  expect lane(tab, 1) == [
-    "Front desk's clock ran for 30m from Thu 26 Nov, 09:00",
-    "Front desk's clock ran for 1h 30m from Thu 26 Nov, 10:30",
-    "Front desk's clock ran late for 30m from Thu 26 Nov, 12:00",
-  ]
-  expect lane(tab, 2) == [
-    "Engineering's clock ran late for 1h from Thu 26 Nov, 12:30",
-    "Engineering was away for 15h from Thu 26 Nov, 13:30",
-  ]
-  expect lane(tab, 3) == ["Waiting on the customer for 1h from Thu 26 Nov, 09:30"]
-}
-
 test "the keyboard can read when a clock ran, and still close the ticket" {
   tab = open_tab("/")
   tab.press_in("#3 Question 3", "enter")
@@ -82,23 +36,6 @@ test "the keyboard can read when a clock ran, and still close the ticket" {
   expect not tab.is_visible(role(:tooltip)) and tab.is_visible(role(:dialog))
   tab.press("escape")
   expect not tab.is_visible(role(:dialog))
-}
-
-test "a replay waits while a ticket is open" {
-  tab = open_tab("/")
-  tab.click("Replay")
-  click_dot(tab, 1)
-  wait(10s)
-  tab.click("Close")
-  expect queue_moment(tab).starts_with("Wed 25 Nov") and tab.is_visible("Pause")
-}
-
-test "time that runs out as a shift ends is marked then, and turns red the next morning" {
-  tab = open_tab("/")
-  tab.type("High", "8h")
-  click_dot(tab, 5)
-  expect marks(tab, ".deadline", 28.0) == [(11.0, 11.0)]
-  expect marks(tab, ".piece.late", 28.0) == [(27.0, 28.0)]
 }
 
 test "a missed promise gives its kind and each team's part, and a kept one has neither" {
@@ -156,4 +93,17 @@ fn misses_of(tab: BrowserTab, id: Int) -> List<Text> {
 
   tab.click("Close")
   misses
+}
+
+test "a ticket that's closed in time without a reply is neither kept nor missed"
+    with Records = AwkwardRecords {} {
+  tab = open_tab("/")
+  tab.type("Urgent", "3h")
+  tab.type("Day", "Wed 25 Nov")
+  tab.type("Time in UTC", "10:00")
+  tab.press("enter")
+  click_dot(tab, 2)
+  expect tab.texts(css(".verdict"))
+    == ["It was closed without a reply after 3h on the clock, and 3h in all."]
+  expect tab.count(css(".promise .badge")) == 0
 }

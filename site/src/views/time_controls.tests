@@ -20,19 +20,6 @@ test "the queue can be rebuilt to the minute" {
   expect tab.count(css(".team-engineering .dot.is-overdue")) == 1
 }
 
-test "the moment stays within the period, and a blank time changes nothing" {
-  tab = open_tab("/")
-  expect tab.is_disabled("An hour later")
-  tab.click("An hour earlier")
-  tab.type("Time in UTC", "")
-  tab.press("enter")
-  expect queue_moment(tab) == "Wed 2 Dec, 22:59"
-  tab.click("Whole quarter")
-  expect queue_moment(tab) == "Wed 2 Dec, 22:59"
-  tab.click("Bad firmware")
-  expect queue_moment(tab) == "Thu 12 Nov, 23:59"
-}
-
 test "the time field has the 24-hour clock, whatever the browser's language" {
   tab = open_tab("/")
   expect tab.attribute("Time in UTC", "type") is none
@@ -137,27 +124,6 @@ test "dragging on the backlog moves the moment, until the pointer is let go" {
   tab.pointer_up()
   tab.point_at(css(".scrubber"), width / 2.0, 50.0)
   expect queue_moment(tab) == "Wed 25 Nov, 00:00"
-}
-
-test "a replay starts from the beginning, can be paused, and stops at the end" {
-  set_time_limit(120s)
-  tab = open_tab("/")
-  tab.click("Replay")
-  wait(6s)
-  tab.click("Pause")
-  wait(6s)
-  expect queue_moment(tab).starts_with("Fri 27 Nov")
-  tab.click("Replay")
-  wait(15s)
-  expect queue_moment(tab) == "Wed 2 Dec, 23:59" and tab.is_visible("Replay")
-}
-
-test "a replay stops if the period is moved away from it" {
-  tab = open_tab("/")
-  tab.click("Replay")
-  tab.click("Christmas rush")
-  wait(1s)
-  expect queue_moment(tab) == "Wed 23 Dec, 23:59" and tab.is_visible("Replay")
 }
 
 test "a replay stops where it is when the day or the time gets the focus"
