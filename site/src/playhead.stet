@@ -1,5 +1,6 @@
 // The minute at which the queue is rebuilt. It's always within the period.
 import ./dashboard
+import ./rules/timeline { day_length, day_of, time_of_day }
 
 // A replay takes about twenty seconds, however long the period is.
 const replay_frames = 400
@@ -13,6 +14,7 @@ var before_scrubbing: Position? = none
 
 pub live last_minute = dashboard.period.to - 1
 pub live minute = if @chosen is some(at) and dashboard.period.has(at) { at } else { @last_minute }
+pub live day = day_of(@minute)
 
 fn move_to(at: Int) { @chosen = at.clamp(dashboard.period.from, @last_minute) }
 
@@ -20,6 +22,11 @@ pub fn choose(at: Int) {
   pause()
   move_to(at)
 }
+
+pub fn choose_day(next: Int) { choose(next * day_length + time_of_day(@minute)) }
+
+// `minutes` counts from the current day's midnight, and may reach into the day before or after.
+pub fn choose_time(minutes: Int) { choose(@day * day_length + minutes) }
 
 pub fn play() {
   if @minute == @last_minute { move_to(dashboard.period.from) }

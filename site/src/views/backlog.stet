@@ -9,8 +9,8 @@ import ../rules/queue { Census, Standing }
 import ../rules/timeline { Span }
 import ../wording
 import ./scale { Gridlines, TimeAxis }
+import ./scrubber { Scrubber }
 import ./team_choice { TeamBadge, TeamPicker }
-import ./time_controls { Scrubber }
 import ./topics { TopicBadge }
 
 pub view Backlog() {

@@ -1,38 +1,12 @@
-// The ways to choose the moment at which the queue is shown.
-import browser
+// The controls in the queue's heading, which choose the moment at which it's shown.
 import icons { Icon }
 import ../dashboard
 import ../playhead
-import ../rules/timeline { day_length, day_of, hour, time_of_day }
+import ../rules/timeline { hour }
 import ../wording
-import ./clock_time { ClockTime }
-import ./drag_area { DragArea }
-import ./scale
+import ./time_field { TimeField }
 
 pub view TimeControls() {
-  var time_field: HTMLInputElement? = none
-  live day = day_of(playhead.minute)
-  live typed_time: ClockTime = wording.time(playhead.minute)
-
-  fn choose_time(text: ClockTime) {
-    minutes = clock_time.to_minutes(text) else panic("the field only gives a time that reads")
-    playhead.choose(@day * day_length + minutes)
-  }
-
-  fn step_time(step: Int) {
-    field = @time_field else panic("only the field has these keys")
-    minutes = clock_time.to_minutes(field.value) else time_of_day(playhead.minute)
-    playhead.choose(@day * day_length + minutes + step)
-
-    // A step can end where the queue already was, and then nothing would redraw the field.
-    field.value = @typed_time
-  }
-
-  // After an arrow, the browser reports no change if the time from before it is typed again.
-  fn choose_if_retyped(text: Str) {
-    if text != @typed_time and ClockTime.of(text) is some(time) { choose_time(time) }
-  }
-
   <div class="time-controls">
     <button
       class="small icon"
@@ -45,28 +19,15 @@ pub view TimeControls() {
     </button>
     <select
       aria-label="Day"
-      value={@day}
+      value={playhead.day}
       on.focus={playhead.pause()}
-      on.change={playhead.choose(value * day_length + time_of_day(playhead.minute))}
+      on.change={playhead.choose_day(value)}
     >
       for choice in dashboard.days.low..=dashboard.days.high {
         <option value="{choice}">{wording.weekday_and_date(choice)}</option>
       }
     </select>
-    <input
-      inputmode="numeric"
-      autocomplete="off"
-      placeholder="HH:MM"
-      aria-label="Time in UTC"
-      value={@typed_time}
-      on.mount={@time_field = element}
-      on.focus={playhead.pause()}
-      on.change={choose_time(value)}
-      on.blur={choose_if_retyped(value)}
-      on.keydown.enter={choose_if_retyped(value)}
-      on.keydown.up={step_time(1)}
-      on.keydown.down={step_time(-1)}
-    />
+    <TimeField/>
     <button
       class="small icon"
       aria-label="An hour later"
@@ -87,28 +48,4 @@ pub view TimeControls() {
       }
     </button>
   </div>
-}
-
-// This lies over a chart of the period, and marks the moment with a line that can be dragged.
-pub view Scrubber() {
-  fn follow(event: PointerEvent) {
-    length = dashboard.period.length()
-    offset = (event.x / event.width * F64(length)).to_int_clamped(0, length)
-    playhead.choose(dashboard.period.from + offset)
-  }
-
-  place = scale.place(playhead.minute, dashboard.period)
-
-  <DragArea
-    class="scrubber"
-    aria-hidden="true"
-    on.begin={playhead.begin_scrubbing()}
-    on.follow={follow(value)}
-    on.finish={playhead.finish_scrubbing()}
-    on.abandon={playhead.abandon_scrubbing()}
-  >
-    <div class="playhead" class.on-right={place > 50.0} style.left="{place}%">
-      <span><Icon name={icons.move_horizontal}/>{wording.moment(playhead.minute)}</span>
-    </div>
-  </DragArea>
 }
