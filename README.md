@@ -110,6 +110,7 @@ That the code never panics isn't proved. A ticket with an impossible history pan
 | `rules/` | Calendars, histories, clocks, promises, kinds of miss, handoffs, routes, the ledger, the peaks and the curve, with their claims. It has no vars or views. The longer proofs are in `rules/proofs/`. |
 | `invented/` | The tickets, made from a fixed seed. `records.stet` hands them to the page. |
 | `dashboard.stet`, `playhead.stet` | What the person has chosen. |
+| `drags.stet` | How a choice is put back when a drag is abandoned. |
 | `views/` | The panels, each with its styles and page tests. |
 
 The page uses Stet's look, data table, dialog, tooltips, range slider and icons. Stet has no part for charts, so those are drawn here. That includes the grids of ages and of working hours, and the teams' splits, which aren't data tables because they have no rows to sort, search or page. The routes and their lists are data tables with no toolbar, since their order is fixed. The day, the team and the hours allowed are plain selects rather than comboboxes or menus, since their choices are in order and need no search. The time is a text field, since the browser's own time field may have a 12-hour clock. The range slider can't be told how to speak its values, so the page sets dates on its thumbs. Everything is on one screen and nothing is saved, so there are no tabs, toasts or shortcuts.

@@ -47,9 +47,10 @@ html, body { background: light-dark(#f5f2ec, #141312) }
 }
 
 /* These keep a drag smooth. Each panel is painted apart from the rest, and those that are far out
-   of sight keep their last size, and aren't laid out until the drag is over. */
+   of sight keep their last size, and aren't laid out until the drag is over. A mouse on the
+   slider never unsettles the period, but its drag has to be just as smooth. */
 .panel { contain: content; contain-intrinsic-height: auto 30rem }
-.arrivals:is(.brushing, :has(.days-slider:active)) ~ .panel { content-visibility: auto }
+.arrivals:is(.unsettled, :has(.days-slider:active)) ~ .panel { content-visibility: auto }
 
 .panel > header { display: flex; flex-wrap: wrap; align-items: baseline; gap: 0.25rem 0.75rem }
 .panel > header h2 { font-size: 1rem }

@@ -1,20 +1,22 @@
 // The minute at which the queue is rebuilt. It's always within the period.
 import ./dashboard
+import ./drags
 import ./rules/timeline { day_length, day_of, time_of_day }
 
 // A replay takes about twenty seconds, however long the period is.
 const replay_frames = 400
 const frame_time = 50ms
 
-data Position { chosen: Int?, is_playing: Bool }
+// All that a drag of the moment changes.
+pub data Position { chosen: Int?, is_playing: Bool }
 
 var chosen: Int? = none
 pub var is_playing = false
-var before_scrubbing: Position? = none
 
 pub live last_minute = dashboard.period.to - 1
 pub live minute = if @chosen is some(at) and dashboard.period.has(at) { at } else { @last_minute }
 pub live day = day_of(@minute)
+pub live position = Position { chosen: @chosen, is_playing: @is_playing }
 
 fn move_to(at: Int) { @chosen = at.clamp(dashboard.period.from, @last_minute) }
 
@@ -35,21 +37,14 @@ pub fn play() {
 
 pub fn pause() { @is_playing = false }
 
-pub fn begin_scrubbing() {
-  @before_scrubbing = Position { chosen: @chosen, is_playing: @is_playing }
-}
-
-pub fn finish_scrubbing() { @before_scrubbing = none }
-
-pub fn abandon_scrubbing() {
-  before = @before_scrubbing.take() else panic("only a drag that has begun can be abandoned")
+pub fn put_back(before: Position) {
   @chosen = before.chosen
   @is_playing = before.is_playing
 }
 
-// The replay waits while a ticket is being read, or a period is being dragged.
+// The replay waits while a ticket is being read, or the period may yet be put back.
 task replay {
-  run while @is_playing and dashboard.opened is none and not dashboard.is_brushing
+  run while @is_playing and dashboard.opened is none and not drags.is_period_unsettled
 
   while @minute < @last_minute {
     await sleep(frame_time)

@@ -1,16 +1,18 @@
 // The arrivals chart, on which the period is chosen.
-import ../dashboard { DaysSlider }
+import ../dashboard
+import ../drags
 import ../invented/quarter { Incident, day_count }
 import ../rules/ledger
 import ../wording
 import ./brush { Day, Drag }
+import ./days_slider { DaysSlider }
 import ./drag_area { DragArea }
 import ./scale { Gridlines, Tick, percent }
 
 pub view Arrivals() {
   <section
     class="panel arrivals"
-    class.brushing={dashboard.is_brushing}
+    class.unsettled={drags.is_period_unsettled}
     aria-labelledby="arrivals-title"
   >
     <header>
@@ -59,26 +61,20 @@ view Bars() {
   live counts = ledger.daily_arrivals(dashboard.tickets, day_count)
   live top = scale.axis_top(@counts.max() else 0)
 
-  fn begin(event: PointerEvent) {
-    @anchor = brush.day_under(event.x, event.width)
-    dashboard.begin_brushing()
-  }
-
   fn follow(event: PointerEvent) {
-    drag = Drag { anchor: @anchor, before: dashboard.settled_days }
+    drag = Drag { anchor: @anchor, before: drags.settled_days }
     dashboard.choose_days(drag.days_at(brush.day_under(event.x, event.width)))
   }
 
   (first, last) = (dashboard.days.low, dashboard.days.high)
 
   <DragArea
+    choice={:period}
     class="plot bars"
     role="img"
     aria-label="Tickets that arrived on each day"
-    on.begin={begin(value)}
+    on.begin={@anchor = brush.day_under(value.x, value.width)}
     on.follow={follow(value)}
-    on.finish={dashboard.finish_brushing()}
-    on.abandon={dashboard.abandon_brushing()}
   >
     <Gridlines top={@top}/>
     for day, count in @counts key day {

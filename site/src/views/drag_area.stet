@@ -1,11 +1,12 @@
-// An area that follows one pointer at a time. Each drag is either finished or abandoned. It's
-// abandoned by Escape, or when the browser takes the pointer away, as it does to scroll.
+// An area that drags a choice, following one pointer at a time. The drag is abandoned by Escape, or
+// when the browser takes the pointer away, as it does to scroll.
+import ../drags { Choice }
+
 pub view DragArea(
+  choice: Choice,
   children: view(),
   on.begin: PointerEvent,
   on.follow: PointerEvent,
-  on.finish,
-  on.abandon,
   ...div,
 ) {
   var pointer: Int? = none
@@ -13,18 +14,19 @@ pub view DragArea(
   fn begin(event: PointerEvent) {
     if event.button != 0 or @pointer is not none { return }
     @pointer = event.id
+    drags.begin(choice)
     on.begin(event)
     on.follow(event)
   }
 
   fn finish() {
     @pointer = none
-    on.finish()
+    drags.finish(choice)
   }
 
   fn abandon() {
     @pointer = none
-    on.abandon()
+    drags.abandon(choice)
   }
 
   task abandon_on_escape {

@@ -2,17 +2,18 @@
 // they change.
 import extra/data_table { Query }
 import ../dashboard
+import ../drags
 
 pub helper period_paging() {
   pub var query = Query { page_size: 10 }
 
   // The table turns back when its page has no rows, but an abandoned drag would bring them back.
   pub fn change(next: Query) {
-    @query = if dashboard.is_brushing { Query { ..next, page: @query.page } } else { next }
+    @query = if drags.is_period_unsettled { Query { ..next, page: @query.page } } else { next }
   }
 
   task show_worst_first {
-    restart on dashboard.settled_days, dashboard.topic
+    restart on drags.settled_days, dashboard.topic
 
     @query.page = 1
   }

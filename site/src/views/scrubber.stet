@@ -15,14 +15,7 @@ pub view Scrubber() {
 
   place = scale.place(playhead.minute, dashboard.period)
 
-  <DragArea
-    class="scrubber"
-    aria-hidden="true"
-    on.begin={playhead.begin_scrubbing()}
-    on.follow={follow(value)}
-    on.finish={playhead.finish_scrubbing()}
-    on.abandon={playhead.abandon_scrubbing()}
-  >
+  <DragArea choice={:moment} class="scrubber" aria-hidden="true" on.follow={follow(value)}>
     <div class="playhead" class.on-right={place > 50.0} style.left="{place}%">
       <span><Icon name={icons.move_horizontal}/>{wording.moment(playhead.minute)}</span>
     </div>
