@@ -26,19 +26,20 @@ fn count_events(steps: [Step], event: Event, period: Span, team: Team?) -> Int {
 }
 
 // The period's steps that brought the ticket to the team from another.
-spec fn moves_in(steps: [Step], period: Span, team: Team?) -> Int {
+spec fn transfers_to(steps: [Step], period: Span, team: Team?) -> Int {
   range_list(1, steps.size)
     .count(i => period.has(steps[i].at) and steps[i - 1].team != team and steps[i].team == team)
 }
 
-spec fn moves_out(steps: [Step], period: Span, team: Team?) -> Int {
+spec fn transfers_from(steps: [Step], period: Span, team: Team?) -> Int {
   range_list(1, steps.size)
     .count(i => period.has(steps[i].at) and steps[i - 1].team == team and steps[i].team != team)
 }
 
 // The transfers in, and those out. Unlike handoffs, they needn't have a reply outstanding.
 fn count_transfers(steps: [Step], period: Span, team: Team?) -> (Int, Int) {
-  claim result.0 == moves_in(steps, period, team) and result.1 == moves_out(steps, period, team)
+  claim result.0 == transfers_to(steps, period, team)
+    and result.1 == transfers_from(steps, period, team)
 
   if team is none { return (0, 0) }
   var received = 0, sent = 0
@@ -60,8 +61,8 @@ pub fn Ledger.new(tickets: [Ticket], period: Span, team: Team? = none) -> Ledger
   claim result.arrivals == tickets.sum(it => count_events(it.history, :arrived, period, team))
   claim result.reopenings == tickets.sum(it => count_events(it.history, :reopened, period, team))
   claim result.closures == tickets.sum(it => count_events(it.history, :closed, period, team))
-  claim result.transfers_in == tickets.sum(it => moves_in(it.history, period, team))
-  claim result.transfers_out == tickets.sum(it => moves_out(it.history, period, team))
+  claim result.transfers_in == tickets.sum(it => transfers_to(it.history, period, team))
+  claim result.transfers_out == tickets.sum(it => transfers_from(it.history, period, team))
 
   // No transfer changes the backlog of all teams, so its five figures balance by themselves.
   claim if team is none { result.transfers_in == 0 and result.transfers_out == 0 }
@@ -112,8 +113,8 @@ proof fn history_balances(ticket: Ticket, size: Size, period: Span, team: Team?)
 spec fn balances(steps: [Step], period: Span, team: Team?) -> Bool {
   added = count_events(steps, :arrived, period, team)
     + count_events(steps, :reopened, period, team)
-    + moves_in(steps, period, team)
-  removed = count_events(steps, :closed, period, team) + moves_out(steps, period, team)
+    + transfers_to(steps, period, team)
+  removed = count_events(steps, :closed, period, team) + transfers_from(steps, period, team)
   backlog(steps, period.from - 1, team) + added - removed == backlog(steps, period.to - 1, team)
 }
 

@@ -3,7 +3,7 @@ import ./clock
 import ./promises { Case }
 import ./teams { Team }
 import ./ticket { Request }
-import ./timeline { Span, hour }
+import ./timeline { hour }
 
 pub table Standing | label: Str {
   overdue          | "Overdue"
@@ -13,7 +13,7 @@ pub table Standing | label: Str {
 }
 
 // What each standing says about a ticket. An open ticket fits exactly one.
-spec fn fits(standing: Standing, case: Case, minute: Int) -> Bool {
+pub spec fn fits(standing: Standing, case: Case, minute: Int) -> Bool {
   step = case.ticket.step_at(minute) else return false
   is_in_time = not case.is_over_time(minute)
   is_at_work = step.team.calendar.duty_at(minute) == :working
@@ -144,63 +144,4 @@ pub fn Waiting.band(self) -> AgeBand {
   }
 
   AgeBand.all.last_where(band => band.least_hours * hour <= @age) else panic("an age is negative")
-}
-
-// `counts` has the number of open tickets for each standing, in order.
-pub data Census { minute: Int, counts: [Int; 4] = [0; 4] }
-
-pub fn Census.open(self) -> Int { @counts[0] + @counts[1] + @counts[2] + @counts[3] }
-
-pub fn Census.overdue(self) -> Int { @counts[Int(Standing.overdue)] }
-
-pub spec fn is_census(census: Census, cases: [Case], minute: Int, team: Team?) -> Bool {
-  census.minute == minute and every standing: Standing {
-    census.counts[Int(standing)]
-      == cases.count(case => fits(standing, case, minute) and case.ticket.is_held_by(team, minute))
-  }
-}
-
-// A census has the very counts that the peaks are the greatest of.
-pub proof fn census_adds_up(cases: [Case], minute: Int, team: Team?) {
-  claim Standing.all.sum(standing => {
-    cases.count(case => fits(standing, case, minute) and case.ticket.is_held_by(team, minute))
-  }) == cases.count(case => case.ticket.is_open_with(team, minute))
-
-  claim cases.count(case => fits(:overdue, case, minute) and case.ticket.is_held_by(team, minute))
-    == cases.count(case => case.is_over_time_with(team, minute))
-
-  if cases.size > 0 { census_adds_up(cases[..cases.size - 1], minute, team) }
-}
-
-// A census for each of the minutes, which are in order.
-pub fn backlog_over(cases: [Case], minutes: [Int], team: Team? = none) -> List<Census> {
-  proved require every later in 0..minutes.size {
-    every earlier in 0..later { minutes[earlier] <= minutes[later] }
-  }
-
-  claim result.size == minutes.size
-  claim every i, census in result { is_census(census, cases, minutes[i], team) }
-
-  var series = minutes.map(minute => Census { minute })
-  for done, case in cases {
-    invariant every i, census in series { is_census(census, cases[..done], minutes[i], team) }
-
-    // Looking only at each ticket's lifetime keeps this quick enough to follow a drag.
-    arrived_at = case.ticket.arrived_at()
-    first = minutes.partition_point(minute => minute < arrived_at)
-    for i in first..series.size {
-      invariant every j, census in series {
-        is_census(census, cases[..done + Int(j < i)], minutes[j], team)
-      }
-
-      edit census = series[i]
-      if standing_at(case, census.minute) is some(standing) {
-        if case.ticket.is_held_by(team, census.minute) { census.counts[Int(standing)] += 1 }
-      } else if census.minute >= case.ticket.latest().at {
-        break
-      }
-    }
-  }
-
-  series
 }

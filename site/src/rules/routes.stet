@@ -9,7 +9,7 @@ import ./timeline { Span }
 const all_routes = Team.all.flat_map(sender => Team.all.map(receiver => Route { sender, receiver }))
 
 // A handoff with its ticket, as it stood at the end of a period.
-pub data Move { id: Int, subject: Text, handoff: Handoff, led_to_miss: Bool }
+pub data ListedHandoff { id: Int, subject: Text, handoff: Handoff, led_to_miss: Bool }
 
 spec fn leads_to_miss(case: Case, promise: Promise, handoff: Handoff, period: Span) -> Bool {
   promise.is_last_in_time(handoff) and lateness.is_late_in(case, promise, period)
@@ -28,8 +28,13 @@ fn cause_in(case: Case, promise: Promise, period: Span) -> Handoff? {
   if lateness.is_listed(promise, period) { promise.handoff_to_miss() } else { none }
 }
 
-spec fn moves_among(case: Case, promise: Promise, made: [Handoff], period: Span) -> [Move] {
-  made.filter(it => period.from <= it.at < period.to).map(handoff => Move {
+spec fn listed_among(
+  case: Case,
+  promise: Promise,
+  made: [Handoff],
+  period: Span,
+) -> [ListedHandoff] {
+  made.filter(it => period.from <= it.at < period.to).map(handoff => ListedHandoff {
     id: case.ticket.id,
     subject: case.ticket.request.subject,
     handoff,
@@ -37,33 +42,33 @@ spec fn moves_among(case: Case, promise: Promise, made: [Handoff], period: Span)
   })
 }
 
-spec fn moves_of(case: Case, made: [Promise], period: Span) -> [Move] {
-  made.flat_map(promise => moves_among(case, promise, promise.handoffs, period))
+spec fn listed_of(case: Case, made: [Promise], period: Span) -> [ListedHandoff] {
+  made.flat_map(promise => listed_among(case, promise, promise.handoffs, period))
 }
 
-spec fn all_moves(cases: [Case], period: Span) -> [Move] {
-  cases.flat_map(case => moves_of(case, case.promises, period))
+spec fn all_listed(cases: [Case], period: Span) -> [ListedHandoff] {
+  cases.flat_map(case => listed_of(case, case.promises, period))
 }
 
-pub fn moves_in(cases: [Case], period: Span) -> List<Move> {
-  claim result == all_moves(cases, period)
+pub fn handoffs_in(cases: [Case], period: Span) -> List<ListedHandoff> {
+  claim result == all_listed(cases, period)
 
-  var found = List<Move>()
+  var found = List<ListedHandoff>()
   for done, case in cases {
-    invariant found == all_moves(cases[..done], period)
+    invariant found == all_listed(cases[..done], period)
 
-    spec before = all_moves(cases[..done], period)
+    spec before = all_listed(cases[..done], period)
     for i, promise in case.promises {
-      invariant found == before + moves_of(case, case.promises[..i], period)
+      invariant found == before + listed_of(case, case.promises[..i], period)
 
       for j, handoff in promise.handoffs {
         invariant found
           == before
-            + moves_of(case, case.promises[..i], period)
-            + moves_among(case, promise, promise.handoffs[..j], period)
+            + listed_of(case, case.promises[..i], period)
+            + listed_among(case, promise, promise.handoffs[..j], period)
 
         if not period.has(handoff.at) { continue }
-        found.push(Move {
+        found.push(ListedHandoff {
           id: case.ticket.id,
           subject: case.ticket.request.subject,
           handoff,
@@ -110,8 +115,8 @@ spec fn is_lower_median(median: Int, values: [Int]) -> Bool {
   2 * values.count(it => it < median) < values.size <= 2 * values.count(it => it <= median)
 }
 
-spec fn sums_up(row: Figures, moves: [Move]) -> Bool {
-  taken = moves.filter(it => it.handoff.route == row.route)
+spec fn sums_up(row: Figures, listed: [ListedHandoff]) -> Bool {
+  taken = listed.filter(it => it.handoff.route == row.route)
   0 < row.handoffs
     and row.handoffs == taken.size
     and row.receiver_away == taken.count(it => it.handoff.is_receiver_away)
@@ -128,10 +133,10 @@ spec fn may_precede(a: Figures, b: Figures) -> Bool {
 }
 
 // The figures for each route that has a handoff, with the worst first.
-pub fn figures(moves: [Move]) -> List<Figures> {
-  claim every row in result { sums_up(row, moves) }
+pub fn figures(listed: [ListedHandoff]) -> List<Figures> {
+  claim every row in result { sums_up(row, listed) }
   claim every route: Route {
-    result.count(it => it.route == route) == Int(moves.any(it => it.handoff.route == route))
+    result.count(it => it.route == route) == Int(listed.any(it => it.handoff.route == route))
   }
 
   claim every i in 1..result.size { may_precede(result[i - 1], result[i]) }
@@ -140,20 +145,20 @@ pub fn figures(moves: [Move]) -> List<Figures> {
   for i, next in all_routes {
     invariant every route: Route {
       found.count(it => it.route == route)
-        == Int(all_routes[..i].has(route) and moves.any(it => it.handoff.route == route))
+        == Int(all_routes[..i].has(route) and listed.any(it => it.handoff.route == route))
     }
 
-    if figures_for(moves, next) is some(row) { found.push(row) }
+    if figures_for(listed, next) is some(row) { found.push(row) }
   }
 
   found.sorted_by(it => (-it.misses, -it.handoffs, Int(it.route.sender), Int(it.route.receiver)))
 }
 
-fn figures_for(moves: [Move], route: Route) -> Figures? {
-  claim (result is not none) == moves.any(it => it.handoff.route == route)
-  claim if result is some(row) { row.route == route and sums_up(row, moves) }
+fn figures_for(listed: [ListedHandoff], route: Route) -> Figures? {
+  claim (result is not none) == listed.any(it => it.handoff.route == route)
+  claim if result is some(row) { row.route == route and sums_up(row, listed) }
 
-  taken = moves.filter(it => it.handoff.route == route)
+  taken = listed.filter(it => it.handoff.route == route)
   if taken.is_empty() { return none }
   Figures {
     route,
@@ -173,14 +178,14 @@ fn lower_median(values: [Int]) -> Int {
 }
 
 // One route's handoffs, with the least time left first.
-pub fn along(moves: [Move], route: Route) -> List<Move> {
-  claim is_permutation(result, moves.filter(it => it.handoff.route == route))
+pub fn along(listed: [ListedHandoff], route: Route) -> List<ListedHandoff> {
+  claim is_permutation(result, listed.filter(it => it.handoff.route == route))
   claim every i in 1..result.size {
     (a, b) = (result[i - 1], result[i])
     (a.handoff.time_left, a.handoff.at, a.id) <= (b.handoff.time_left, b.handoff.at, b.id)
   }
 
-  moves
+  listed
     .filter(it => it.handoff.route == route)
     .sorted_by(it => (it.handoff.time_left, it.handoff.at, it.id))
 }

@@ -17,9 +17,9 @@ test "a handoff has led to a miss only in a period that lists the miss" {
       ("2026-10-08 15:00", :replied),
     ]),
   ]
-  expect moves_in(cases, days(0, 1)).map(it => it.led_to_miss) == [false]
-  expect moves_in(cases, days(0, 2)).map(it => it.led_to_miss) == [true]
-  expect moves_in(cases, days(1, 6)).is_empty()
+  expect handoffs_in(cases, days(0, 1)).map(it => it.led_to_miss) == [false]
+  expect handoffs_in(cases, days(0, 2)).map(it => it.led_to_miss) == [true]
+  expect handoffs_in(cases, days(1, 6)).is_empty()
   expect List.filled_by(5, day => handed_over_before(cases, days(day, day))) == [0, 0, 1, 1, 0]
   expect handed_over_before(cases, days(0, 6)) == 0
 }
@@ -27,31 +27,31 @@ test "a handoff has led to a miss only in a period that lists the miss" {
 test "a handoff at midnight belongs to the day that it begins" {
   ticket = story(:front_desk, "2026-10-05 20:00", [("2026-10-06 00:00", :transferred(:billing))])
   cases = [Case(ticket, Targets {}, utc("2026-10-12 00:00"))]
-  expect moves_in(cases, days(0, 0)).is_empty() and moves_in(cases, days(1, 6)).size == 1
+  expect handoffs_in(cases, days(0, 0)).is_empty() and handoffs_in(cases, days(1, 6)).size == 1
   expect handed_over_before(cases, days(1, 6)) == 0
 }
 
-fn move(
+fn handed(
   sender: Team,
   receiver: Team,
   id: Int = 1,
   at: Int = 0,
   time_left: Int = 5,
   led_to_miss: Bool = false,
-) -> Move {
+) -> ListedHandoff {
   route = Route { sender, receiver }
   handoff = Handoff { step: 1, at, route, is_receiver_away: false, time_left }
-  Move { id, subject: "", handoff, led_to_miss }
+  ListedHandoff { id, subject: "", handoff, led_to_miss }
 }
 
 test "routes go by misses, then by handoffs, and then by sender and receiver" {
   found = figures([
-    move(:billing, :front_desk),
-    move(:front_desk, :logistics),
-    move(:front_desk, :billing),
-    move(:engineering, :billing),
-    move(:engineering, :billing),
-    move(:logistics, :billing, led_to_miss: true),
+    handed(:billing, :front_desk),
+    handed(:front_desk, :logistics),
+    handed(:front_desk, :billing),
+    handed(:engineering, :billing),
+    handed(:engineering, :billing),
+    handed(:logistics, :billing, led_to_miss: true),
   ])
   expect found.map(it => (it.route.sender, it.route.receiver)) == [
     (:logistics, :billing),
@@ -63,20 +63,20 @@ test "routes go by misses, then by handoffs, and then by sender and receiver" {
 }
 
 test "a route's handoffs go by time left, then by when, and then by ticket" {
-  moves = [
-    move(:billing, :logistics, id: 1, at: 9),
-    move(:billing, :logistics, id: 10),
-    move(:billing, :logistics, id: 2),
-    move(:logistics, :billing, id: 3),
-    move(:billing, :logistics, id: 40, at: 20, time_left: 0),
+  listed = [
+    handed(:billing, :logistics, id: 1, at: 9),
+    handed(:billing, :logistics, id: 10),
+    handed(:billing, :logistics, id: 2),
+    handed(:logistics, :billing, id: 3),
+    handed(:billing, :logistics, id: 40, at: 20, time_left: 0),
   ]
-  expect along(moves, moves[0].handoff.route).map(it => it.id) == [40, 2, 10, 1]
+  expect along(listed, listed[0].handoff.route).map(it => it.id) == [40, 2, 10, 1]
 }
 
 test "of an invented ticket's handoffs, only the last before time ran out leads to its miss" {
   cases = invented_cases()
-  moves = moves_in(cases, days(0, quarter.last_day))
-  expect moves.filter(it => it.id == 3587).map(it => (it.handoff.time_left, it.led_to_miss))
+  listed = handoffs_in(cases, days(0, quarter.last_day))
+  expect listed.filter(it => it.id == 3587).map(it => (it.handoff.time_left, it.led_to_miss))
     == [(51, false), (14, true), (0, false)]
 
   second_misses = cases
@@ -84,7 +84,7 @@ test "of an invented ticket's handoffs, only the last before time ran out leads 
     .map(case => case.promises.filter(it => it.miss is not none)[1])
   [own, shared] = second_misses else panic("there are two")
   expect not own.handoffs.is_empty() and own.handoff_to_miss() is none
-  of_shared = moves.filter(it => it.id == 3871 and shared.handoffs.has(it.handoff))
+  of_shared = listed.filter(it => it.id == 3871 and shared.handoffs.has(it.handoff))
   expect of_shared.map(it => it.led_to_miss) == [false, false, false, false, false, true]
   expect of_shared[5].handoff.at == utc("2026-12-08 21:32") and of_shared[5].handoff.time_left == 5
 }

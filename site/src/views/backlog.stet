@@ -2,10 +2,10 @@
 // its peaks.
 import ../dashboard
 import ../playhead
-import ../rules/curve { Curve }
+import ../rules/curve { Census, Curve }
 import ../rules/ledger { Ledger }
 import ../rules/peaks { Peak }
-import ../rules/queue { Census, Standing }
+import ../rules/queue { Standing }
 import ../rules/timeline { Span }
 import ../wording
 import ./scale { Gridlines, TimeAxis }

@@ -4,7 +4,7 @@ import icons { Icon }
 import extra/data_table { column }
 import ../dashboard
 import ../rules/handoffs { Route }
-import ../rules/routes { Move }
+import ../rules/routes { ListedHandoff }
 import ../wording
 import ./paging { period_paging }
 
@@ -12,21 +12,21 @@ pub data Row { id: Int, step: Int, ticket: Text, at: Int, time_left: Int, led_to
 
 pub Row is fields.Fields
 
-fn to_row(move: Move) -> Row {
+fn to_row(listed: ListedHandoff) -> Row {
   Row {
-    id: move.id,
-    step: move.handoff.step,
-    ticket: "#{move.id} {move.subject}",
-    at: move.handoff.at,
-    time_left: move.handoff.time_left,
-    led_to_miss: move.led_to_miss,
+    id: listed.id,
+    step: listed.handoff.step,
+    ticket: "#{listed.id} {listed.subject}",
+    at: listed.handoff.at,
+    time_left: listed.handoff.time_left,
+    led_to_miss: listed.led_to_miss,
   }
 }
 
 // A ticket can take a route twice, even in one minute.
 fn row_key(row: Row) -> Text { "{row.id} {row.step}" }
 
-pub view RouteList(route: Route, moves: List<Move>, on.close) {
+pub view RouteList(route: Route, listed: List<ListedHandoff>, on.close) {
   live paging = period_paging()
   live columns = [
     column("ticket", "Ticket", sortable: false),
@@ -35,7 +35,7 @@ pub view RouteList(route: Route, moves: List<Move>, on.close) {
     column("led_to_miss", "Led to a miss", sortable: false),
   ]
   live table = data_table.table(
-    routes.along(moves, route).map(to_row),
+    routes.along(listed, route).map(to_row),
     row_key,
     @columns,
     @paging.query,

@@ -14,7 +14,7 @@ pub view RouteTable() {
 
   // Most tickets never change hands, and a drag needn't go through those.
   live cases = dashboard.cases.filter(case => case.promises.any(it => not it.handoffs.is_empty()))
-  live moves = routes.moves_in(@cases, dashboard.period)
+  live listed = routes.handoffs_in(@cases, dashboard.period)
   live earlier = routes.handed_over_before(@cases, dashboard.period)
   live columns = [
     column("route", "Route", has_data: false),
@@ -24,12 +24,12 @@ pub view RouteTable() {
     column("median_left", "Median left", sortable: false),
     column("misses", "Led to a miss", sortable: false),
   ]
-  live table = data_table.table(routes.figures(@moves), row => wording.route(row.route), @columns)
+  live table = data_table.table(routes.figures(@listed), row => wording.route(row.route), @columns)
 
   // The focus goes back to the route, unless the period no longer has it.
   fn close_list(route: Route) {
     @chosen = none
-    is_shown = @moves.any(it => it.handoff.route == route)
+    is_shown = @listed.any(it => it.handoff.route == route)
     Window.focus(if is_shown { button_id(route) } else { "routes-title" })
   }
 
@@ -65,7 +65,7 @@ pub view RouteTable() {
     <RouteList
       key={wording.route(route)}
       route={route}
-      moves={@moves}
+      listed={@listed}
       on.close={close_list(route)}
     />
   }
