@@ -2,7 +2,7 @@
 import widgets/range_slider { Range }
 import ./invented/quarter { Incident }
 import ./records
-import ./rules/lateness
+import ./rules/late_list
 import ./rules/promises { Case, Hours, Targets }
 import ./rules/teams { Team }
 import ./rules/ticket { Priority, Topic }
@@ -25,7 +25,7 @@ pub live period = timeline.days(@days.low, @days.high)
 live all_cases = @all_tickets.map(ticket => Case(ticket, @targets, quarter.end))
 pub live cases = if @topic is some(topic) { cases_about(topic) } else { @all_cases }
 pub live tickets = @cases.map(case => case.ticket)
-pub live late = lateness.late_tickets(@cases, @period)
+pub live late = late_list.late_tickets(@cases, @period)
 pub live opened = @all_cases.first_where(case => case.ticket.id == @opened_id)
 
 pub fn cases_about(wanted: Topic) -> List<Case> {

@@ -1,5 +1,5 @@
 // How much of a miss's allowed time was used by teams other than the one that missed it.
-import ./lateness { LateTicket }
+import ./late_list { LateTicket }
 import ./promises { Case, Miss, Promise }
 import ./teams { Team }
 

@@ -1,7 +1,7 @@
 // A period's handoffs, and the figures for each route that they took.
 import fields
 import ./handoffs { Handoff, Route }
-import ./lateness
+import ./late_list
 import ./promises { Case, Promise }
 import ./teams { Team }
 import ./timeline { Span }
@@ -12,7 +12,7 @@ const all_routes = Team.all.flat_map(sender => Team.all.map(receiver => Route { 
 pub data ListedHandoff { id: Int, subject: Text, handoff: Handoff, led_to_miss: Bool }
 
 spec fn leads_to_miss(case: Case, promise: Promise, handoff: Handoff, period: Span) -> Bool {
-  promise.is_last_in_time(handoff) and lateness.is_late_in(case, promise, period)
+  promise.is_last_in_time(handoff) and late_list.is_late_in(case, promise, period)
 }
 
 // The handoff that led to a promise's miss, if that's among the period's late tickets.
@@ -23,9 +23,9 @@ fn cause_in(case: Case, promise: Promise, period: Span) -> Handoff? {
     (result?.step == handoff.step) == leads_to_miss(case, promise, handoff, period)
   }
 
-  proof lateness.listed_when_late(case, promise, period)
+  proof late_list.listed_when_late(case, promise, period)
   proof promises.one_handoff_leads_to_a_miss(case, promise)
-  if lateness.is_listed(promise, period) { promise.handoff_to_miss() } else { none }
+  if late_list.is_listed(promise, period) { promise.handoff_to_miss() } else { none }
 }
 
 spec fn listed_among(

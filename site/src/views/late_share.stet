@@ -2,7 +2,7 @@
 // have had no reply are shown beside it.
 import ../dashboard
 import ../invented/quarter
-import ../rules/lateness { Score }
+import ../rules/scores { Score }
 import ../rules/teams { Team }
 import ../rules/timeline
 import ../wording
@@ -10,11 +10,10 @@ import ./scale { Meter }
 import ./topics { TopicBadge }
 
 pub view LateShare() {
-  live replies = lateness.replies_in(dashboard.cases, dashboard.period)
-  live overall = lateness.score(@replies)
-  live usual =
-    lateness.score(lateness.replies_in(dashboard.cases, timeline.days(0, quarter.last_day)))
-  live passed_on = lateness.count_passed_on(@replies)
+  live replies = scores.replies_in(dashboard.cases, dashboard.period)
+  live overall = scores.score(@replies)
+  live usual = scores.score(scores.replies_in(dashboard.cases, timeline.days(0, quarter.last_day)))
+  live passed_on = scores.count_passed_on(@replies)
 
   <section class="panel late-share" aria-labelledby="late-share-title">
     <header>
@@ -27,13 +26,13 @@ pub view LateShare() {
       <span>"{@overall.late} of {@overall.replies.with_noun("reply", "replies")}"</span>
       <small>"{wording.share(@usual.late, @usual.replies)} over the whole quarter"</small>
     </p>
-    <Unanswered score={@overall} count={lateness.unanswered(dashboard.late)}/>
+    <Unanswered score={@overall} count={scores.unanswered(dashboard.late)}/>
     <ul class="team-scores">
       for team in Team.all {
         <TeamScore
           team={team}
-          score={lateness.team_score(@replies, team)}
-          unanswered={lateness.team_unanswered(dashboard.late, team)}
+          score={scores.team_score(@replies, team)}
+          unanswered={scores.team_unanswered(dashboard.late, team)}
         />
       }
     </ul>

@@ -3,7 +3,7 @@ import fields
 import extra/data_table { DataTable, FilterOption, column }
 import ../dashboard
 import ../rules/kinds { Kind }
-import ../rules/lateness { LateTicket }
+import ../rules/late_list { LateTicket }
 import ../rules/ticket { Priority }
 import ../wording
 import ./paging { period_paging }

@@ -60,7 +60,7 @@ test "a priority can be filtered by, or searched for" {
 
 test "each miss has a key of its own, though misses share tickets and deadlines" {
   cases = invented_cases()
-  late = lateness.late_tickets(cases, timeline.days(0, quarter.last_day)).map(to_row)
+  late = late_list.late_tickets(cases, timeline.days(0, quarter.last_day)).map(to_row)
   expect Set.of(late.map(row => row.id)).size < late.size
   expect Set.of(late.map(row => row.ran_out_at)).size < late.size
   expect Set.of(late.map(row_key)).size == late.size
@@ -125,7 +125,7 @@ fn sorted_by_column(late: [LateTicket], heading: Str) -> List<LateTicket> {
 test "every column of the late tickets sorts by what it means" with Records = InventedRecords {} {
   set_time_limit(120s)
   cases = invented_cases()
-  late = lateness.late_tickets(cases, timeline.days(Incident.sale.first, Incident.sale.last))
+  late = late_list.late_tickets(cases, timeline.days(Incident.sale.first, Incident.sale.last))
   tab = open_tab("/")
   headings = tab.texts(css("th button"))
   expect headings.size >= 7

@@ -1,6 +1,6 @@
 // Each team's working week and holidays, and the hours of that week in which its time ran out.
 import ../dashboard
-import ../rules/lateness
+import ../rules/missed_hours
 import ../rules/teams { Team }
 import ../rules/timeline { hour }
 import ../wording
@@ -8,7 +8,7 @@ import ./scale { percent }
 import ./topics { TopicBadge }
 
 pub view TeamHours() {
-  live counts = Team.all.map(team => lateness.misses_by_hour(dashboard.late, team))
+  live counts = Team.all.map(team => missed_hours.misses_by_hour(dashboard.late, team))
   live most = @counts.flat_map(week => week.values()).max() else 0
 
   <section class="panel full-width" aria-labelledby="hours-title">

@@ -1,8 +1,8 @@
 // The topics, with their figures for the period. Choosing one narrows the rest of the page to it.
 import ../dashboard
 import ../invented/quarter
-import ../rules/lateness
 import ../rules/ledger
+import ../rules/scores
 import ../rules/ticket { Topic }
 import ../wording
 import ./scale { Meter }
@@ -36,7 +36,7 @@ view TopicButton(topic: Topic) {
   live cases = dashboard.cases_about(topic)
   live daily = ledger.daily_arrivals(@cases.map(case => case.ticket), quarter.day_count)
   live arrivals = @daily[dashboard.days.low..=dashboard.days.high].sum()
-  live score = lateness.score(lateness.replies_in(@cases, dashboard.period))
+  live score = scores.score(scores.replies_in(@cases, dashboard.period))
   live is_chosen = dashboard.topic == topic
 
   <button

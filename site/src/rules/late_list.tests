@@ -1,4 +1,5 @@
 import ./promises { urgent_case }
+import ./scores
 import ./timeline { days }
 
 test "pausing an overdue ticket and then closing it doesn't hide the miss" {
@@ -13,7 +14,7 @@ test "pausing an overdue ticket and then closing it doesn't hide the miss" {
   expect late_tickets(cases, days(2, 2)).map(it => (it.ending, it.late_by))
     == [(:closed_unanswered, 45)]
   expect late_tickets(cases, days(3, 6)).is_empty()
-  expect replies_in(cases, days(0, 6)).is_empty()
+  expect scores.replies_in(cases, days(0, 6)).is_empty()
 }
 
 test "a late reply at midnight belongs to the day that it begins" {
@@ -22,8 +23,6 @@ test "a late reply at midnight belongs to the day that it begins" {
   expect late_tickets(cases, days(0, 0)).map(it => (it.ending, it.late_by))
     == [(:still_waiting, 59)]
   expect late_tickets(cases, days(1, 1)).map(it => (it.ending, it.late_by)) == [(:replied, 60)]
-  expect score(replies_in(cases, days(0, 0))) == Score { replies: 0, late: 0 }
-  expect score(replies_in(cases, days(1, 1))) == Score { replies: 1, late: 1 }
 }
 
 test "a ticket isn't listed while a reply in the period's last minute would be on time" {

@@ -1,5 +1,5 @@
 // Counting the stored misses gives the same figures as asking the clocks.
-part of lateness
+part of scores
 
 proof fn totals_follow_the_clocks(cases: [Case], period: Span) {
   spec replies = answered_in(cases, period)
@@ -55,26 +55,6 @@ proof fn counts_agree(
 
   if cases.last() is some(case) {
     counts_agree(cases[..cases.size - 1], period, as_stored, by_the_clock)
-  }
-}
-
-// A promise is over its time from `late_from` on, by as long as its clock has run since time ran
-// out.
-proof fn overtime_follows_the_miss(case: Case, promise: Promise, period: Span) {
-  require case.promises.has(promise)
-
-  spec until = max(promise.span.from, min(promise.span.to, period.to - 1))
-  spec over = minutes_over(case, promise, period)
-  claim (over > 0) == (promise.miss is some(miss) and miss.late_from <= until)
-  claim if promise.miss is some(miss) and over > 0 {
-    over == clock.minutes_run(case.ticket, miss.ran_out_at, until)
-      and case.runs_out_with(miss.team, promise.span)
-  }
-
-  if promise.miss is some(miss) {
-    promises.misses_follow_the_clock(case, miss.team)
-    clock.stays_reached(case.ticket, promise.span, case.allowed, miss.ran_out_at, until)
-    clock.stays_reached(case.ticket, promise.span, case.allowed + 1, miss.late_from, until)
   }
 }
 
