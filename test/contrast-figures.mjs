@@ -19,7 +19,7 @@ await withPage(async (page) => {
     assert.deepEqual([bars.length, countLike(bars, bars[51]), countLike(bars.slice(51, 59), bars[51])], [91, 8, 8]);
 
     const dots = await shown(".dot");
-    const [overdue, paused, ...others] = (await shown(".ages .swatch")).map((key) => countLike(dots, key));
+    const [overdue, paused, ...others] = (await shown(".queue .swatch")).map((key) => countLike(dots, key));
     assert.deepEqual([overdue, paused, others.reduce((a, b) => a + b)], [26, 9, 122]);
   }
 

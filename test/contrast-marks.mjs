@@ -52,7 +52,7 @@ async function check(page, scope) {
 }
 
 await withPage(async (page) => {
-  for (const panel of ["arrivals", "topics", "backlog", "late-share", "ages", "handoffs", "weeks"]) {
+  for (const panel of ["arrivals", "topics", "backlog", "late-share", "queue", "handoffs", "weeks"]) {
     await check(page, `.${panel}`);
   }
 

@@ -2,12 +2,12 @@ import icons { Icon }
 import widgets/tooltips
 import ./dashboard
 import ./records { InventedRecords, Records }
-import ./views/ages { Ages }
 import ./views/arrivals { Arrivals }
 import ./views/backlog { Backlog }
 import ./views/handoffs { Handoffs }
 import ./views/late_share { LateShare }
 import ./views/late_tickets { LateTickets }
+import ./views/queue_panel { QueuePanel }
 import ./views/targets { TargetPicker }
 import ./views/team_hours { TeamHours }
 import ./views/ticket_dialog { TicketDialog }
@@ -29,7 +29,7 @@ view Page() {
     <Topics/>
     <Backlog/>
     <LateShare/>
-    <Ages/>
+    <QueuePanel/>
     <Handoffs/>
     <LateTickets/>
     <TeamHours/>

@@ -48,12 +48,12 @@ pub fn rows(tab: BrowserTab, shown: PageTable) -> List<Text> {
 
 // The moment in the queue's heading, such as "Wed 2 Dec, 23:59".
 pub fn queue_moment(tab: BrowserTab) -> Text {
-  tab.texts(css("#ages-title"))[0].replace("The queue on ", "")
+  tab.texts(css("#queue-title"))[0].replace("The queue on ", "")
 }
 
 // The queue's heading, and the totals beside it.
 pub fn queue_summary(tab: BrowserTab) -> Text {
-  tab.texts(css(".ages header :is(h2, p)")).join(": ")
+  tab.texts(css(".queue header :is(h2, p)")).join(": ")
 }
 
 pub fn number(text: Str) -> Int { text.to_int() else panic("that isn't a whole number") }

@@ -7,7 +7,7 @@ import ./backlog { equation, layers, peaks_shown }
 
 with test_tabs, Records = SampleRecords {}
 
-fn badges(tab: BrowserTab) -> List<Text> { tab.texts(css(":is(.backlog, .ages) .badge")) }
+fn badges(tab: BrowserTab) -> List<Text> { tab.texts(css(":is(.backlog, .queue) .badge")) }
 
 test "the page opens on all teams, and comes back to just that" {
   tab = open_tab("/")
@@ -59,7 +59,7 @@ test "the queue has only the team's lane, and counts only its tickets" {
   tab = open_tab("/")
   tab.type("Team", "Front desk")
   expect tab.texts(css(".holder > span")) == ["Front desk 2"]
-  expect tab.texts(css(".ages header p")) == ["2 open, 0 overdue."]
+  expect tab.texts(css(".queue header p")) == ["2 open, 0 overdue."]
   expect tab.texts(css(".band b")) == ["1", "0", "0", "0", "1"]
 }
 
@@ -163,7 +163,9 @@ test "a team that holds all of a topic's tickets has the same sum as all teams"
   expect equation(tab) == "15 + 624 + 51 − 662 = 28"
 }
 
-fn other_panels(tab: BrowserTab) -> List<Text> { tab.texts(css(".panel:not(.backlog):not(.ages)")) }
+fn other_panels(tab: BrowserTab) -> List<Text> {
+  tab.texts(css(".panel:not(.backlog):not(.queue)"))
+}
 
 test "choosing a team changes no other panel, and turns back no list"
     with Records = InventedRecords {} {

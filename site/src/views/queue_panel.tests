@@ -11,7 +11,7 @@ fn tip(tab: BrowserTab, selector: Str) -> Text? { tab.attribute(css(selector), "
 test "the queue at the period's end has each open ticket under its team and its age" {
   tab = open_tab("/")
   expect tab.is_visible("The queue on Wed 2 Dec, 23:59")
-  expect tab.texts(css(".ages header p"))[0].starts_with("5 open, 1 overdue.")
+  expect tab.texts(css(".queue header p"))[0].starts_with("5 open, 1 overdue.")
   expect tab.texts(css(".band b")) == ["2", "1", "0", "0", "2"]
   expect tab.texts(css(".holder b")) == ["2", "1", "1", "1"]
   expect tip(tab, ".team-billing .band-hours .is-overdue")
@@ -60,7 +60,7 @@ test "a ticket that's paused with time left is only waiting on the customer" {
   tab.press("enter")
   expect tip(tab, ".band-fresh .is-customer") == "#3 Question 3 · 45m old · Waiting on customer"
   expect tab.count(css(".dot.paused")) == 0
-  expect tab.texts(css(".ages header p")) == ["2 open, 0 overdue."]
+  expect tab.texts(css(".queue header p")) == ["2 open, 0 overdue."]
 }
 
 test "the queue says which of the overdue are waiting on the customer, and has a key to them"
@@ -70,7 +70,7 @@ test "the queue says which of the overdue are waiting on the customer, and has a
   expect queue_summary(tab)
     == "The queue on Wed 2 Dec, 23:59: 157 open, 35 overdue, 9 of them waiting on the customer."
   expect tab.count(css(".dot.is-overdue")) == 35 and tab.count(css(".dot.paused")) == 9
-  expect tab.texts(css(".ages .legend li:has(.paused)")) == ["Overdue, waiting on customer"]
+  expect tab.texts(css(".queue .legend li:has(.paused)")) == ["Overdue, waiting on customer"]
 }
 
 test "an overdue dot changes in the minute that its ticket is paused"

@@ -11,14 +11,14 @@ import ./topics { TopicBadge }
 
 const overdue_and_paused = "Overdue, waiting on customer"
 
-pub view Ages() {
+pub view QueuePanel() {
   live waiting = queue.queue_at(dashboard.cases, playhead.minute, team: dashboard.team)
   live overdue = @waiting.count(it => it.standing == :overdue)
   live paused = @waiting.count(it => it.is_overdue_and_paused())
 
-  <section class="panel full-width ages" aria-labelledby="ages-title">
+  <section class="panel full-width queue" aria-labelledby="queue-title">
     <header>
-      <h2 id="ages-title">"The queue on {wording.moment(playhead.minute)}"</h2>
+      <h2 id="queue-title">"The queue on {wording.moment(playhead.minute)}"</h2>
       <TeamBadge/>
       <TopicBadge/>
       <p>
