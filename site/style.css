@@ -69,26 +69,7 @@ html, body { background: light-dark(#f5f2ec, #141312) }
 .plot { position: relative }
 .gridline { position: absolute; inset-inline: 0; border-top: 1px solid var(--border); pointer-events: none }
 .gridline span { position: absolute; right: calc(100% + 0.4rem); translate: 0 -55% }
-.axis { position: relative; height: 1.25rem; overflow: hidden; container-type: inline-size }
 .axis, .gridline { color: var(--muted-foreground); font-size: 0.6875rem; white-space: nowrap }
-
-/* A tick with no room for its label wraps out of sight, below an empty line, so it's never cut in half. */
-.axis span { position: absolute; right: 0; display: flex; flex-wrap: wrap; line-height: 1.25rem }
-.axis span::before { content: ""; height: 1.25rem }
-.axis small { padding-left: 0.25rem; border-left: 1px solid var(--idle); font: inherit }
-
-/* A label needs up to 4.75rem, and an axis has up to eight. The arrivals have 13 shorter ones. */
-@container (width < 38rem) {
-  .axis span:not(.second) { display: none }
-}
-
-@container (width < 19rem) {
-  .axis span:not(.fourth) { display: none }
-}
-
-@container (width < 9.5rem) {
-  .axis span:not(.main) { display: none }
-}
 
 .legend { display: flex; flex-wrap: wrap; gap: 0.25rem 0.875rem; margin: 0; padding: 0; font-size: 0.75rem }
 .legend li { display: flex; align-items: center; gap: 0.35rem; margin: 0 }

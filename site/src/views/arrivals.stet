@@ -4,10 +4,11 @@ import ../drags
 import ../invented/quarter { Incident, day_count }
 import ../rules/ledger
 import ../wording
+import ./axis { WeekAxis }
 import ./brush { Day, Drag }
 import ./days_slider { DaysSlider }
 import ./drag_area { DragArea }
-import ./scale { Gridlines, Tick, percent }
+import ./scale { Gridlines, percent }
 
 pub view Arrivals() {
   <section
@@ -29,13 +30,7 @@ pub view Arrivals() {
     <div class="chart">
       <Incidents/>
       <Bars/>
-      <div class="axis" aria-hidden="true">
-        for monday in 0..day_count by 7 {
-          <Tick steps={monday / 7} style.left="{percent(monday, day_count)}%">
-            {wording.date(monday)}
-          </Tick>
-        }
-      </div>
+      <WeekAxis day_count={day_count}/>
       <DaysSlider/>
     </div>
   </section>

@@ -8,7 +8,8 @@ import ../rules/peaks { Peak }
 import ../rules/queue { Standing }
 import ../rules/timeline { Span }
 import ../wording
-import ./scale { Gridlines, TimeAxis }
+import ./axis { TimeAxis }
+import ./scale { Gridlines }
 import ./scrubber { Scrubber }
 import ./team_choice { TeamBadge, TeamPicker }
 import ./topics { TopicBadge }

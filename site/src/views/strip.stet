@@ -5,7 +5,8 @@ import ../rules/teams { Team }
 import ../rules/ticket { Ticket }
 import ../rules/timeline { Span }
 import ../wording
-import ./scale { TimeAxis, percent, place }
+import ./axis { TimeAxis }
+import ./scale { percent, place }
 
 pub view Strip(ticket: Ticket, promise: Promise) {
   span = promise.span

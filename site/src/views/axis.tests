@@ -106,6 +106,26 @@ test "at any width, the charts of any period have labels that can be read" {
   }
 }
 
+test "the page has the widths that the ticks are chosen by" with Records = CrowdedRecords {} {
+  set_time_limit(240s)
+  rem = 16.0
+  tab = open_tab("/")
+  tab.click(css(".dot"))
+  for width in widths[..] + [991, 1920] {
+    tab.resize(width, 800)
+    axes = tab.bounding_boxes(css(".axis")).map(axis => axis.width / rem)
+    expect axes.all(it => narrowest_axis <= it <= widest_axis)
+    expect tab.bounding_boxes(css(".axis small")).all(label => label.width / rem <= label_width)
+
+    // The style sheet drops ticks just when there's no room for that many labels.
+    room = tab.bounding_boxes(css(".strip .axis"))[0].width / rem / label_width
+    for (kept, share) in [("second", 1), ("fourth", 2), ("main", 4)] {
+      has_others = not tab.texts(css(".strip .axis span:not(.{kept})")).is_empty()
+      expect (width, kept, has_others) == (width, kept, room >= F64(most_ticks / share))
+    }
+  }
+}
+
 test "a phone's axis keeps its date when it has no room for every label"
     with Records = SampleRecords {} {
   tab = open_tab("/")
