@@ -56,7 +56,7 @@ html, body { background: light-dark(#f5f2ec, #141312) }
 .panel > header h2 { font-size: 1rem }
 .panel > header p { flex: 1 1 7rem; color: var(--muted-foreground); font-size: 0.8125rem }
 
-.footnote { color: var(--muted-foreground); font-size: 0.75rem }
+.fine-print { color: var(--muted-foreground); font-size: 0.75rem }
 
 /* Parts that the tables share. */
 .panel tr { --row-background: var(--card) }
@@ -74,8 +74,6 @@ html, body { background: light-dark(#f5f2ec, #141312) }
 .legend { display: flex; flex-wrap: wrap; gap: 0.25rem 0.875rem; margin: 0; padding: 0; font-size: 0.75rem }
 .legend li { display: flex; align-items: center; gap: 0.35rem; margin: 0 }
 .swatch { display: inline-block; flex: none; width: 0.7rem; height: 0.7rem; border-radius: 3px; background: var(--mark) }
-.share-meter { display: block; height: 0.5rem; border-radius: 0.25rem; overflow: hidden; background: var(--accent) }
-.share-meter span { display: block; height: 100%; background: var(--overdue) }
 
 /* A tooltip lies over the marks next to its own, which still have to be reachable. */
 .tip { pointer-events: none }
@@ -104,8 +102,7 @@ html, body { background: light-dark(#f5f2ec, #141312) }
     --idle: light-dark(#8a8a8a, #808080);
   }
 
-  .swatch, .share-meter { forced-color-adjust: none }
-  .share-meter { border: 1px solid CanvasText; background: Canvas }
+  .swatch { forced-color-adjust: none }
 
   /* The browser's own sliders would each be filled from the left, and not between the thumbs. */
   .days-slider input { --ring: var(--running); --input: var(--idle); forced-color-adjust: none; appearance: none }

@@ -3,7 +3,6 @@
 
 .equation { display: grid; grid-template-columns: repeat(5, 1fr); gap: 0; margin: 0; text-align: center }
 .equation > div { position: relative; display: flex; flex-direction: column-reverse }
-.equation dt { color: var(--muted-foreground); font-size: 0.75rem }
 .equation dd { margin: 0; font-size: clamp(1rem, 4vw, 1.6rem); font-weight: 650; line-height: 1.15 }
 .sign { position: absolute; left: 0; translate: -50%; color: var(--muted-foreground); font-weight: 300 }
 .equation.with-transfers { grid-template-columns: repeat(7, 1fr); white-space: nowrap }

@@ -61,7 +61,7 @@ view Equation() {
 
 view Term(label: Str, count: Int, sign: Str? = none) {
   <div>
-    <dt>{label}</dt>
+    <dt class="fine-print">{label}</dt>
     <dd>
       if sign is some(symbol) { <span class="sign">"{symbol} "</span> }
       {count.with_commas()}

@@ -18,7 +18,7 @@ pub view Handoffs() {
     <div class="team-misses">
       for team in Team.all { <TeamMisses team={team}/> }
     </div>
-    <p class="footnote meanings">
+    <p class="fine-print meanings">
       "A miss's allowed time is split among the teams whose clocks ran before it ran out."
       for kind in Kind.all { <span>" "<b>"{kind.label}:"</b>" {kind.meaning}"</span> }
     </p>
@@ -33,7 +33,7 @@ view TeamMisses(team: Team) {
   <article class="misses-{team.name}">
     <h4>
       "{team.label} "
-      <small>
+      <small class="fine-print">
         {@counts.sum().with_noun("late ticket", "late tickets")}
         if @counts.sum() > 0 { ", allowed {wording.hours(@parts.sum())}" }
       </small>

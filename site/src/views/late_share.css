@@ -1,6 +1,5 @@
 .headline { display: grid; grid-template-columns: auto 1fr; gap: 0 0.75rem; align-items: center; line-height: 1.2 }
 .headline strong { grid-row: span 2; color: var(--overdue); font-size: 2.25rem; letter-spacing: -0.02em }
-small { color: var(--muted-foreground); font-size: 0.75rem }
 .unanswered { font-size: 0.8125rem }
 
 .team-scores { flex: 1; display: grid; align-content: space-evenly; gap: 0.45rem; margin: 0; padding: 0 }

@@ -6,7 +6,7 @@ import ../rules/scores { Score }
 import ../rules/teams { Team }
 import ../rules/timeline
 import ../wording
-import ./scale { Meter }
+import ./meter { Meter }
 import ./topics { TopicBadge }
 
 pub view LateShare() {
@@ -24,7 +24,9 @@ pub view LateShare() {
     <p class="headline">
       <strong>{wording.share(@overall.late, @overall.replies)}</strong>
       <span>"{@overall.late} of {@overall.replies.with_noun("reply", "replies")}"</span>
-      <small>"{wording.share(@usual.late, @usual.replies)} over the whole quarter"</small>
+      <small class="fine-print">
+        "{wording.share(@usual.late, @usual.replies)} over the whole quarter"
+      </small>
     </p>
     <Unanswered score={@overall} count={scores.unanswered(dashboard.late)}/>
     <ul class="team-scores">
@@ -36,7 +38,7 @@ pub view LateShare() {
         />
       }
     </ul>
-    <p class="footnote">
+    <p class="fine-print">
       "A miss belongs to the team that held the ticket when time ran out."
       if @passed_on > 0 { " Another team sent {@passed_on} of these late replies." }
     </p>
@@ -46,7 +48,7 @@ pub view LateShare() {
 view TeamScore(team: Team, score: Score, unanswered: Int) {
   <li>
     <span>"{team.label} "</span>
-    <small>"{score.late} of {score.replies.with_commas()} "</small>
+    <small class="fine-print">"{score.late} of {score.replies.with_commas()} "</small>
     <b>{wording.share(score.late, score.replies)}</b>
     <Meter part={score.late} whole={score.replies}/>
     <Unanswered score={score} count={unanswered}/>

@@ -6,13 +6,12 @@
 .lane.at-work { background: color-mix(in srgb, var(--running) 8%, transparent) }
 .lane.at-work .holder :global(svg) { color: var(--running) }
 
-.band { padding: 0 0.5rem 0.25rem; color: var(--muted-foreground); font-size: 0.75rem }
+.band { padding: 0 0.5rem 0.25rem }
 .band b { margin-left: 0.25rem; color: var(--foreground); font-size: 0.9375rem }
 
 .holder { display: grid; grid-template-columns: auto 1fr; gap: 0 0.6rem; align-content: center; padding: 0 0.5rem; line-height: 1.3 }
 .holder :global(svg) { grid-row: span 2; align-self: center; color: var(--muted-foreground) }
 .holder b { margin-left: 0.25rem }
-.holder small { color: var(--muted-foreground); font-size: 0.75rem }
 
 .dots {
   display: flex;

@@ -33,7 +33,9 @@ pub view QueuePanel() {
       <div class="lane bands">
         <div class="holder"></div>
         for band in AgeBand.all {
-          <div class="band">"{band.label} " <b>"{@waiting.count(it => it.band() == band)}"</b></div>
+          <div class="band fine-print">
+            "{band.label} " <b>"{@waiting.count(it => it.band() == band)}"</b>
+          </div>
         }
       </div>
       for team in Team.all if dashboard.team is none or dashboard.team == team {
@@ -46,7 +48,7 @@ pub view QueuePanel() {
 
 view Key() {
   <div class="key">
-    <p class="footnote">"Each dot is a ticket, by age. Click one to open it."</p>
+    <p class="fine-print">"Each dot is a ticket, by age. Click one to open it."</p>
     <ul class="legend" aria-label="Key to the dots">
       for standing in Standing.all {
         <li><span class="swatch is-{standing.name}"></span>{standing.label}</li>
@@ -76,7 +78,9 @@ view Lane(team: Team, minute: Int, held: List<Waiting>) {
         }}
       />
       <span>"{team.label} " <b>"{held.size}"</b></span>
-      <small>"{wording.local_time(team, minute)}, {duty_text(team, minute)}"</small>
+      <small class="fine-print">
+        "{wording.local_time(team, minute)}, {duty_text(team, minute)}"
+      </small>
     </div>
     for band in AgeBand.all {
       <div class="dots band-{band.name}">

@@ -55,7 +55,7 @@ pub view RouteTable() {
     if @earlier > 0 {
       <p class="earlier">"Handoffs made before this period led to {@earlier} of its misses."</p>
     }
-    <p class="footnote">
+    <p class="fine-print">
       "A handoff is a transfer to another team while a reply is outstanding. It led to a miss if it "
       "was the last before time ran out, on one of the period's late tickets. "
       "Choose a route to list its handoffs."

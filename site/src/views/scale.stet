@@ -21,7 +21,3 @@ pub view Gridlines(top: Int) {
     <div class="gridline" style.bottom="{percent(level, top)}%"><span>"{level}"</span></div>
   }
 }
-
-pub view Meter(part: Int, whole: Int) {
-  <span class="share-meter"><span style.width="{percent(part, whole)}%"></span></span>
-}

@@ -7,7 +7,6 @@
 }
 
 .party { display: grid; align-content: center; font-size: 0.8125rem; line-height: 1.25 }
-.party small { color: var(--muted-foreground); font-size: 0.75rem }
 .times { grid-column: 2 }
 
 .track { position: relative; height: 2.75rem; margin-top: -1px; border: 1px solid var(--border) }

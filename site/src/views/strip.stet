@@ -34,7 +34,9 @@ pub view Strip(ticket: Ticket, promise: Promise) {
 view TeamLane(team: Team, held: List<Piece>, span: Span) {
   used = held.filter(piece => piece.phase == :running).sum(piece => piece.span.length())
 
-  <div class="party"><b>{team.label}</b><small>" ran {wording.hours(used)}"</small></div>
+  <div class="party">
+    <b>{team.label}</b><small class="fine-print">" ran {wording.hours(used)}"</small>
+  </div>
   <div class="track">
     for shift in pieces.of_duty(team, :working, span) key shift.from {
       <Mark class="shift" part={shift} whole={span}/>
@@ -49,7 +51,9 @@ view TeamLane(team: Team, held: List<Piece>, span: Span) {
 view CustomerLane(pauses: List<Piece>, span: Span) {
   waited = pauses.sum(piece => piece.span.length())
 
-  <div class="party"><b>"Customer"</b><small>" took {wording.elapsed(waited)}"</small></div>
+  <div class="party">
+    <b>"Customer"</b><small class="fine-print">" took {wording.elapsed(waited)}"</small>
+  </div>
   <div class="track"><Pieces held={pauses} span={span}/></div>
 }
 

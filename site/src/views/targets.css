@@ -1,6 +1,5 @@
 .targets { display: flex; flex-wrap: wrap; align-items: center; gap: 0.25rem 0.75rem; font-size: 0.8125rem }
 .targets p { display: grid; margin: 0; line-height: 1.3; text-align: end }
-.targets small { color: var(--muted-foreground); font-size: 0.75rem }
 .targets label { display: flex; align-items: center; gap: 0.35rem }
 .targets select { width: auto; background-color: var(--card) }
 

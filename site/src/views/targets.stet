@@ -6,7 +6,7 @@ pub view TargetPicker() {
   <div class="targets" role="group" aria-labelledby="targets-title">
     <p id="targets-title">
       "Working hours allowed for a reply"
-      <small>" Change one to see what it would have meant."</small>
+      <small class="fine-print">" Change one to see what it would have meant."</small>
     </p>
     for priority in Priority.all {
       <label>

@@ -1,7 +1,7 @@
 .weeks { display: grid; grid-template-columns: repeat(auto-fit, minmax(14rem, 1fr)); gap: 1.25rem 2rem }
 .weeks article { display: grid; gap: 0.5rem; align-content: start }
 .weeks h3 { font-size: 0.875rem }
-.weeks h3 small { color: var(--muted-foreground); font-size: 0.75rem; font-weight: 400 }
+.weeks h3 small { font-weight: 400 }
 
 .week { display: grid; gap: 2px; color: var(--muted-foreground); font-size: 0.6875rem }
 .day { display: grid; grid-template-columns: 1.9rem; grid-auto-flow: column; grid-auto-columns: 1fr; gap: 2px; align-items: center }

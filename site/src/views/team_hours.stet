@@ -33,7 +33,7 @@ view TeamCard(team: Team, counts: Map<(Int, Int), Int>, most: Int) {
   <article class="week-{team.name}">
     <h3>
       "{team.label} "
-      <small>
+      <small class="fine-print">
         "{team.city}, {wording.time(calendar.opens)} to {wording.time(calendar.closes)}"
       </small>
     </h3>

@@ -13,7 +13,6 @@
 
 .topic:hover { background: var(--muted) }
 .topic[aria-pressed="true"] { background: var(--selected); box-shadow: inset 0 0 0 1px var(--running) }
-.topic small { color: var(--muted-foreground); font-size: 0.75rem }
 .topic small, .late { text-align: end }
 
 /* The look would give the chosen topic's words the color that goes on a highlight. */

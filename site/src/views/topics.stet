@@ -5,7 +5,7 @@ import ../rules/ledger
 import ../rules/scores
 import ../rules/ticket { Topic }
 import ../wording
-import ./scale { Meter }
+import ./meter { Meter }
 
 pub view Topics() {
   <section class="panel topics" aria-labelledby="topics-title">
@@ -45,10 +45,10 @@ view TopicButton(topic: Topic) {
     on.click={dashboard.choose_topic(if @is_chosen { none } else { topic })}
   >
     <span>"{topic.label} "</span>
-    <small>"{@arrivals} new "</small>
+    <small class="fine-print">"{@arrivals} new "</small>
     <Meter part={@score.late} whole={@score.replies}/>
     <span class="late">
-      <b>{wording.share(@score.late, @score.replies)}</b><small>" late"</small>
+      <b>{wording.share(@score.late, @score.replies)}</b><small class="fine-print">" late"</small>
     </span>
   </button>
 }
