@@ -6,7 +6,7 @@ import ../testing/sample { SampleRecords }
 
 with test_tabs, Records = SampleRecords {}
 
-fn team_scores(tab: BrowserTab) -> List<Text> { tab.texts(css(".team-scores li")) }
+pub fn team_scores(tab: BrowserTab) -> List<Text> { tab.texts(css(".team-scores li")) }
 
 test "a late reply counts against the team that ran out of time, and not the one that sent it" {
   tab = open_tab("/")
